@@ -1,0 +1,86 @@
+// Divides one sum of money among orders that may ask for more than there is.
+import ./money { Amount, Money, cent }
+
+pub type Sharing = pro_rata | equal
+
+// Returns a share of `pool` for each of `asks`. If two have the same right to an odd cent, the
+// earlier one gets it.
+pub fn split(pool: Amount, asks: [Amount], sharing: Sharing) -> List<Amount> {
+  claim result.size == asks.size
+  claim every i in 0..asks.size { result[i] <= asks[i] }
+  claim result.sum() == min(pool, asks.sum())
+  claim if asks.sum() <= pool { result == asks }
+
+  if asks.sum() <= pool { return copy asks }
+  match sharing {
+    :pro_rata => split_pro_rata(pool, asks)
+    :equal => split_equally(pool, asks)
+  }
+}
+
+fn split_pro_rata(pool: Amount, asks: [Amount]) -> List<Amount> {
+  proved require pool < asks.sum()
+  claim result.size == asks.size and result.sum() == pool
+  claim every i in 0..asks.size { result[i] <= asks[i] }
+
+  // Each share is less than a cent from its exact part of the pool.
+  spec whole = asks.sum().units
+  claim every i in 0..asks.size {
+    (result[i].units - 1) * whole < pool.units * asks[i].units < (result[i].units + 1) * whole
+  }
+
+  shares = Money(pool).split_by_weights(asks.map(ask => ask.units))
+    else panic("a shortage means that some order asks for something")
+  shares.map(share => Amount(share))
+}
+
+// What a small order doesn't need of its equal share goes to the others.
+fn split_equally(pool: Amount, asks: [Amount]) -> List<Amount> {
+  proved require pool < asks.sum()
+  claim result.size == asks.size and result.sum() == pool
+  claim every i in 0..asks.size { result[i] <= asks[i] }
+
+  // No order gets over a cent more than one that goes short.
+  claim every i in 0..asks.size {
+    every share in result { result[i] == asks[i] or share <= result[i] + cent }
+  }
+
+  level = highest_level(pool, asks)
+  var shares = List<Amount>(), odd_cents = pool - asks.sum(ask => min(ask, level))
+  for at, ask in asks {
+    invariant shares.size == at and odd_cents >= 0
+    invariant shares.sum() + odd_cents + cost_of_level(level, asks[at..]) == pool
+    invariant odd_cents == 0
+      or odd_cents + cost_of_level(level, asks[at..]) < cost_of_level(level + cent, asks[at..])
+    invariant every i in 0..at {
+      min(asks[i], level) <= shares[i] <= min(asks[i], level + cent)
+    }
+
+    if ask > level and odd_cents > 0 {
+      shares.push(level + cent)
+      odd_cents -= cent
+    } else {
+      shares.push(min(ask, level))
+    }
+  }
+
+  shares
+}
+
+// Returns the highest level that the pool can pay every order up to.
+fn highest_level(pool: Amount, asks: [Amount]) -> Amount {
+  proved require pool < asks.sum()
+  claim cost_of_level(result, asks) <= pool < cost_of_level(result + cent, asks)
+
+  var low: Amount = 0, high: Amount = asks.sum()
+  while high - low > cent {
+    invariant low < high and cost_of_level(low, asks) <= pool < cost_of_level(high, asks)
+
+    middle = low + (high - low).div(2, :down)
+    if asks.sum(ask => min(ask, middle)) <= pool { low = middle } else { high = middle }
+  }
+
+  low
+}
+
+spec fn cost_of_level(level: Money, asks: [Amount]) -> Money { asks.sum(ask => min(ask, level)) }
