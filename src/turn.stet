@@ -1,0 +1,135 @@
+// Serves one turn: requests that have the same right to be paid, such as the current support of one
+// rank, but that may each reach a different part of the pay.
+import ./money { Amount, Money, left_of }
+import ./split { Sharing, split }
+
+// `reach` is the most that may have left the paycheck, for all orders, once this one is paid.
+pub data Request { ask: Amount, reach: Amount }
+
+// The money that some of a turn's requests divided among themselves.
+pub data Pool {
+  reach: Amount,  // The widest reach among them.
+  taken: Amount,  // What had been withheld already.
+  asked: Amount,  // What they asked for together.
+  orders: Size,   // How many of them asked for anything.
+}
+
+pub fn Pool.available(self) -> Amount { left_of(@reach, @taken) }
+
+pub data Share { amount: Amount, pool: Pool }
+
+pub spec fn is_narrowest_first(requests: [Request]) -> Bool {
+  every j in 0..requests.size {
+    every i in 0..j { requests[i].reach <= requests[j].reach }
+  }
+}
+
+// Returns a share for each request, when `taken` has gone to earlier turns.
+//
+// The requests all share the widest reach if they can. If that would take some past their own
+// reach, those share what they can reach first, and the others share the rest.
+pub fn serve_turn(requests: [Request], taken: Amount, sharing: Sharing) -> List<Share> {
+  proved require is_narrowest_first(requests)
+  claim result.size == requests.size
+  claim every i in 0..requests.size { result[i].amount <= requests[i].ask }
+  claim every i in 0..requests.size {
+    result[..i + 1].sum(share => share.amount) <= left_of(requests[i].reach, taken)
+  }
+
+  // A request goes short only if all that it can reach is gone, and then its pool shows a shortage.
+  claim every i in 0..requests.size {
+    if result[i].amount < requests[i].ask {
+      taken + result.sum(share => share.amount) >= requests[i].reach
+        and result[i].pool.available() < result[i].pool.asked
+    }
+  }
+
+  var shares = List<Share>(), gone = taken
+  while shares.size < requests.size {
+    invariant shares.size <= requests.size and gone == taken + shares.sum(share => share.amount)
+    invariant every i in 0..shares.size {
+      shares[..i + 1].sum(share => share.amount) <= left_of(requests[i].reach, taken)
+    }
+
+    invariant every i in 0..shares.size {
+      if shares[i].amount < requests[i].ask {
+        gone >= requests[i].reach and shares[i].pool.available() < shares[i].pool.asked
+      }
+    }
+
+    waiting = requests[shares.size..]
+    amounts = serve_narrowest(waiting, gone, sharing)
+    pool = pool_of(waiting[..amounts.size], gone)
+    shares.append(amounts.map(amount => Share { amount, pool }))
+    gone += amounts.sum()
+  }
+
+  shares
+}
+
+fn pool_of(group: [Request], taken: Amount) -> Pool {
+  require group.size > 0
+
+  Pool {
+    reach: group[group.size - 1].reach,
+    taken,
+    asked: group.sum(request => request.ask),
+    orders: group.count(request => request.ask > 0),
+  }
+}
+
+// Returns the amounts for as many of the first requests as can share one pool.
+fn serve_narrowest(requests: [Request], taken: Amount, sharing: Sharing) -> List<Amount> {
+  require requests.size > 0
+  claim 0 < result.size <= requests.size
+  claim every i in 0..result.size { result[i] <= requests[i].ask }
+  claim every i in 0..result.size { result[..i + 1].sum() <= left_of(requests[i].reach, taken) }
+  claim every i in 0..result.size {
+    if result[i] < requests[i].ask {
+      result.sum() == left_of(requests[result.size - 1].reach, taken)
+        and result.sum() < requests[..result.size].sum(request => request.ask)
+    }
+  }
+
+  var size = requests.size
+  loop {
+    invariant 0 < size <= requests.size
+
+    group = requests[..size]
+    asks = group.map(request => request.ask)
+    amounts = split(left_of(group[size - 1].reach, taken), asks, sharing)
+    worst = find_worst_overreach(group, amounts, taken) else return amounts
+    size = worst + 1
+  }
+}
+
+// Returns the request whose reach the running total of `amounts` passes by the most, if it passes
+// any. A tie goes to the later request, so that those with the same reach stay together.
+fn find_worst_overreach(requests: [Request], amounts: [Amount], taken: Amount) -> Size? {
+  require amounts.size == requests.size
+  claim if result is some(at) {
+    at < requests.size and amounts[..at + 1].sum() > left_of(requests[at].reach, taken)
+  }
+
+  claim if result is none {
+    every i in 0..requests.size { amounts[..i + 1].sum() <= left_of(requests[i].reach, taken) }
+  }
+
+  var worst: Size? = none, worst_excess: Money = 0, total: Money = 0
+  for at, request in requests {
+    invariant total == amounts[..at].sum()
+    invariant if worst is none {
+      worst_excess == 0
+        and every i in 0..at { amounts[..i + 1].sum() <= left_of(requests[i].reach, taken) }
+    }
+
+    total += amounts[at]
+    excess = total - left_of(request.reach, taken)
+    if excess > 0 and excess >= worst_excess {
+      worst = at
+      worst_excess = excess
+    }
+  }
+
+  worst
+}
