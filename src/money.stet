@@ -9,3 +9,12 @@ pub const cent: Money = 0.01
 pub fn left_of(whole: Amount, used: Amount) -> Amount {
   if used < whole { whole - used } else { 0 }
 }
+
+pub type Percent = Decimal(4) where 0 <= it <= 100, "must be from 0 to 100"
+
+// This is 100%, in a Percent's units.
+pub const all_of_it = 1_000_000
+
+pub fn percent_of(amount: Amount, percent: Percent, rounding: Round) -> Amount {
+  Money(amount).mul_div(percent.units, all_of_it, rounding) else never
+}
