@@ -1,0 +1,97 @@
+// Works out the earnings that one order may reach, without regard to the other orders.
+import ./formula { Formula }
+import ./money { Amount, Money, left_of, percent_of }
+import ./order { Order }
+import ./pay { Pay, Period }
+import ./refusal { OrderProblem, Refusal }
+import ./tables { Cap, Rule, Tables }
+
+// An order, with the limits that its rule sets on this paycheck.
+pub data Demand {
+  order: Order,
+  rule: Rule,
+  disposable: Amount,
+  protected: Amount,
+  formula: Formula?,  // The one that protects the most, if any protects anything.
+
+  // The most that may have left the paycheck, for all orders and fees, once this order is paid.
+  reach: Amount,
+  cap: Amount?,
+}
+
+// Returns as much of `amount` as the cap allows, when the order has used `used` of it already.
+pub fn Demand.within_cap(self, amount: Amount, used: Amount) -> Amount {
+  if @cap is some(cap) { min(amount, left_of(cap, used)) } else { amount }
+}
+
+pub fn Demand.current_ask(self) -> Amount { @within_cap(@order.current, 0) }
+pub fn Demand.overdue_ask(self) -> Amount { @within_cap(@order.overdue(), @current_ask()) }
+
+pub spec fn disposable_under(rule: Rule, pay: Pay) -> Money {
+  pay.gross - pay.deductions.filter(each => rule.subtract.has(each.kind)).sum(each => each.amount)
+}
+
+pub fn demand_of(order: Order, pay: Pay, tables: Tables) -> Demand {
+  claim if succeeds {
+    result.order == order and tables.rules.get(order.rule) == result.rule
+  }
+
+  claim if succeeds { result.disposable == disposable_under(result.rule, pay) }
+  claim if succeeds {
+    every formula in result.rule.protect {
+      formula.protects(result.disposable, pay.period, order.dependents) <= result.protected
+    }
+  }
+
+  claim if succeeds {
+    pay.net() is some(net)
+      and result.reach == min(left_of(result.disposable, result.protected), net)
+  }
+
+  net = pay.net() else fail Refusal.deductions_exceed_pay
+  rule = tables.rules.get(order.rule) else fail refuse(order, :unknown_rule(order.rule))
+  if order.current > 0 and rule.kind is not :support { fail refuse(order, :not_support) }
+
+  subtracted = pay.deductions.filter(each => rule.subtract.has(each.kind))
+  disposable: Amount = pay.gross - subtracted.sum(each => each.amount)
+  (protected, formula) = most_protective(
+    rule.protect, disposable, pay.period, order.dependents,
+  ) catch problem {
+    fail refuse(order, match problem {
+      :no_row => :no_row(pay.period)
+      :too_large => :too_large
+    })
+  }
+
+  // Deductions that the rule doesn't subtract can leave less in the paycheck than the rule exposes.
+  reach = min(left_of(disposable, protected), net)
+  cap = rule.cap.map(cap => cap_amount(cap, pay.gross, disposable))
+  Demand { order, rule, disposable, protected, formula, reach, cap }
+}
+
+fn refuse(order: Order, take problem: OrderProblem) -> Refusal { :bad_order(order.id, problem) }
+
+fn most_protective(
+  formulas: [Formula],
+  disposable: Amount,
+  period: Period,
+  dependents: Size,
+) -> (Amount, Formula?) {
+  var most: Amount = 0, chosen: Formula? = none
+  for formula in formulas {
+    protected = formula.protects(disposable, period, dependents)
+    if protected > most {
+      most = protected
+      chosen = formula
+    }
+  }
+
+  (most, chosen)
+}
+
+fn cap_amount(cap: Cap, gross: Amount, disposable: Amount) -> Amount {
+  match cap {
+    :percent_of_disposable(percent) => percent_of(disposable, percent, :down)
+    :percent_of_gross(percent) => percent_of(gross, percent, :down)
+  }
+}

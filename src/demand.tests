@@ -1,0 +1,52 @@
+import ./samples { an_order, sample_tables, weekly }
+
+fn under(rule: Str, pay: Pay) -> Demand {
+  demand_of(an_order("A", 1, rule, balance: 5000), pay, sample_tables())
+}
+
+test "the formula that protects the most applies" {
+  expect under("creditor", weekly(217.50)).reach == 0
+  expect under("creditor", weekly(250)).reach == 32.50
+  expect under("creditor", weekly(250)).formula is some(:minimum_wage(_))
+  expect under("creditor", weekly(290)).reach == 72.50
+  expect under("creditor", weekly(400)).reach == 100
+  expect under("creditor", weekly(400)).formula == :percent(75)
+}
+
+test "each rule subtracts its own deductions" {
+  pay = weekly(1000, tax: 200, health: 60)
+  expect under("creditor", pay).disposable == 800
+  expect under("levy", pay).disposable == 740
+  expect under("levy", pay).reach == 440
+}
+
+test "no order reaches past net pay" {
+  expect under("support", weekly(1000, tax: 200, health: 700)).reach == 100
+}
+
+test "a cap is rounded down, and current support uses it first" {
+  expect under("loan", weekly(1000.05, tax: 200)).overdue_ask() == 120
+  order = an_order("A", 1, "capped_support", current: 70, balance: 500)
+  demand = demand_of(order, weekly(1000, tax: 200), sample_tables())
+  expect (demand.current_ask(), demand.overdue_ask()) == (70, 30)
+}
+
+test "an installment limits what's due, but never exceeds the balance" {
+  order = an_order("A", 1, "creditor", balance: 80)
+  expect order.overdue() == 80
+  expect Order { ..order, installment: 50 }.overdue() == 50
+  expect Order { ..order, installment: 100 }.overdue() == 80
+}
+
+test "an order that the tables can't decide is refused" {
+  expect under("alimony", weekly(1000)) fails :bad_order("A", :unknown_rule("alimony"))
+  expect under("levy", Pay { ..weekly(1000), period: :monthly }) fails :bad_order(
+    "A",
+    :no_row(:monthly),
+  )
+  expect demand_of(
+    an_order("A", 1, each("levy", "creditor"), current: 1),
+    weekly(9),
+    sample_tables(),
+  ) fails :bad_order("A", :not_support)
+}

@@ -1,0 +1,24 @@
+// The reasons why a paycheck can't be decided.
+import ./pay { Period }
+
+pub type Refusal = deductions_exceed_pay | bad_order(id: Text, problem: OrderProblem)
+
+pub type OrderProblem = unknown_rule(Text) | not_support | no_row(Period) | too_large
+
+pub Refusal is Shown {
+  fn text(self) -> Text {
+    match self {
+      :deductions_exceed_pay => "the deductions come to more than the gross pay"
+      :bad_order(id, problem) => "order {id}: {problem.message()}"
+    }
+  }
+}
+
+fn OrderProblem.message(self) -> Text {
+  match self {
+    :unknown_rule(name) => "the tables have no rule named {name}"
+    :not_support => "it has current support, but its rule isn't for support"
+    :no_row(period) => "its rule has no figures for {period.name} pay"
+    :too_large => "its protected earnings are too large to work out"
+  }
+}

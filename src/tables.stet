@@ -1,0 +1,28 @@
+// A jurisdiction's tables, which hold a rule for each kind of order that it knows.
+import ./formula { Formula }
+import ./money { Amount, Percent }
+import ./pay { DeductionKind }
+import ./split { Sharing }
+
+pub data Tables { sharing: Sharing, rules: Map<Text, Rule> }
+
+pub type OrderKind = support | levy | creditor
+
+pub data Rule {
+  kind: OrderKind,
+
+  // The deductions that come off gross pay to give disposable earnings.
+  subtract: List<DeductionKind>,
+
+  // Whichever of these protects the most applies. All that's served earlier counts against what it
+  // leaves, whoever that went to.
+  protect: List<Formula>,
+
+  // The most that one order and its fee may take. Other orders don't count against this.
+  cap: Cap? = none,
+
+  // What the employer may charge the employee for each remittance.
+  fee: Amount = 0,
+}
+
+pub type Cap = percent_of_disposable(Percent) | percent_of_gross(Percent)
