@@ -59,3 +59,81 @@ proof fn demands_after_append(
     demands.filter(demand => demand.order.rank < rank + 1),
   )
 }
+
+proof fn served_after_append(
+  demands: [Demand],
+  sharing: Sharing,
+  awards: [Award],
+  served: [Award],
+  next: Int,
+  rank: Int,
+) {
+  require next <= rank,
+    every demand in demands { demand.order.rank < next or demand.order.rank >= rank }
+  require every award in awards { rank_of(award) < next }
+  require every award in served { rank_of(award) == rank }
+  require every done: Int {
+    if done < next { is_served(done, demands, sharing, awards) }
+  }
+
+  require is_outcome(demands_in(demands, rank), awards.sum(award => paid(award)), sharing, served)
+  claim every done: Int {
+    if done <= rank { is_served(done, demands, sharing, awards + served) }
+  }
+
+  totals_after_append(awards, served, rank)
+  prove every done: Int {
+    if done < rank { awards_in(awards + served, done) == awards_in(awards, done) }
+  }
+
+  prove awards_in(awards + served, rank) == served
+  prove every done: Int {
+    if next <= done < rank {
+      demands_in(demands, done).size == 0 and awards_in(awards, done).size == 0
+    }
+  }
+}
+
+proof fn served_past_last(demands: [Demand], sharing: Sharing, awards: [Award], next: Int) {
+  require every demand in demands { demand.order.rank < next }
+  require every award in awards { rank_of(award) < next }
+  claim every rank: Int {
+    if rank >= next { is_served(rank, demands, sharing, awards) }
+  }
+}
+
+proof fn one_more_rank(awards: [Award], rank: Int) {
+  claim paid_ahead(awards, rank + 1)
+    == paid_ahead(awards, rank) + awards_in(awards, rank).sum(award => paid(award))
+}
+
+// This goes down the ranks by induction: equal totals above a rank give it equal awards.
+proof fn same_down_to(
+  a: [Demand],
+  b: [Demand],
+  sharing: Sharing,
+  of_a: [Award],
+  of_b: [Award],
+  lowest: Int,
+) {
+  require every rank: Int {
+    if rank <= lowest { demands_in(a, rank) == demands_in(b, rank) }
+  }
+
+  require every rank: Int {
+    is_served(rank, a, sharing, of_a) and is_served(rank, b, sharing, of_b)
+  }
+
+  claim paid_ahead(of_a, lowest) == paid_ahead(of_b, lowest)
+  claim awards_in(of_a, lowest) == awards_in(of_b, lowest)
+  decreases max(lowest, 0)
+
+  if lowest > 1 {
+    same_down_to(a, b, sharing, of_a, of_b, lowest - 1)
+    one_more_rank(of_a, lowest - 1)
+    one_more_rank(of_b, lowest - 1)
+  }
+
+  prove paid_ahead(of_a, lowest) == paid_ahead(of_b, lowest)
+  prove is_served(lowest, a, sharing, of_a) and is_served(lowest, b, sharing, of_b)
+}
