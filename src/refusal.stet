@@ -1,14 +1,18 @@
 // The reasons why a paycheck can't be decided.
 import ./pay { Period }
 
-pub type Refusal = deductions_exceed_pay | bad_order(id: Text, problem: OrderProblem)
+pub type Refusal =
+  | deductions_exceed_pay
+  | orders_too_large
+  | bad_order(id: Text, problem: OrderProblem)
 
-pub type OrderProblem = unknown_rule(Text) | not_support | no_row(Period) | too_large
+pub type OrderProblem = repeated_id | unknown_rule(Text) | not_support | no_row(Period) | too_large
 
 pub Refusal is Shown {
   fn text(self) -> Text {
     match self {
       :deductions_exceed_pay => "the deductions come to more than the gross pay"
+      :orders_too_large => "the amounts due are too large to add up"
       :bad_order(id, problem) => "order {id}: {problem.message()}"
     }
   }
@@ -16,6 +20,7 @@ pub Refusal is Shown {
 
 fn OrderProblem.message(self) -> Text {
   match self {
+    :repeated_id => "another order has the same id"
     :unknown_rule(name) => "the tables have no rule named {name}"
     :not_support => "it has current support, but its rule isn't for support"
     :no_row(period) => "its rule has no figures for {period.name} pay"

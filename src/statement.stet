@@ -1,0 +1,105 @@
+// The library's entry: `decide` divides one paycheck among its orders and the employee.
+import ./demand { Demand, demand_of }
+import ./money { Amount, Money }
+import ./order { Order }
+import ./pay { Pay }
+import ./rank { Award, paid }
+import ./refusal { Refusal }
+import ./remittance { Remittance, are_for, remit }
+import ./split { Sharing }
+import ./tables { Tables }
+import ./waterfall {
+  awards_in, demands_in, is_in_serving_order, is_short_only_by_need, respects_every_reach, serve,
+}
+
+pub data Statement {
+  pay: Pay,
+  sharing: Sharing,
+  net_pay: Amount,
+  awards: List<Award>,            // One for each order, as they were served.
+  remittances: List<Remittance>,  // One for each order that receives anything.
+  take_home: Amount,
+}
+
+pub fn Statement.withheld(self) -> Amount { @remittances.sum(each => each.amount) }
+pub fn Statement.fees(self) -> Amount { @remittances.sum(each => each.fee) }
+
+// Fails with a Refusal if the pay, the orders and the tables don't make sense together.
+pub fn decide(pay: Pay, orders: [Order], tables: Tables) -> Statement {
+  // Every cent of net pay is accounted for.
+  claim if succeeds {
+    result.net_pay == pay.gross - pay.deductions.sum(each => each.amount)
+      and result.net_pay
+        == result.take_home
+          + result.remittances.sum(each => each.amount)
+          + result.remittances.sum(each => each.fee)
+  }
+
+  // Each order has one award, under its own limits, and is sent just that.
+  claim if succeeds {
+    is_permutation(result.awards.map(award => award.demand), demands_of(orders, pay, tables))
+      and are_for(result.remittances, result.awards)
+  }
+
+  claim if succeeds {
+    is_in_serving_order(result.awards) and respects_every_reach(result.awards)
+  }
+
+  claim if succeeds {
+    every award in result.awards {
+      is_owed(award) and is_short_only_by_need(award, result.awards)
+    }
+  }
+
+  net_pay = pay.net() else fail Refusal.deductions_exceed_pay
+  check_ids(orders)
+  check_total(orders)
+
+  awards = serve(demands_of(orders, pay, tables), tables.sharing)
+  remittances = remit(awards)
+  take_home: Amount =
+    net_pay - remittances.sum(each => each.amount) - remittances.sum(each => each.fee)
+  Statement { pay, sharing: tables.sharing, net_pay, awards, remittances, take_home }
+}
+
+// This reads the order's own figures, and not the asks that the code derives from them.
+pub spec fn is_owed(award: Award) -> Bool {
+  order = award.demand.order
+  if order.installment is some(installment) and award.overdue.amount > installment { return false }
+  if award.demand.cap is some(cap) and paid(award) > cap { return false }
+  award.current.amount <= order.current and award.overdue.amount <= order.balance
+}
+
+fn demands_of(orders: [Order], pay: Pay, tables: Tables) -> List<Demand> {
+  claim if succeeds { result.size == orders.size }
+  claim if succeeds {
+    every i in 0..orders.size { result[i] == demand_of(orders[i], pay, tables) }
+  }
+
+  orders.map(order => demand_of(order, pay, tables))
+}
+
+// An order that's entered twice would be paid twice.
+fn check_ids(orders: [Order]) {
+  claim succeeds == orders.all_distinct(order => order.id)
+
+  var ids = Set<Text>()
+  for at, order in orders {
+    invariant orders[..at].all_distinct(each => each.id)
+    invariant every id: Text {
+      ids.has(id) == any i in 0..at { orders[i].id == id }
+    }
+
+    if ids.has(order.id) { fail Refusal.bad_order(order.id, :repeated_id) }
+    ids.add(order.id)
+  }
+}
+
+// Once this passes, no sum of what orders ask can overflow.
+fn check_total(orders: [Order]) {
+  var total: Money = 0
+  for order in orders {
+    total = total.checked_add(order.current) else fail Refusal.orders_too_large
+    total = total.checked_add(order.overdue()) else fail Refusal.orders_too_large
+  }
+}

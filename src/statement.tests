@@ -1,0 +1,60 @@
+import ./samples { an_order, sample_tables, weekly }
+
+// Net pay is 800.00, of which a creditor reaches 200.00, support 400.00 and a levy 500.00.
+fn decided(orders: [Order]) -> Statement { decide(weekly(1000, tax: 200), orders, sample_tables()) }
+
+fn fees(orders: [Order]) -> List<Amount> { decided(orders).remittances.map(each => each.fee) }
+
+test "with no orders, the employee takes home net pay" { expect decided([]).take_home == 800 }
+
+test "a remittance says what it pays, and what's left of the balance" {
+  statement = decided([Order { ..an_order("S", 1, "support", 150, 900), installment: 25 }])
+  expect statement.take_home == 623
+  expect statement.remittances == [
+    Remittance {
+      order_id: "S",
+      payee: "Payee S",
+      amount: 175,
+      current: 150,
+      overdue: 25,
+      balance_left: 875,
+      fee: 2,
+    },
+  ]
+}
+
+test "an order that receives nothing has no remittance and no fee" {
+  statement = decided([an_order("S", 1, "support", 300), an_order("C", 2, "creditor", 0, 50)])
+  expect statement.remittances.map(each => each.order_id) == ["S"]
+  expect (statement.withheld(), statement.fees(), statement.take_home) == (300, 2, 498)
+}
+
+test "a fee is cut to what fits in its order's reach and cap" {
+  expect fees([an_order("C", 1, "creditor", balance: 195)]) == [5]
+  expect fees([an_order("C", 1, "creditor", balance: 198.50)]) == [1.50]
+  expect fees([an_order("C", 1, "creditor", balance: 900)]) == [0]
+  expect fees([an_order("C", 1, "loan", balance: 119)]) == [1]
+}
+
+test "fees count against each other" {
+  orders = [an_order("A", 1, "creditor", balance: 96), an_order("B", 2, "creditor", balance: 96)]
+  expect fees(orders) == [5, 3]
+}
+
+test "a higher order's fee takes nothing from a lower order" {
+  statement = decided([an_order("A", 1, "support", 200), an_order("B", 2, "support", 200)])
+  expect statement.remittances.map(each => (each.amount, each.fee)) == [(200, 0), (200, 0)]
+}
+
+test "take-home pay stops at nothing when other deductions have used the protected earnings" {
+  pay = weekly(1000, tax: 200, health: 700)
+  statement = decide(pay, [an_order("S", 1, "support", 300)], sample_tables())
+  expect (statement.withheld(), statement.fees(), statement.take_home) == (100, 0, 0)
+}
+
+test "a paycheck that makes no sense is refused" {
+  order = an_order("A", 1, "creditor", balance: 50_000_000_000_000_000)
+  expect decide(weekly(100, tax: 100.01), [], sample_tables()) fails :deductions_exceed_pay
+  expect decided([order, order]) fails :bad_order("A", :repeated_id)
+  expect decided([order, Order { ..order, id: "B" }]) fails :orders_too_large
+}
