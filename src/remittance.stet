@@ -43,12 +43,14 @@ pub spec fn fee_fits(fee: Money, award: Award, taken: Money) -> Bool {
 // Fees come after every order, so that no payee bears one. What doesn't fit is waived.
 pub fn remit(awards: [Award]) -> List<Remittance> {
   claim are_for(result, awards)
+  claim result.sum(each => each.amount) == awards.sum(award => paid(award))
 
   withheld = awards.sum(award => award.withheld())
   sent = awards.filter(award => award.withheld() > 0)
   var remittances = List<Remittance>(), taken = withheld
   for at, award in sent {
     invariant remittances.size == at and taken == withheld + remittances.sum(each => each.fee)
+    invariant remittances.sum(each => each.amount) == sent[..at].sum(each => paid(each))
     invariant every i in 0..at {
       is_for(remittances[i], sent[i])
         and fee_fits(remittances[i].fee, sent[i], withheld + remittances[..i].sum(each => each.fee))

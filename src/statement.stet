@@ -70,7 +70,7 @@ pub spec fn is_owed(award: Award) -> Bool {
   award.current.amount <= order.current and award.overdue.amount <= order.balance
 }
 
-fn demands_of(orders: [Order], pay: Pay, tables: Tables) -> List<Demand> {
+pub fn demands_of(orders: [Order], pay: Pay, tables: Tables) -> List<Demand> {
   claim if succeeds { result.size == orders.size }
   claim if succeeds {
     every i in 0..orders.size { result[i] == demand_of(orders[i], pay, tables) }

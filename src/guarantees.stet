@@ -1,0 +1,92 @@
+// What the employee and the payees can count on, stated of `decide` from their side.
+import ./demand { Demand }
+import ./money { Money }
+import ./order { Order }
+import ./pay { Pay }
+import ./rank { Award, paid }
+import ./remittance { Remittance, are_for }
+import ./statement { decide, demands_of }
+import ./tables { Tables }
+import ./waterfall { awards_in, demands_in, lower_ranks_change_nothing, respects_every_reach }
+
+// Wherever a new order is put in the list, each higher rank gets exactly what it got before.
+pub proof fn adding_a_lower_order_changes_nothing(
+  pay: Pay,
+  orders: [Order],
+  more: [Order],
+  at: Int,
+  tables: Tables,
+  rank: Int,
+) {
+  require 0 <= at < more.size, orders == more.without(at), rank < more[at].rank
+  claim if decide(pay, orders, tables) returns before and decide(pay, more, tables) returns after {
+    awards_in(before.awards, rank) == awards_in(after.awards, rank)
+  }
+
+  if demands_of(orders, pay, tables) returns a and demands_of(more, pay, tables) returns b {
+    prove a == b.without(at)
+    removing_a_lower_demand(b, at, rank)
+    lower_ranks_change_nothing(a, b, tables.sharing, rank)
+  }
+}
+
+proof fn removing_a_lower_demand(demands: [Demand], at: Int, lowest: Int) {
+  require 0 <= at < demands.size, lowest < demands[at].order.rank
+  claim every rank: Int {
+    if rank <= lowest {
+      demands_in(demands.without(at), rank) == demands_in(demands, rank)
+    }
+  }
+}
+
+// However many orders and fees there are, their limits don't add up. If each order leaves the
+// employee at least `floor`, then so do all of them together.
+pub proof fn limits_never_stack(pay: Pay, orders: [Order], tables: Tables, floor: Money) {
+  claim if decide(pay, orders, tables) returns statement {
+    if floor <= statement.net_pay and every award in statement.awards {
+      paid(award) == 0 or leaves(award.demand, statement.net_pay) >= floor
+    } {
+      statement.take_home >= floor
+    }
+  }
+
+  if decide(pay, orders, tables) returns statement {
+    spec most = statement.net_pay - floor
+    prove every award in statement.awards {
+      award.demand.reach <= max(0, award.demand.disposable - award.demand.protected)
+    }
+
+    if most >= 0 and every award in statement.awards {
+      paid(award) == 0 or leaves(award.demand, statement.net_pay) >= floor
+    } {
+      orders_stay_within(statement.awards, most)
+      fees_stay_within(statement.remittances, statement.awards, most)
+    }
+  }
+}
+
+// Returns the protected earnings, less the deductions that come out of them.
+pub spec fn leaves(demand: Demand, net_pay: Money) -> Money {
+  demand.protected - (demand.disposable - net_pay)
+}
+
+proof fn orders_stay_within(awards: [Award], most: Money) {
+  require most >= 0, respects_every_reach(awards)
+  require every award in awards { paid(award) == 0 or award.demand.reach <= most }
+  claim awards.sum(award => paid(award)) <= most
+
+  prove every n in 0..=awards.size { awards[..n].sum(award => paid(award)) <= most }
+}
+
+proof fn fees_stay_within(remittances: [Remittance], awards: [Award], most: Money) {
+  spec withheld = awards.sum(award => paid(award))
+
+  require withheld <= most, are_for(remittances, awards)
+  require every award in awards { paid(award) == 0 or award.demand.reach <= most }
+
+  claim withheld + remittances.sum(each => each.fee) <= most
+
+  prove every n in 0..=remittances.size {
+    withheld + remittances[..n].sum(each => each.fee) <= most
+  }
+}

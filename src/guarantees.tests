@@ -1,0 +1,138 @@
+import random
+import ./money { Amount }
+import ./samples { an_order, sample_tables, weekly }
+import ./split { Sharing }
+import ./tables { Rule }
+
+type RuleName = support | support_60 | capped_support | levy | creditor | loan
+type Cents = Int where 0 <= it <= 60_000
+type Few = Int where 0 <= it <= 2
+
+data Drawn {
+  rule: RuleName,
+  rank: Few,
+  current: Cents,
+  balance: Cents,
+  installment: Cents?,
+  dependents: Few,
+}
+
+data Wages { net: Cents, bonus: Cents, tax: Cents, health: Cents }
+
+fn dollars(cents: Int) -> Amount { Money.units(cents) }
+
+fn Wages.gross(self) -> Int { @net + @bonus + @tax + @health }
+fn Wages.pay(self) -> Pay { weekly(dollars(@gross()), dollars(@tax), dollars(@health)) }
+
+fn Drawn.support(self) -> Int {
+  if @rule.name.contains("support") { @current } else { 0 }
+}
+
+fn Drawn.order(self, id: Int, rank: Int) -> Order {
+  Order {
+    ..an_order("{id}", rank, @rule.name, dollars(@support()), dollars(@balance)),
+    installment: @installment.map(cents => dollars(cents)),
+    dependents: @dependents,
+  }
+}
+
+// These are the sample tables, worked by hand in cents. The first is the limit for all orders
+// together, and the second for this one alone.
+fn Drawn.limits(self, wages: Wages) -> (Int, Int) {
+  net = wages.net + wages.bonus
+  disposable = net + wages.health
+  together = match @rule {
+    :support | :capped_support => disposable / 2
+    :support_60 => disposable * 60 / 100
+    :levy => net - 30_000 - 10_000 * @dependents
+    :creditor | :loan => min(disposable / 4, disposable - 21_750)
+  }
+
+  alone = match @rule {
+    :capped_support => wages.gross() / 10
+    :loan => disposable * 15 / 100
+    else => net
+  }
+
+  (min(together, net), alone)
+}
+
+table usual_fee(rule: RuleName) -> Int {
+  :support or :support_60 or :capped_support => 200
+  :levy                                      => 0
+  :creditor or :loan                         => 500
+}
+
+test "orders of different ranks get what a clerk would work out by hand" (
+  wages: Wages,
+  drawn: List<Drawn>,
+) {
+  var taken = 0, sent = List<(Int, Int, Int)>()
+  for id, order in drawn {
+    (together, alone) = order.limits(wages)
+    room = max(0, min(together - taken, alone))
+    current = min(order.support(), room)
+    overdue = min(min(order.balance, order.installment else order.balance), room - current)
+    taken += current + overdue
+    if current + overdue > 0 { sent.push((id, current, overdue)) }
+  }
+
+  var expected = List<(Text, Int, Int, Int)>()
+  for (id, current, overdue) in sent {
+    (together, alone) = drawn[id].limits(wages)
+    fee = max(0, min(usual_fee(drawn[id].rule), min(together - taken, alone - current - overdue)))
+    taken += fee
+    expected.push(("{id}", current, overdue, fee))
+  }
+
+  orders = List.filled_by(drawn.size, id => drawn[id].order(id, rank: id + 1)).reversed()
+  statement = decide(wages.pay(), orders, sample_tables())
+  expect statement.take_home.units == wages.net + wages.bonus - taken
+  expect expected == statement.remittances.map(
+    each => (each.order_id, each.current.units, each.overdue.units, each.fee.units)
+  )
+}
+
+fn with_shared_ranks(drawn: [Drawn]) -> List<Order> {
+  List.filled_by(drawn.size, id => drawn[id].order(id, drawn[id].rank + 1))
+}
+
+test "how the orders are listed changes nothing" (
+  wages: Wages,
+  drawn: List<Drawn>,
+  sharing: Sharing,
+  seed: u8,
+) {
+  orders = with_shared_ranks(drawn)
+  var shuffled = copy orders, rng = random.new(seed)
+  rng.shuffle(edit shuffled)
+  expect decide(wages.pay(), shuffled, sample_tables(sharing))
+    == decide(wages.pay(), orders, sample_tables(sharing))
+}
+
+test "arrears never cost the current support of their own rank a cent" (
+  wages: Wages,
+  drawn: List<Drawn>,
+  sharing: Sharing,
+) {
+  orders = with_shared_ranks(drawn).map(order => Order { ..order, rank: 1 })
+  paid_up = orders.map(order => Order { ..order, balance: 0 })
+  with_arrears = decide(wages.pay(), orders, sample_tables(sharing))
+  without = decide(wages.pay(), paid_up, sample_tables(sharing))
+  expect with_arrears.awards.map(award => award.current)
+    == without.awards.map(award => award.current)
+}
+
+test "any pay, orders and tables are decided or refused, without a crash" (
+  pay: Pay,
+  orders: List<Order>,
+  rules: List<Rule>,
+  sharing: Sharing,
+) {
+  if rules.is_empty() { return }
+  all = Tables { sharing, rules: Map.of_pairs(List.filled_by(rules.size, i => ("{i}", rules[i]))) }
+  known =
+    List.filled_by(orders.size, i => Order { ..orders[i], id: "{i}", rule: "{i % rules.size}" })
+  statement = decide(pay, known, all) catch _ { return }
+  expect statement.withheld() + statement.fees() + statement.take_home == pay.net()
+}
