@@ -3,6 +3,7 @@ import ./money { Amount }
 import ./samples { an_order, sample_tables, weekly }
 import ./split { Sharing }
 import ./tables { Rule }
+import ./worksheet { worksheet_of }
 
 type RuleName = support | support_60 | capped_support | levy | creditor | loan
 type Cents = Int where 0 <= it <= 60_000
@@ -121,6 +122,39 @@ test "arrears never cost the current support of their own rank a cent" (
   without = decide(wages.pay(), paid_up, sample_tables(sharing))
   expect with_arrears.awards.map(award => award.current)
     == without.awards.map(award => award.current)
+}
+
+test "the worksheet blames other orders only for money that they really received" (
+  wages: Wages,
+  drawn: List<Drawn>,
+  sharing: Sharing,
+) {
+  statement = decide(wages.pay(), with_shared_ranks(drawn), sample_tables(sharing))
+  for entry in worksheet_of(statement) {
+    rank = entry.demand.order.rank
+    ahead = statement.awards
+      .filter(award => award.demand.order.rank < rank)
+      .sum(award => award.withheld())
+    peers = statement.awards.filter(award => award.demand.order.rank == rank)
+    for shortfall in entry.shortfalls {
+      pool = shortfall.pool
+      expect ahead <= pool.taken <= ahead + peers.sum(award => award.withheld()) - shortfall.paid
+      if not shortfall.has(:shared) { continue }
+
+      // The pool's figures let the clerk check the share by hand.
+      expect 2 <= pool.orders <= peers.size and pool.available() < pool.asked
+      ask = if shortfall.part is :current {
+        entry.demand.current_ask()
+      } else {
+        entry.demand.overdue_ask()
+      }
+
+      exact = ask.units * pool.available().units
+      if sharing is :pro_rata {
+        expect (shortfall.paid.units * pool.asked.units - exact).abs() < pool.asked.units
+      }
+    }
+  }
 }
 
 test "any pay, orders and tables are decided or refused, without a crash" (

@@ -1,0 +1,86 @@
+// Explains every order that went short, by tracing each missing cent to its cause.
+import ./demand { Demand }
+import ./money { Amount, Money, left_of }
+import ./rank { Award, paid }
+import ./statement { Statement }
+import ./turn { Pool, Share }
+
+pub type Part = current | overdue
+
+// These are in the order in which they apply, and a cent is put down to the first that stops it.
+pub type Cause = cap | protected_earnings | net_pay | served_earlier | shared
+
+pub data Loss { cause: Cause, amount: Amount }
+pub data Shortfall { part: Part, due: Amount, paid: Amount, losses: List<Loss>, pool: Pool }
+pub data Entry { demand: Demand, shortfalls: List<Shortfall> }
+
+pub fn Shortfall.has(self, cause: Cause) -> Bool { @losses.any(loss => loss.cause == cause) }
+
+pub spec fn missing(award: Award) -> Money {
+  order = award.demand.order
+  left_of(order.current, award.current.amount) + left_of(order.overdue(), award.overdue.amount)
+}
+
+pub spec fn explained(entry: Entry) -> Money {
+  entry.shortfalls.sum(shortfall => shortfall.losses.sum(loss => loss.amount))
+}
+
+pub fn worksheet_of(statement: Statement) -> List<Entry> {
+  // Each order that went short has an entry, whose losses add up to just what it's missing.
+  spec short = statement.awards.filter(award => missing(award) > 0)
+  claim result.size == short.size
+  claim every i in 0..short.size {
+    result[i].demand == short[i].demand and explained(result[i]) == missing(short[i])
+  }
+
+  statement.awards.filter(award => is_short(award)).map(award => entry_of(award))
+}
+
+fn is_short(award: Award) -> Bool {
+  order = award.demand.order
+  award.current.amount < order.current or award.overdue.amount < order.overdue()
+}
+
+fn entry_of(award: Award) -> Entry {
+  claim result.demand == award.demand and explained(result) == missing(award)
+
+  demand = award.demand
+  var shortfalls = List<Shortfall>()
+  if award.current.amount < demand.order.current {
+    shortfalls.push(
+      explain(:current, demand.order.current, demand.current_ask(), award.current, demand)
+    )
+  }
+
+  if award.overdue.amount < demand.order.overdue() {
+    shortfalls.push(
+      explain(:overdue, demand.order.overdue(), demand.overdue_ask(), award.overdue, demand)
+    )
+  }
+
+  Entry { demand, shortfalls }
+}
+
+// Each limit cuts down what the one before it left, until only what was paid remains.
+fn explain(part: Part, due: Amount, ask: Amount, share: Share, demand: Demand) -> Shortfall {
+  claim result.losses.sum(loss => loss.amount) == due - share.amount
+
+  unprotected = min(ask, left_of(demand.disposable, demand.protected))
+  in_reach = min(unprotected, demand.reach)
+  left = min(in_reach, left_of(demand.reach, share.pool.taken))
+  losses: List<Loss> = [
+    Loss { cause: :cap, amount: due - ask },
+    Loss { cause: :protected_earnings, amount: ask - unprotected },
+    Loss { cause: :net_pay, amount: unprotected - in_reach },
+    Loss { cause: :served_earlier, amount: in_reach - left },
+    Loss { cause: :shared, amount: left - share.amount },
+  ]
+
+  Shortfall {
+    part,
+    due,
+    paid: share.amount,
+    losses: losses.filter(loss => loss.amount > 0),
+    pool: share.pool,
+  }
+}
