@@ -1,0 +1,156 @@
+// Writes a statement for a clerk to read: the paycheck, the remittances and the worksheet.
+import printf
+import unicode { Align }
+import ./demand { Demand }
+import ./formula { Formula }
+import ./money { Money, Percent, left_of }
+import ./pay { Pay }
+import ./split { Sharing }
+import ./statement { Statement }
+import ./tables { Cap }
+import ./worksheet { Cause, Entry, Shortfall, worksheet_of }
+
+type Row = List<Text>
+
+pub fn report(statement: Statement) -> Text {
+  var sections: List<Text> = [paycheck_section(statement), remittance_section(statement)]
+  entries = worksheet_of(statement)
+  if entries.is_empty() { sections.push("No order went short.\n") }
+  for entry in entries { sections.push(entry_section(entry, statement)) }
+  sections.join("\n")
+}
+
+fn paycheck_section(statement: Statement) -> Text {
+  rows = [
+    row("Gross pay", statement.pay.gross),
+    row("Deductions", statement.net_pay - statement.pay.gross),
+    row("Net pay", statement.net_pay),
+    row("Withheld", -statement.withheld()),
+    row("Fees", -statement.fees()),
+    row("Take-home pay", statement.take_home),
+  ]
+
+  "Paycheck, {statement.pay.period.name}\n" + indented(rows, [:left, :right])
+}
+
+fn remittance_section(statement: Statement) -> Text {
+  if statement.remittances.is_empty() { return "There's nothing to remit.\n" }
+
+  var rows: List<Row> = [["Order", "Payee", "Send", "Current", "Overdue", "Balance left", "Fee"]]
+  for each in statement.remittances {
+    amounts = [each.amount, each.current, each.overdue, each.balance_left, each.fee]
+    names: Row = [each.order_id, each.payee]
+    rows.push(names + amounts.map(amount => shown(amount)))
+  }
+
+  "Remittances\n" + indented(rows, [:left, :left, :right, :right, :right, :right, :right])
+}
+
+fn entry_section(entry: Entry, statement: Statement) -> Text {
+  order = entry.demand.order
+  title =
+    "Worksheet for {order.id} ({entry.demand.rule.kind.name}, rank {order.rank}), to {order.payee}"
+  var text = printf.replace_control_chars(title) + "\n"
+  text += indented(reach_rows(entry.demand, statement), [:left, :right])
+  for shortfall in entry.shortfalls {
+    part = match shortfall.part {
+      :current => "Current support"
+      :overdue => "Overdue"
+    }
+
+    short = shortfall.due - shortfall.paid
+    text += "  {part}: {shown(shortfall.due)} due, {shown(shortfall.paid)} paid, {shown(short)} short\n"
+    text += indented(loss_rows(shortfall, statement.sharing), [:right, :left], margin: "    ")
+  }
+
+  text
+}
+
+fn reach_rows(demand: Demand, statement: Statement) -> List<Row> {
+  var rows: List<Row> = [row("Gross pay", statement.pay.gross)]
+  for deduction in statement.pay.deductions {
+    if demand.rule.subtract.has(deduction.kind) {
+      rows.push(row("Deduction: {deduction.kind.name.replace("_", " ")}", -deduction.amount))
+    }
+  }
+
+  basis = demand.formula.map(formula => formula_text(formula, demand)) else "nothing"
+  rows.push(row("Disposable earnings", demand.disposable))
+  rows.push(row("Protected: {basis}", -demand.protected))
+  if demand.reach < left_of(demand.disposable, demand.protected) {
+    rows.push(row("Not protected", demand.disposable - demand.protected))
+    rows.push(row("Within reach: all of net pay", demand.reach))
+  } else {
+    rows.push(row("Within reach", demand.reach))
+  }
+
+  if demand.rule.cap is some(cap) and demand.cap is some(amount) {
+    rows.push(row("Cap: {cap_text(cap)}", amount))
+  }
+
+  rows
+}
+
+fn formula_text(formula: Formula, demand: Demand) -> Text {
+  match formula {
+    :percent(percent) => "{percent_text(percent)} of disposable earnings"
+    :minimum_wage(wage) => {
+      floor = "{wage.hours_per_week.with_noun("hour")} a week at {shown(wage.hourly)}"
+      if wage.percent_of_rest == 0 { return floor }
+      "{floor}, and {percent_text(wage.percent_of_rest)} of the rest"
+    }
+    :exemption(_) => "the exemption with {demand.order.dependents.with_noun("dependent")}"
+    :brackets(_) => "by the table of brackets"
+  }
+}
+
+fn cap_text(cap: Cap) -> Text {
+  match cap {
+    :percent_of_disposable(percent) => "{percent_text(percent)} of disposable earnings"
+    :percent_of_gross(percent) => "{percent_text(percent)} of gross pay"
+  }
+}
+
+fn loss_rows(shortfall: Shortfall, sharing: Sharing) -> List<Row> {
+  var rows = List<Row>()
+  for loss in shortfall.losses {
+    rows.push([shown(loss.amount), reason(loss.cause, shortfall, sharing)])
+  }
+
+  if shortfall.has(:shared) {
+    pool = shortfall.pool
+    rows.push([
+      "",
+      "(their widest reach of {shown(pool.reach)}, less {shown(pool.taken)} withheld earlier)",
+    ])
+  }
+
+  rows
+}
+
+fn reason(cause: Cause, shortfall: Shortfall, sharing: Sharing) -> Text {
+  pool = shortfall.pool
+  match cause {
+    :cap => "is over the order's cap"
+    :protected_earnings => "would cut into the protected earnings"
+    :net_pay => "isn't in the paycheck, after the other deductions"
+    :served_earlier => "didn't fit, since {shown(pool.taken)} was withheld before its turn"
+    :shared => {
+      how = match sharing {
+        :pro_rata => "pro rata"
+        :equal => "equally"
+      }
+
+      asked = "{pool.orders.with_noun("order")} asked for {shown(pool.asked)}"
+      "was lost in sharing: {asked}, and split {shown(pool.available())} {how}"
+    }
+  }
+}
+
+fn row(label: Str, amount: Money) -> Row { [label, shown(amount)] }
+fn shown(amount: Money) -> Text { amount.text().with_commas() }
+fn percent_text(percent: Percent) -> Text { "{percent.text().without_trailing_zeros()}%" }
+
+fn indented(rows: [Row], alignments: [Align], margin: Str = "  ") -> Text {
+  unicode.format_table(rows, alignments).lines().map(line => "{margin}{line}\n").join("")
+}

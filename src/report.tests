@@ -1,0 +1,99 @@
+import ./formula { Bracket, ByPeriod, MinimumWage }
+import ./order { Order }
+import ./samples { an_order, sample_tables, weekly }
+import ./statement { decide }
+
+fn report_of(
+  orders: [Order],
+  pay: Pay = weekly(1000, tax: 200),
+  sharing: Sharing = :pro_rata,
+) -> Text {
+  report(decide(pay, orders, sample_tables(sharing)))
+}
+
+test "a paycheck with no orders" {
+  expect report_of([]) == """
+    Paycheck, weekly
+      Gross pay      1,000.00
+      Deductions      -200.00
+      Net pay          800.00
+      Withheld           0.00
+      Fees               0.00
+      Take-home pay    800.00
+
+    There's nothing to remit.
+
+    No order went short.
+
+    """
+}
+
+test "a shared shortage shows the figures that the share comes from" {
+  orders = [
+    an_order("A", 2, "support", 300, 40),
+    an_order("B", 2, "support_60", 200),
+    an_order("L", 1, "levy", 0, 80),
+  ]
+  expect report_of(orders).contains("""
+    Remittances
+      Order  Payee      Send  Current  Overdue  Balance left   Fee
+      L      Payee L   80.00     0.00    80.00          0.00  0.00
+      A      Payee A  240.00   240.00     0.00         40.00  0.00
+      B      Payee B  160.00   160.00     0.00          0.00  0.00
+
+    Worksheet for A (support, rank 2), to Payee A
+      Gross pay                              1,000.00
+      Deduction: tax                          -200.00
+      Disposable earnings                      800.00
+      Protected: 50% of disposable earnings   -400.00
+      Within reach                             400.00
+      Current support: 300.00 due, 240.00 paid, 60.00 short
+        60.00  was lost in sharing: 2 orders asked for 500.00, and split 400.00 pro rata
+               (their widest reach of 480.00, less 80.00 withheld earlier)
+      Overdue: 40.00 due, 0.00 paid, 40.00 short
+        40.00  didn't fit, since 480.00 was withheld before its turn
+
+    """)
+  expect report_of(orders, sharing: :equal).contains("and split 400.00 equally")
+}
+
+test "a cap, and net pay that runs out, have their own lines" {
+  expect report_of([an_order("L", 1, "loan", 0, 500)], weekly(1000, tax: 200, health: 700))
+    .ends_with("""
+        Protected: 75% of disposable earnings   -600.00
+        Not protected                            200.00
+        Within reach: all of net pay             100.00
+        Cap: 15% of disposable earnings          120.00
+        Overdue: 500.00 due, 100.00 paid, 400.00 short
+          380.00  is over the order's cap
+           20.00  isn't in the paycheck, after the other deductions
+
+      """)
+}
+
+test "each formula is named" {
+  order = Order { ..an_order("L", 1, "levy"), dependents: 1 }
+  demand = decide(weekly(1000), [order], sample_tables()).awards[0].demand
+  wage = MinimumWage { hourly: 16.50, hours_per_week: 48 }
+  formulas: List<Formula> = [
+    :percent(66.67),
+    :minimum_wage(wage),
+    :minimum_wage(MinimumWage { ..wage, percent_of_rest: 60 }),
+    :exemption(ByPeriod {}),
+    :brackets(ByPeriod {}),
+  ]
+
+  expect formulas.map(formula => formula_text(formula, demand)) == [
+    "66.67% of disposable earnings",
+    "48 hours a week at 16.50",
+    "48 hours a week at 16.50, and 60% of the rest",
+    "the exemption with 1 dependent",
+    "by the table of brackets",
+  ]
+  expect cap_text(:percent_of_gross(10)) == "10% of gross pay"
+}
+
+test "a payee's name can't forge a line" {
+  order = Order { ..an_order("C", 1, "creditor", 0, 900), payee: "X\nNo order went short." }
+  expect not report_of([order]).lines().has("No order went short.")
+}
