@@ -1,11 +1,12 @@
 // An order to withhold wages, as it stands before this paycheck.
 import ./money { Amount }
 
+pub type Name = Text where not it.is_blank(), "can't be blank"
 pub type Rank = Int where it >= 1
 
 pub data Order {
-  id: Text,
-  payee: Text,
+  id: Name,
+  payee: Name,
   rank: Rank,                   // Rank 1 is served first.
   rule: Text,                   // The name of a rule in the tables.
   current: Amount = 0,          // Current support for this pay period.

@@ -1,10 +1,13 @@
 // A jurisdiction's tables, which hold a rule for each kind of order that it knows.
+import json { Json }
 import ./formula { Formula }
 import ./money { Amount, Percent }
 import ./pay { DeductionKind }
 import ./split { Sharing }
 
 pub data Tables { sharing: Sharing, rules: Map<Text, Rule> }
+
+Tables is Json
 
 pub type OrderKind = support | levy | creditor
 
