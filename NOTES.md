@@ -3,7 +3,7 @@
 ## Open questions
 - **Does current support come before overdue amounts across ranks?** SPEC.md asks for current support first, and also that a lower rank never reduces a higher one. Both can't hold if a rank 1 order is overdue and a rank 2 order has current support. Here rank wins, and current support comes first within each rank. Where the law puts all current support ahead of all arrears, give the support orders one rank.
 - **What if orders of one rank have different protected earnings?** Each keeps its own formula. One that protects more takes only from the part of the pay that it may reach, and one that protects less may go on into the rest. So the rank's total can exceed the narrower reach, but never the wider.
-- **Where do fees come?** SPEC.md doesn't rank them. Here they come after every order, so a fee never costs a payee or a child a cent, and the employer goes without when there's no room.
+- **Where do fees come?** SPEC.md doesn't rank them. Here a rank's fees come after all of its orders, and before the next rank. So a fee never costs its own or a higher rank a cent, and it counts against the reach of each lower one. A fee that doesn't fit in its order's reach and cap is cut or waived.
 
 ## Rules that must always hold
 1. Withholdings, fees and take-home pay add up to net pay, to the cent, and take-home pay is never negative.

@@ -3,11 +3,10 @@ import ./demand { Demand }
 import ./money { Money }
 import ./order { Order }
 import ./pay { Pay }
-import ./rank { Award, paid }
-import ./remittance { Remittance, are_for }
+import ./rank { paid }
 import ./statement { decide, demands_of }
 import ./tables { Tables }
-import ./waterfall { awards_in, demands_in, lower_ranks_change_nothing, respects_every_reach }
+import ./waterfall { awards_in, demands_in, lower_ranks_change_nothing }
 
 // Wherever a new order is put in the list, each higher rank gets exactly what it got before.
 pub proof fn adding_a_lower_order_changes_nothing(
@@ -51,16 +50,8 @@ pub proof fn limits_never_stack(pay: Pay, orders: [Order], tables: Tables, floor
   }
 
   if decide(pay, orders, tables) returns statement {
-    spec most = statement.net_pay - floor
     prove every award in statement.awards {
       award.demand.reach <= max(0, award.demand.disposable - award.demand.protected)
-    }
-
-    if most >= 0 and every award in statement.awards {
-      paid(award) == 0 or leaves(award.demand, statement.net_pay) >= floor
-    } {
-      orders_stay_within(statement.awards, most)
-      fees_stay_within(statement.remittances, statement.awards, most)
     }
   }
 }
@@ -68,25 +59,4 @@ pub proof fn limits_never_stack(pay: Pay, orders: [Order], tables: Tables, floor
 // Returns the protected earnings, less the deductions that come out of them.
 pub spec fn leaves(demand: Demand, net_pay: Money) -> Money {
   demand.protected - (demand.disposable - net_pay)
-}
-
-proof fn orders_stay_within(awards: [Award], most: Money) {
-  require most >= 0, respects_every_reach(awards)
-  require every award in awards { paid(award) == 0 or award.demand.reach <= most }
-  claim awards.sum(award => paid(award)) <= most
-
-  prove every n in 0..=awards.size { awards[..n].sum(award => paid(award)) <= most }
-}
-
-proof fn fees_stay_within(remittances: [Remittance], awards: [Award], most: Money) {
-  spec withheld = awards.sum(award => paid(award))
-
-  require withheld <= most, are_for(remittances, awards)
-  require every award in awards { paid(award) == 0 or award.demand.reach <= most }
-
-  claim withheld + remittances.sum(each => each.fee) <= most
-
-  prove every n in 0..=remittances.size {
-    withheld + remittances[..n].sum(each => each.fee) <= most
-  }
 }

@@ -68,21 +68,16 @@ test "orders of different ranks get what a clerk would work out by hand" (
   wages: Wages,
   drawn: List<Drawn>,
 ) {
-  var taken = 0, sent = List<(Int, Int, Int)>()
+  var taken = 0, expected = List<(Text, Int, Int, Int)>()
   for id, order in drawn {
     (together, alone) = order.limits(wages)
     room = max(0, min(together - taken, alone))
     current = min(order.support(), room)
     overdue = min(min(order.balance, order.installment else order.balance), room - current)
-    taken += current + overdue
-    if current + overdue > 0 { sent.push((id, current, overdue)) }
-  }
+    if current + overdue == 0 { continue }
 
-  var expected = List<(Text, Int, Int, Int)>()
-  for (id, current, overdue) in sent {
-    (together, alone) = drawn[id].limits(wages)
-    fee = max(0, min(usual_fee(drawn[id].rule), min(together - taken, alone - current - overdue)))
-    taken += fee
+    fee = min(usual_fee(order.rule), room - current - overdue)
+    taken += current + overdue + fee
     expected.push(("{id}", current, overdue, fee))
   }
 
@@ -134,7 +129,7 @@ test "the worksheet blames other orders only for money that they really received
     rank = entry.demand.order.rank
     ahead = statement.awards
       .filter(award => award.demand.order.rank < rank)
-      .sum(award => award.withheld())
+      .sum(award => award.withheld() + award.fee)
     peers = statement.awards.filter(award => award.demand.order.rank == rank)
     for shortfall in entry.shortfalls {
       pool = shortfall.pool

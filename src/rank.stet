@@ -1,45 +1,70 @@
-// Serves the orders of one rank: all of their current support, and then what's overdue.
+// Serves the orders of one rank: all of their current support, then what's overdue, and then the
+// employer's fees.
+part proofs/rank
+
 import ./demand { Demand }
 import ./money { Amount, Money, left_of }
 import ./split { Sharing }
 import ./turn { Request, Share, serve_turn }
 
-// What one order receives.
-pub data Award { demand: Demand, current: Share, overdue: Share }
+// What one order receives, and what the employer keeps for sending it.
+pub data Award { demand: Demand, current: Share, overdue: Share, fee: Amount }
 
 pub fn Award.withheld(self) -> Amount { @current.amount + @overdue.amount }
 
 // This is `withheld` for claims, where a sum can't overflow.
 pub spec fn paid(award: Award) -> Money { award.current.amount + award.overdue.amount }
 
-pub spec fn is_within_asks(award: Award) -> Bool {
-  award.current.amount <= award.demand.current_ask()
-    and award.overdue.amount <= award.demand.overdue_ask()
+pub spec fn cost(award: Award) -> Money { paid(award) + award.fee }
+
+// This reads the order's own figures, and not the asks that the code derives from them.
+pub spec fn is_owed(award: Award) -> Bool {
+  order = award.demand.order
+  if order.installment is some(installment) and award.overdue.amount > installment { return false }
+  if award.demand.cap is some(cap) and cost(award) > cap { return false }
+  award.current.amount <= order.current
+    and award.overdue.amount <= order.balance
+    and award.fee <= if paid(award) > 0 { award.demand.rule.fee } else { 0 }
+}
+
+// The awards are listed from the narrowest reach. Each payment stays within its order's reach,
+// together with what higher ranks took and the payments before it. The fees follow the payments.
+pub spec fn respects_every_reach(awards: [Award], taken: Money) -> Bool {
+  withheld = awards.sum(award => paid(award))
+  every i in 0..awards.size {
+    (every k in 0..i { awards[k].demand.reach <= awards[i].demand.reach })
+      and (paid(awards[i]) == 0
+        or taken + awards[..i + 1].sum(award => paid(award)) <= awards[i].demand.reach)
+      and (awards[i].fee == 0
+        or taken + withheld + awards[..i + 1].sum(award => award.fee) <= awards[i].demand.reach)
+  }
+}
+
+// An order gets less than it asks only if its whole reach went to those with as good a right. That
+// leaves out the fees of its own rank, and for current support, the overdue amounts too.
+pub spec fn is_short_only_by_need(awards: [Award], taken: Money) -> Bool {
+  every award in awards {
+    (award.current.amount == award.demand.current_ask()
+        or taken + awards.sum(each => each.current.amount) >= award.demand.reach)
+      and (award.overdue.amount == award.demand.overdue_ask()
+        or taken + awards.sum(each => paid(each)) >= award.demand.reach)
+  }
+}
+
+// All of the payments and fees together fit within the reach of one order that was paid.
+pub spec fn fits_one_reach(awards: [Award], taken: Money) -> Bool {
+  total = awards.sum(award => cost(award))
+  total == 0 or any award in awards { paid(award) > 0 and taken + total <= award.demand.reach }
 }
 
 // Returns an award for each demand, when `taken` has gone to higher ranks. They're sorted by reach
 // and then by id, so that the odd cents don't depend on how the orders were listed.
 pub fn serve_rank(demands: [Demand], taken: Amount, sharing: Sharing) -> List<Award> {
   claim is_permutation(result.map(award => award.demand), demands)
-  claim every j in 0..result.size {
-    every i in 0..j { result[i].demand.reach <= result[j].demand.reach }
-  }
-
-  claim every award in result { is_within_asks(award) }
-  claim every i in 0..result.size {
-    result[..i + 1].sum(award => paid(award)) <= left_of(result[i].demand.reach, taken)
-  }
-
-  // Current support goes short only if higher ranks and other current support took all its reach.
-  claim every award in result {
-    award.current.amount == award.demand.current_ask()
-      or taken + result.sum(each => each.current.amount) >= award.demand.reach
-  }
-
-  claim every award in result {
-    award.overdue.amount == award.demand.overdue_ask()
-      or taken + result.sum(each => paid(each)) >= award.demand.reach
-  }
+  claim every award in result { is_owed(award) }
+  claim respects_every_reach(result, taken)
+  claim is_short_only_by_need(result, taken)
+  claim fits_one_reach(result, taken)
 
   queue = demands.sorted_by(demand => (demand.reach, demand.order.id[..]))
   current = serve_turn(
@@ -54,8 +79,10 @@ pub fn serve_rank(demands: [Demand], taken: Amount, sharing: Sharing) -> List<Aw
     sharing,
   )
 
+  withheld: List<Amount> = List.filled_by(queue.size, i => current[i].amount + overdue[i].amount)
+  fees = fees_for(queue, withheld, taken + withheld.sum())
   awards = List.filled_by(queue.size, i => {
-    Award { demand: queue[i], current: current[i], overdue: overdue[i] }
+    Award { demand: queue[i], current: current[i], overdue: overdue[i], fee: fees[i] }
   })
 
   prove every n in 0..=awards.size {
@@ -67,5 +94,42 @@ pub fn serve_rank(demands: [Demand], taken: Amount, sharing: Sharing) -> List<Aw
     current[..n].sum(share => share.amount) <= current.sum(share => share.amount)
   }
 
+  prove awards.sum(award => paid(award)) == withheld.sum()
+  prove every n in 0..=awards.size { awards[..n].sum(award => award.fee) == fees[..n].sum() }
+  prove every award in awards { is_owed(award) }
+  prove respects_every_reach(awards, taken)
+  proof widest_reach_holds_all(awards, taken)
+
   awards
+}
+
+spec fn fee_fits(fee: Money, demand: Demand, withheld: Amount, total: Money) -> Bool {
+  fee == 0
+    or (withheld > 0
+      and fee <= demand.within_cap(demand.rule.fee, withheld)
+      and total <= demand.reach)
+}
+
+// Returns the fee for each demand. What doesn't fit in the order's reach and cap is waived.
+fn fees_for(demands: [Demand], withheld: [Amount], taken: Amount) -> List<Amount> {
+  require withheld.size == demands.size
+  claim result.size == demands.size
+  claim every i in 0..demands.size {
+    fee_fits(result[i], demands[i], withheld[i], taken + result[..i + 1].sum())
+  }
+
+  var fees = List<Amount>(), gone = taken
+  for at, demand in demands {
+    invariant fees.size == at and gone == taken + fees.sum()
+    invariant every i in 0..at {
+      fee_fits(fees[i], demands[i], withheld[i], taken + fees[..i + 1].sum())
+    }
+
+    usual = if withheld[at] > 0 { demand.rule.fee } else { 0 }
+    fee = min(demand.within_cap(usual, withheld[at]), left_of(demand.reach, gone))
+    fees.push(fee)
+    gone += fee
+  }
+
+  fees
 }

@@ -121,7 +121,7 @@ fn loss_rows(shortfall: Shortfall, sharing: Sharing) -> List<Row> {
     pool = shortfall.pool
     rows.push([
       "",
-      "(their widest reach of {shown(pool.reach)}, less {shown(pool.taken)} withheld earlier)",
+      "(their widest reach of {shown(pool.reach)}, less {shown(pool.taken)} taken earlier)",
     ])
   }
 
@@ -134,7 +134,7 @@ fn reason(cause: Cause, shortfall: Shortfall, sharing: Sharing) -> Text {
     :cap => "is over the order's cap"
     :protected_earnings => "would cut into the protected earnings"
     :net_pay => "isn't in the paycheck, after the other deductions"
-    :served_earlier => "didn't fit, since {shown(pool.taken)} was withheld before its turn"
+    :served_earlier => "didn't fit, since {shown(pool.taken)} was taken before its turn"
     :shared => {
       how = match sharing {
         :pro_rata => "pro rata"

@@ -49,9 +49,9 @@ test "a shared shortage shows the figures that the share comes from" {
       Within reach                             400.00
       Current support: 300.00 due, 240.00 paid, 60.00 short
         60.00  was lost in sharing: 2 orders asked for 500.00, and split 400.00 pro rata
-               (their widest reach of 480.00, less 80.00 withheld earlier)
+               (their widest reach of 480.00, less 80.00 taken earlier)
       Overdue: 40.00 due, 0.00 paid, 40.00 short
-        40.00  didn't fit, since 480.00 was withheld before its turn
+        40.00  didn't fit, since 480.00 was taken before its turn
 
     """)
   expect report_of(orders, sharing: :equal).contains("and split 400.00 equally")

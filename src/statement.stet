@@ -3,14 +3,12 @@ import ./demand { Demand, demand_of }
 import ./money { Amount, Money }
 import ./order { Order }
 import ./pay { Pay }
-import ./rank { Award, paid }
+import ./rank { Award, cost, fits_one_reach, is_owed, paid }
 import ./refusal { Refusal }
 import ./remittance { Remittance, are_for, remit }
 import ./split { Sharing }
 import ./tables { Tables }
-import ./waterfall {
-  awards_in, demands_in, is_in_serving_order, is_short_only_by_need, respects_every_reach, serve,
-}
+import ./waterfall { keeps_the_rules, serve }
 
 pub data Statement {
   pay: Pay,
@@ -42,13 +40,16 @@ pub fn decide(pay: Pay, orders: [Order], tables: Tables) -> Statement {
   }
 
   claim if succeeds {
-    is_in_serving_order(result.awards) and respects_every_reach(result.awards)
+    every award in result.awards { is_owed(award) }
   }
 
   claim if succeeds {
-    every award in result.awards {
-      is_owed(award) and is_short_only_by_need(award, result.awards)
-    }
+    every rank: Int { keeps_the_rules(result.awards, rank) }
+  }
+
+  claim if succeeds {
+    fits_one_reach(result.awards, 0)
+      and result.net_pay - result.take_home <= result.awards.sum(award => cost(award))
   }
 
   net_pay = pay.net() else fail Refusal.deductions_exceed_pay
@@ -57,17 +58,18 @@ pub fn decide(pay: Pay, orders: [Order], tables: Tables) -> Statement {
 
   awards = serve(demands_of(orders, pay, tables), tables.sharing)
   remittances = remit(awards)
+
+  // The orders and fees never come to more than there is.
+  prove remittances.sum(each => each.amount) + remittances.sum(each => each.fee) <= net_pay by {
+    prove every award in awards { award.demand.reach <= net_pay }
+    prove awards.sum(award => cost(award)) <= net_pay
+    prove awards.sum(award => cost(award))
+      == awards.sum(award => paid(award)) + awards.sum(award => award.fee)
+  }
+
   take_home: Amount =
     net_pay - remittances.sum(each => each.amount) - remittances.sum(each => each.fee)
   Statement { pay, sharing: tables.sharing, net_pay, awards, remittances, take_home }
-}
-
-// This reads the order's own figures, and not the asks that the code derives from them.
-pub spec fn is_owed(award: Award) -> Bool {
-  order = award.demand.order
-  if order.installment is some(installment) and award.overdue.amount > installment { return false }
-  if award.demand.cap is some(cap) and paid(award) > cap { return false }
-  award.current.amount <= order.current and award.overdue.amount <= order.balance
 }
 
 pub fn demands_of(orders: [Order], pay: Pay, tables: Tables) -> List<Demand> {

@@ -36,14 +36,20 @@ test "a fee is cut to what fits in its order's reach and cap" {
   expect fees([an_order("C", 1, "loan", balance: 119)]) == [1]
 }
 
-test "fees count against each other" {
-  orders = [an_order("A", 1, "creditor", balance: 96), an_order("B", 2, "creditor", balance: 96)]
+test "the fees of one rank count against each other" {
+  orders = [an_order("A", 1, "creditor", balance: 96), an_order("B", 1, "creditor", balance: 96)]
   expect fees(orders) == [5, 3]
 }
 
-test "a higher order's fee takes nothing from a lower order" {
-  statement = decided([an_order("A", 1, "support", 200), an_order("B", 2, "support", 200)])
+test "a fee takes nothing from an order of its own rank" {
+  statement = decided([an_order("A", 1, "support", 200), an_order("B", 1, "support", 100, 100)])
   expect statement.remittances.map(each => (each.amount, each.fee)) == [(200, 0), (200, 0)]
+}
+
+test "a higher order's fee doesn't push a lower order into its protected earnings" {
+  statement = decided([an_order("S", 1, "support", 135), an_order("C", 2, "creditor", 0, 500)])
+  expect statement.remittances.map(each => (each.amount, each.fee)) == [(135, 2), (63, 0)]
+  expect statement.take_home == 600
 }
 
 test "take-home pay stops at nothing when other deductions have used the protected earnings" {

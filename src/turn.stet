@@ -9,7 +9,7 @@ pub data Request { ask: Amount, reach: Amount }
 // The money that some of a turn's requests divided among themselves.
 pub data Pool {
   reach: Amount,  // The widest reach among them.
-  taken: Amount,  // What had been withheld already.
+  taken: Amount,  // What earlier turns had taken, with their fees.
   asked: Amount,  // What they asked for together.
   orders: Size,   // How many of them asked for anything.
 }

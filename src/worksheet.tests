@@ -22,7 +22,7 @@ test "an order that gets all that's due has no entry, whatever its balance" {
 
 test "one order can go short for several reasons" {
   orders = [an_order("S", 1, "support", 150), an_order("C", 2, "creditor", balance: 1000)]
-  expect reasons(orders) == ["C overdue: protected_earnings 800.00, served_earlier 150.00"]
+  expect reasons(orders) == ["C overdue: protected_earnings 800.00, served_earlier 152.00"]
 }
 
 test "a cap is told apart from protected earnings" {

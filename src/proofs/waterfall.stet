@@ -1,39 +1,14 @@
 // The lemmas behind the waterfall's claims.
 part of waterfall
 
-// Appending a lower rank changes no total for the ranks above it.
-proof fn totals_after_append(awards: [Award], served: [Award], rank: Int) {
-  require every award in awards { rank_of(award) < rank }
-  require every award in served { rank_of(award) == rank }
-
-  spec all = awards + served
-  claim every r: Int {
-    if r <= rank { paid_ahead(all, r) == paid_ahead(awards, r) }
-  }
-
-  claim every r: Int {
-    if r < rank { current_paid_in(all, r) == current_paid_in(awards, r) }
-  }
-
-  claim paid_ahead(all, rank) == awards.sum(award => paid(award))
-  claim paid_ahead(all, rank + 1) == all.sum(award => paid(award))
-  claim current_paid_in(all, rank) == served.sum(award => award.current.amount)
+proof fn fits_after_append(awards: [Award], served: [Award]) {
+  require fits_one_reach(awards, 0), fits_one_reach(served, awards.sum(award => cost(award)))
+  claim fits_one_reach(awards + served, 0)
 }
 
-proof fn reaches_after_append(awards: [Award], served: [Award], taken: Amount) {
-  require respects_every_reach(awards), taken == awards.sum(award => paid(award))
-  require every i in 0..served.size {
-    served[..i + 1].sum(award => paid(award)) <= left_of(served[i].demand.reach, taken)
-  }
-
-  claim respects_every_reach(awards + served)
-
-  spec all = awards + served
-  prove every i in 0..served.size { paid(served[i]) <= served[..i + 1].sum(award => paid(award)) }
-  prove every i in awards.size..all.size {
-    all[..i + 1].sum(award => paid(award))
-      == taken + served[..i - awards.size + 1].sum(award => paid(award))
-  }
+proof fn served_by_the_rules(rank: Int, demands: [Demand], sharing: Sharing, awards: [Award]) {
+  require is_served(rank, demands, sharing, awards)
+  claim keeps_the_rules(awards, rank)
 }
 
 // No demand ranks from `next` up to `rank`, so serving `rank` leaves out none at or above it.
@@ -76,12 +51,18 @@ proof fn served_after_append(
     if done < next { is_served(done, demands, sharing, awards) }
   }
 
-  require is_outcome(demands_in(demands, rank), awards.sum(award => paid(award)), sharing, served)
+  require is_outcome(demands_in(demands, rank), awards.sum(award => cost(award)), sharing, served)
   claim every done: Int {
     if done <= rank { is_served(done, demands, sharing, awards + served) }
   }
 
-  totals_after_append(awards, served, rank)
+  prove taken_ahead(awards, rank) == awards.sum(award => cost(award))
+  prove every done: Int {
+    if done <= rank {
+      taken_ahead(awards + served, done) == taken_ahead(awards, done)
+    }
+  }
+
   prove every done: Int {
     if done < rank { awards_in(awards + served, done) == awards_in(awards, done) }
   }
@@ -103,8 +84,8 @@ proof fn served_past_last(demands: [Demand], sharing: Sharing, awards: [Award], 
 }
 
 proof fn one_more_rank(awards: [Award], rank: Int) {
-  claim paid_ahead(awards, rank + 1)
-    == paid_ahead(awards, rank) + awards_in(awards, rank).sum(award => paid(award))
+  claim taken_ahead(awards, rank + 1)
+    == taken_ahead(awards, rank) + awards_in(awards, rank).sum(award => cost(award))
 }
 
 // This goes down the ranks by induction: equal totals above a rank give it equal awards.
@@ -124,7 +105,7 @@ proof fn same_down_to(
     is_served(rank, a, sharing, of_a) and is_served(rank, b, sharing, of_b)
   }
 
-  claim paid_ahead(of_a, lowest) == paid_ahead(of_b, lowest)
+  claim taken_ahead(of_a, lowest) == taken_ahead(of_b, lowest)
   claim awards_in(of_a, lowest) == awards_in(of_b, lowest)
   decreases max(lowest, 0)
 
@@ -134,6 +115,6 @@ proof fn same_down_to(
     one_more_rank(of_b, lowest - 1)
   }
 
-  prove paid_ahead(of_a, lowest) == paid_ahead(of_b, lowest)
+  prove taken_ahead(of_a, lowest) == taken_ahead(of_b, lowest)
   prove is_served(lowest, a, sharing, of_a) and is_served(lowest, b, sharing, of_b)
 }

@@ -1,0 +1,25 @@
+// The lemma behind a rank's claims.
+part of rank
+
+// The last payment or fee that isn't empty has the whole total within its order's reach.
+proof fn widest_reach_holds_all(awards: [Award], taken: Money) {
+  require respects_every_reach(awards, taken), every award in awards { is_owed(award) }
+  claim fits_one_reach(awards, taken)
+
+  spec withheld = awards.sum(award => paid(award))
+  prove every n in 0..=awards.size {
+    awards[..n].sum(award => paid(award)) == 0 or any i in 0..n {
+      paid(awards[i]) > 0
+        and taken + awards[..n].sum(award => paid(award)) <= awards[i].demand.reach
+    }
+  }
+
+  prove every n in 0..=awards.size {
+    awards[..n].sum(award => award.fee) == 0 or any i in 0..n {
+      paid(awards[i]) > 0
+        and taken + withheld + awards[..n].sum(award => award.fee) <= awards[i].demand.reach
+    }
+  }
+
+  prove awards.sum(award => cost(award)) == withheld + awards.sum(award => award.fee)
+}
