@@ -1,11 +1,11 @@
-// garnish TABLES PAYCHECK
+// garnish [--json] TABLES PAYCHECK
 //
 // A small driver for the library, whose entry is `decide` in statement.stet.
 import cli
 import io
 import json
 import system
-import ./formats { read_paycheck, read_tables }
+import ./formats { read_paycheck, read_tables, statement_json }
 import ./report { report }
 import ./statement { decide }
 
@@ -13,9 +13,12 @@ import ./statement { decide }
 data Options {
   tables: cli.File,          // the jurisdiction's tables, in JSON
   paycheck: cli.FileOrDash,  // the pay, deductions and orders, in JSON, or - for standard input
+  as_json: Bool,             // print JSON in place of the report
 }
 
-Options is cli.Cli { tables as "TABLES", paycheck as "PAYCHECK" }
+Options is cli.Cli {
+  tables as "TABLES", paycheck as "PAYCHECK", as_json as "--json"
+}
 
 type Failure { exit_code: u8, message: Text }
 
@@ -42,7 +45,8 @@ fn run(options: Options) {
     fail refused(options.paycheck.text(), "{e}")
   }
 
-  io.with_stdout(add => add(report(statement))) catch e {
+  output = if options.as_json { statement_json(statement) } else { report(statement) }
+  io.with_stdout(add => add(output)) catch e {
     fail Failure { exit_code: 3, message: "the output is incomplete: {e}" }
   }
 }

@@ -4,6 +4,7 @@ import server/scenarios { CommandResult, run_command, write_file }
 const tables_file: Str = embed "../examples/tables.json"
 const paycheck_file: Str = embed "../examples/paycheck.json"
 const statement_file: Str = embed "../examples/statement.txt"
+const json_file: Str = embed "../examples/statement.json"
 
 fn with_tool(scene: fn()) {
   files = [("tables", tables_file.bytes), ("paycheck", paycheck_file.bytes)]
@@ -21,6 +22,12 @@ test "the example, from a file or from standard input" with scenarios {
   with_tool(() => {
     expect run_command("tables paycheck") == CommandResult { stdout: statement_file }
     expect run_command("tables -", input: paycheck_file) == CommandResult { stdout: statement_file }
+  })
+}
+
+test "the example as JSON" with scenarios {
+  with_tool(() => {
+    expect run_command("--json tables paycheck") == CommandResult { stdout: json_file }
   })
 }
 
