@@ -1,0 +1,59 @@
+#!/usr/bin/env python3
+"""Runs the built program on far more orders than a paycheck has, and audits what it prints.
+
+The number of orders is the first argument, if there is one.
+"""
+import json
+import os
+import subprocess
+import sys
+import time
+from decimal import Decimal
+
+COUNT = int(sys.argv[1]) if len(sys.argv) > 1 else 2000
+GROSS = 10 * COUNT + 1000
+
+
+def run(tables, paycheck, *options):
+    for name, value in [("tables.json", tables), ("paycheck.json", paycheck)]:
+        with open(name, "w") as file:
+            json.dump(value, file)
+    command = [os.environ["PROGRAM"], *options, "tables.json", "paycheck.json"]
+    return subprocess.run(command, check=True, stdout=subprocess.PIPE, text=True).stdout
+
+
+def check(title, sharing, rank_of, dependents_of, balance_of):
+    exemption = {"weekly": {"base": 1000, "per_dependent": 10}}
+    rule = {"kind": "levy", "subtract": [], "protect": [{"exemption": exemption}], "fee": 1}
+    tables = {"sharing": sharing, "rules": {"levy": rule}}
+    orders = [
+        {"id": str(i), "payee": "P", "rule": "levy", "rank": rank_of(i),
+         "dependents": dependents_of(i), "balance": balance_of(i)}
+        for i in range(COUNT)
+    ]
+    paycheck = {"pay": {"period": "weekly", "gross": GROSS, "deductions": []}, "orders": orders}
+
+    start = time.monotonic()
+    statement = json.loads(run(tables, paycheck, "--json"), parse_float=Decimal)
+    print(f"{title}, {sharing}: {time.monotonic() - start:.2f} s")
+
+    # The orders ask for more than there is, so the employee keeps just the smallest exemption.
+    remittances = statement["remittances"]
+    assert statement["take_home"] == 1000
+    assert sum(each["amount"] + each["fee"] for each in remittances) == GROSS - 1000
+
+    sent = {each["order_id"]: each["amount"] for each in remittances}
+    explained = {
+        entry["order_id"]: sum(loss["amount"] for part in entry["shortfalls"] for loss in part["losses"])
+        for entry in statement["worksheet"]
+    }
+    for order in orders:
+        assert sent.get(order["id"], 0) + explained.get(order["id"], 0) == order["balance"]
+    assert run(tables, paycheck).count("Worksheet for") == len(explained)
+
+
+for sharing in ["pro_rata", "equal"]:
+    check("one rank", sharing, lambda i: 1, lambda i: 0, lambda i: 20 + i % 7)
+    check("a rank each", sharing, lambda i: i + 1, lambda i: 0, lambda i: 20 + i % 7)
+    # The narrower an order's reach, the more it asks, so under pro rata each needs its own pool.
+    check("a reach each", sharing, lambda i: 1, lambda i: i, lambda i: 20 + i)
