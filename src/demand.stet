@@ -1,6 +1,6 @@
 // Works out the earnings that one order may reach, without regard to the other orders.
 import ./formula { Formula }
-import ./money { Amount, Money, left_of, percent_of }
+import ./money { Amount, Money, Percent, left_of, percent_of }
 import ./order { Order }
 import ./pay { Pay, Period }
 import ./refusal { OrderProblem, Refusal }
@@ -24,11 +24,26 @@ pub fn Demand.within_cap(self, amount: Amount, used: Amount) -> Amount {
   if @cap is some(cap) { min(amount, left_of(cap, used)) } else { amount }
 }
 
-pub fn Demand.current_ask(self) -> Amount { @within_cap(@order.current, 0) }
-pub fn Demand.overdue_ask(self) -> Amount { @within_cap(@order.overdue(), @current_ask()) }
+// An order asks for all that's due, unless its cap stops it. Current support uses the cap first.
+pub fn Demand.current_ask(self) -> Amount {
+  claim result == @order.current or result == @cap
+
+  @within_cap(@order.current, 0)
+}
+
+pub fn Demand.overdue_ask(self) -> Amount {
+  claim result == @order.overdue() or (@cap is some(cap) and @current_ask() + result == cap)
+
+  @within_cap(@order.overdue(), @current_ask())
+}
 
 pub spec fn disposable_under(rule: Rule, pay: Pay) -> Money {
   pay.gross - pay.deductions.filter(each => rule.subtract.has(each.kind)).sum(each => each.amount)
+}
+
+// The part is that percentage of the whole, rounded down to a cent.
+pub spec fn is_part(part: Amount?, percent: Percent, whole: Amount) -> Bool {
+  part is some(amount) and 0 <= whole.units * percent.units - amount.units * 1_000_000 < 1_000_000
 }
 
 pub fn demand_of(order: Order, pay: Pay, tables: Tables) -> Demand {
@@ -46,6 +61,21 @@ pub fn demand_of(order: Order, pay: Pay, tables: Tables) -> Demand {
   claim if succeeds {
     pay.net() is some(net)
       and result.reach == min(left_of(result.disposable, result.protected), net)
+  }
+
+  // No more is protected than some formula says, so a payee loses nothing that it has a right to.
+  claim if succeeds and result.protected > 0 {
+    result.formula is some(formula)
+      and result.rule.protect.has(formula)
+      and formula.protects(result.disposable, pay.period, order.dependents) == result.protected
+  }
+
+  claim if succeeds {
+    match result.rule.cap {
+      none => result.cap is none
+      some(:percent_of_disposable(percent)) => is_part(result.cap, percent, result.disposable)
+      some(:percent_of_gross(percent)) => is_part(result.cap, percent, pay.gross)
+    }
   }
 
   net = pay.net() else fail Refusal.deductions_exceed_pay
