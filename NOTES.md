@@ -4,6 +4,7 @@
 - **Does current support come before overdue amounts across ranks?** SPEC.md asks for current support first, and also that a lower rank never reduces a higher one. Both can't hold if a rank 1 order is overdue and a rank 2 order has current support. Here rank wins, and current support comes first within each rank. Where the law puts all current support ahead of all arrears, give the support orders one rank.
 - **What if orders of one rank have different protected earnings?** Each keeps its own formula. One that protects more takes only from the part of the pay that it may reach, and one that protects less may go on into the rest. So the rank's total can exceed the narrower reach, but never the wider.
 - **Where do fees come?** SPEC.md doesn't rank them. Here a rank's fees come after all of its orders, and before the next rank. So a fee never costs its own or a higher rank a cent, and it counts against the reach of each lower one. A fee that doesn't fit in its order's reach and cap is cut or waived.
+- **Who bears a deduction that a rule doesn't subtract?** Here it comes out of the protected earnings, so take-home pay can be less than what's protected. But no deduction is ever cut to make room for an order. If net pay runs out first, the worksheet says so, and it's for the clerk to stop the deduction.
 
 ## Rules that must always hold
 1. Withholdings, fees and take-home pay add up to net pay, to the cent, and take-home pay is never negative.
@@ -13,3 +14,16 @@
 5. Within a rank, current support is served before any overdue amount.
 6. Orders of equal rank share a shortage fairly, whichever is listed first.
 7. An order goes short only when there's nothing more that it may take, and the worksheet says why.
+
+## Other rules
+- Protected earnings are rounded up to a cent, and a cap is rounded down.
+- A year has 52 weeks, so 30 hours a week is 65 in a semimonthly period and 130 in a monthly one.
+- Pro rata goes by what each order asks of this paycheck, after its installment and cap. The odd cents go to the largest remainders.
+- In equal sharing, what a small order doesn't need goes to the others.
+- A tie for an odd cent goes to the narrower reach, and then to the id that sorts first. The fees of one rank are charged in that order too.
+- Within a rank, support arrears, levies and creditors' debts all share as overdue amounts.
+- Arrears may be paid while current support of the same rank goes short, but only from pay that the short order may not take.
+- Current support uses an order's cap first, then what's overdue, and then the fee.
+- Nothing is kept between paychecks. Current support that goes unpaid isn't added to the balance left, and a waived fee isn't carried over.
+- A rule with no formulas protects nothing.
+- A mistake anywhere refuses the whole paycheck: an unknown field, a fraction of a cent, a negative amount, deductions above gross pay, a repeated id, an unknown rule, current support under a rule that isn't for support, a table with no row for the pay period, or amounts too large for 64 bits of cents.
