@@ -74,6 +74,7 @@ fn highest_level(pool: Amount, asks: [Amount]) -> Amount {
 
   var low: Amount = 0, high: Amount = asks.sum()
   while high - low > cent {
+    // The pool can always pay up to `low`, and never up to `high`.
     invariant low < high and cost_of_level(low, asks) <= pool < cost_of_level(high, asks)
 
     middle = low + (high - low).div(2, :down)

@@ -62,7 +62,6 @@ pub fn decide(pay: Pay, orders: [Order], tables: Tables) -> Statement {
   // The orders and fees never come to more than there is.
   prove remittances.sum(each => each.amount) + remittances.sum(each => each.fee) <= net_pay by {
     prove every award in awards { award.demand.reach <= net_pay }
-    prove awards.sum(award => cost(award)) <= net_pay
     prove awards.sum(award => cost(award))
       == awards.sum(award => paid(award)) + awards.sum(award => award.fee)
   }

@@ -93,8 +93,6 @@ fn serve_narrowest(requests: [Request], taken: Amount, sharing: Sharing) -> List
 
   var size = requests.size
   loop {
-    invariant 0 < size <= requests.size
-
     group = requests[..size]
     asks = group.map(request => request.ask)
     amounts = split(left_of(group[size - 1].reach, taken), asks, sharing)

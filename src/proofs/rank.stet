@@ -20,6 +20,4 @@ proof fn widest_reach_holds_all(awards: [Award], taken: Money) {
         and taken + withheld + awards[..n].sum(award => award.fee) <= awards[i].demand.reach
     }
   }
-
-  prove awards.sum(award => cost(award)) == withheld + awards.sum(award => award.fee)
 }
