@@ -100,13 +100,13 @@ The [tables](examples/tables.json) have `sharing`, which is `pro_rata` or `equal
 ## What's proved, and what's tested
 
 Proved, for every statement that `decide` returns:
-- Withholdings, fees and take-home pay add up to net pay, to the cent.
+- Withholdings, fees and take-home pay add up to net pay, to the cent, and none is negative.
 - Each payment and fee stays within its order's reach, together with all that was served before it. Limits don't stack: everything that's taken fits within the reach of a single order that was paid.
 - No order gets more than its current support, balance, installment or cap allows, and an order that gets nothing costs no fee.
 - Adding a lower-ranked order leaves what each higher one receives exactly as it was, unless the new order is refused.
 - An order goes short only if its cap stops it, or its whole reach went to higher ranks and orders of its own rank. For current support, no overdue amount of its own rank counts toward that.
 - Each order that went short has a worksheet entry, whose losses add up to what it's missing.
 
-Also proved: the most protective formula is the one applied. Percentages, caps and exemptions come out as described, and a minimum wage formula protects at least its hours. One sum is split to within a cent of pro rata, or so that no order gets over a cent more than one that goes short.
+Also proved: the most protective formula is the one applied. The `percent` and `exemption` formulas and the caps come out as described, and a minimum wage formula protects at least its hours. A pro rata split is within a cent of exact, and in an equal split no order gets over a cent more than one that goes short.
 
-Only tested: that sensible input isn't refused, the exact amounts from brackets and minimum wages, fair sharing among orders with different reaches, that the order of the list doesn't matter, that a fee is charged when there's room, which cause each loss is put down to, and the JSON and the printed report. The tests include a clerk's calculation by hand and a model that deals out one cent at a time. Overflow is checked at run time.
+Only tested: that sensible input isn't refused, the exact amounts from brackets and minimum wages, that the right split is applied to the right orders (so fairness as a whole), that the order of the list doesn't matter, that a fee is charged when there's room, which cause each loss is put down to, and the JSON and the printed report. The tests include a clerk's calculation by hand and a model that deals out one cent at a time. Overflow is checked at run time.
