@@ -16,7 +16,7 @@
 7. An order goes short only when there's nothing more that it may take, and the worksheet says why.
 
 ## Other rules
-- Protected earnings are rounded up to a cent, and a cap is rounded down.
+- Protected earnings are rounded up to a cent, and a cap is rounded down. Brackets are added up and rounded once. A minimum wage floor is rounded first, and then the part of the rest.
 - A year has 52 weeks, so 30 hours a week is 65 in a semimonthly period and 130 in a monthly one.
 - Pro rata goes by what each order asks of this paycheck, after its installment and cap. The odd cents go to the largest remainders.
 - In equal sharing, what a small order doesn't need goes to the others.

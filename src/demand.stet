@@ -1,5 +1,5 @@
 // Works out the earnings that one order may reach, without regard to the other orders.
-import ./formula { Formula }
+import ./formula { Formula, meets }
 import ./money { Amount, Money, Percent, left_of, percent_of }
 import ./order { Order }
 import ./pay { Pay, Period }
@@ -46,6 +46,16 @@ pub spec fn is_part(part: Amount?, percent: Percent, whole: Amount) -> Bool {
   part is some(amount) and 0 <= whole.units * percent.units - amount.units * 1_000_000 < 1_000_000
 }
 
+// Even if all of the order's reach is taken, what's left meets each formula in its rule. This reads
+// the tables, and not the protected earnings that the code worked out.
+pub spec fn has_safe_reach(demand: Demand, pay: Pay, tables: Tables) -> Bool {
+  rule = tables.rules.get(demand.order.rule) else return false
+  disposable = disposable_under(rule, pay)
+  demand.reach == 0 or every formula in rule.protect {
+    meets(disposable - demand.reach, formula, disposable, pay.period, demand.order.dependents)
+  }
+}
+
 pub fn demand_of(order: Order, pay: Pay, tables: Tables) -> Demand {
   claim if succeeds {
     result.order == order and tables.rules.get(order.rule) == result.rule
@@ -62,6 +72,8 @@ pub fn demand_of(order: Order, pay: Pay, tables: Tables) -> Demand {
     pay.net() is some(net)
       and result.reach == min(left_of(result.disposable, result.protected), net)
   }
+
+  claim if succeeds { has_safe_reach(result, pay, tables) }
 
   // No more is protected than some formula says, so a payee loses nothing that it has a right to.
   claim if succeeds and result.protected > 0 {
@@ -108,7 +120,9 @@ fn most_protective(
   dependents: Size,
 ) -> (Amount, Formula?) {
   var most: Amount = 0, chosen: Formula? = none
-  for formula in formulas {
+  for at, formula in formulas {
+    invariant every i in 0..at { meets(most, formulas[i], disposable, period, dependents) }
+
     protected = formula.protects(disposable, period, dependents)
     if protected > most {
       most = protected

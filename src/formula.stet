@@ -1,4 +1,6 @@
 // The formulas by which a jurisdiction protects earnings. Each rounds up, in the employee's favor.
+part proofs/formula
+
 import ./money { Amount, Money, Percent, all_of_it, left_of, percent_of }
 import ./pay { Period }
 
@@ -39,25 +41,77 @@ pub fn ByPeriod.row(self, period: Period) -> read Row? {
 
 pub type FormulaProblem = no_row | too_large
 
+// The amount is `exact / scale` cents, rounded up to a whole one.
+pub spec fn is_rounded_up(amount: Money, exact: Int, scale: Int) -> Bool {
+  0 <= amount.units * scale - exact < scale
+}
+
+// Returns a year of the protected hours, in cents.
+pub spec fn yearly(wage: MinimumWage) -> Int { wage.hourly.units * wage.hours_per_week * 52 }
+
+// Returns what one bracket protects, in millionths of a cent.
+pub spec fn in_bracket(disposable: Money, brackets: [Bracket], at: Int) -> Int {
+  if not (0 <= at < brackets.size) { return 0 }
+  top = if at + 1 < brackets.size { min(disposable, brackets[at + 1].over) } else { disposable }
+  max(top - brackets[at].over, 0).units * brackets[at].percent.units
+}
+
+pub spec fn in_brackets(disposable: Money, brackets: [Bracket]) -> Int {
+  range_list(0, brackets.size).sum(at => in_bracket(disposable, brackets, at))
+}
+
+// An employee who keeps `kept` has all that the formula protects. This allows nothing for rounding.
+pub spec fn meets(
+  kept: Money,
+  formula: Formula,
+  disposable: Money,
+  period: Period,
+  dependents: Int,
+) -> Bool {
+  match formula {
+    :percent(percent) => kept.units * 1_000_000 >= disposable.units * percent.units
+    :minimum_wage(wage) => {
+      // Both are for a year, since a period's floor may not be a whole number of cents.
+      kept_of_rest = kept.units * period.per_year - yearly(wage)
+      rest = max(disposable.units * period.per_year - yearly(wage), 0)
+      kept_of_rest * 1_000_000 >= rest * wage.percent_of_rest.units
+    }
+    :exemption(rows) =>
+      rows.row(period) is some(row) and kept >= row.base + row.per_dependent * dependents
+    :brackets(rows) =>
+      rows.row(period) is some(row) and kept.units * 1_000_000 >= in_brackets(disposable, row)
+  }
+}
+
 // Returns the earnings that the formula protects, which may be more than there are.
 pub fn Formula.protects(self, disposable: Amount, period: Period, dependents: Size) -> Amount {
   claim if self is :percent(percent) {
-    succeeds and 0 <= result.units * all_of_it - disposable.units * percent.units < all_of_it
+    succeeds and is_rounded_up(result, disposable.units * percent.units, 1_000_000)
   }
 
   claim if self is :minimum_wage(wage) and succeeds {
-    result.units * period.per_year >= wage.hourly.units * wage.hours_per_week * 52
+    floor = Money.units(yearly(wage).ceil_div(period.per_year))
+    rest = max(disposable - floor, 0)
+    is_rounded_up(result - floor, rest.units * wage.percent_of_rest.units, 1_000_000)
   }
 
   claim if self is :exemption(rows) and succeeds {
     rows.row(period) is some(row) and result == row.base + row.per_dependent * dependents
   }
 
+  claim if self is :brackets(rows) and succeeds {
+    rows.row(period) is some(row) and is_rounded_up(result, in_brackets(disposable, row), 1_000_000)
+  }
+
+  claim if succeeds { meets(result, self, disposable, period, dependents) }
+
   match self {
     :percent(percent) => percent_of(disposable, percent, :up)
     :minimum_wage(wage) => {
       floor = wage.floor(period) else fail FormulaProblem.too_large
-      floor + percent_of(left_of(disposable, floor), wage.percent_of_rest, :up)
+      protected = floor + percent_of(left_of(disposable, floor), wage.percent_of_rest, :up)
+      proof two_roundings_lose_nothing(wage, disposable, period, floor, protected)
+      protected
     }
     :exemption(rows) => {
       row = rows.row(period) else fail FormulaProblem.no_row
@@ -78,8 +132,14 @@ fn Exemption.total(self, dependents: Size) -> Amount? {
 
 // The brackets are added up exactly, and rounded once.
 fn by_brackets(disposable: Amount, brackets: Brackets) -> Amount {
+  claim is_rounded_up(result, in_brackets(disposable, brackets), 1_000_000)
+
   var scaled: i128 = 0, rest = disposable
-  for _, bracket in reverse brackets {
+  for at, bracket in reverse brackets {
+    invariant rest
+      == if at < brackets.size { min(disposable, brackets[at].over) } else { disposable }
+    invariant scaled == range_list(at, brackets.size).sum(i => in_bracket(disposable, brackets, i))
+
     inside = left_of(rest, bracket.over)
     scaled += i128(inside.units) * bracket.percent.units
     rest -= inside

@@ -67,3 +67,21 @@ test "a raise never lowers what's protected, and never raises it by more than it
   high = formula.protects(max(a, b), period, dependents)
   expect 0 <= high - low <= max(a, b) - min(a, b)
 }
+
+test "any fraction of a cent is protected, however small" {
+  formula: Formula = each(
+    :percent(0.0001),
+    :minimum_wage(MinimumWage { hourly: 0, hours_per_week: 0, percent_of_rest: 0.0001 }),
+    :brackets(ByPeriod { weekly: [Bracket { over: 0, percent: 0.0001 }] }),
+  )
+
+  expect formula.protects(0, :weekly, 0) == 0
+  expect formula.protects(each(0.01, 10_000), :weekly, 0) == 0.01
+  expect formula.protects(10_000.01, :weekly, 0) == 0.02
+}
+
+test "a minimum wage floor is rounded up, and then so is the part of the rest" {
+  wage = MinimumWage { hourly: 7.27, hours_per_week: 1, percent_of_rest: 10 }
+  expect Formula.minimum_wage(wage).protects(0, :monthly, 0) == 31.51       // 31.5033
+  expect Formula.minimum_wage(wage).protects(131.52, :monthly, 0) == 41.52  // 31.51 + 10.001
+}

@@ -7,6 +7,8 @@ pub const cent: Money = 0.01
 
 // Returns what's left of `whole` once `used` is gone, which is nothing if `used` is more.
 pub fn left_of(whole: Amount, used: Amount) -> Amount {
+  claim result == max(whole - used, 0)
+
   if used < whole { whole - used } else { 0 }
 }
 

@@ -1,5 +1,5 @@
 // The library's entry: `decide` divides one paycheck among its orders and the employee.
-import ./demand { Demand, demand_of }
+import ./demand { Demand, demand_of, has_safe_reach }
 import ./money { Amount, Money }
 import ./order { Order }
 import ./pay { Pay }
@@ -40,7 +40,7 @@ pub fn decide(pay: Pay, orders: [Order], tables: Tables) -> Statement {
   }
 
   claim if succeeds {
-    every award in result.awards { is_owed(award) }
+    every award in result.awards { is_owed(award) and has_safe_reach(award.demand, pay, tables) }
   }
 
   claim if succeeds {
