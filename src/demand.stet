@@ -1,5 +1,5 @@
 // Works out the earnings that one order may reach, without regard to the other orders.
-import ./formula { Formula, meets }
+import ./formula { Formula, meets, problem_with }
 import ./money { Amount, Money, Percent, left_of, percent_of }
 import ./order { Order }
 import ./pay { Pay, Period }
@@ -56,7 +56,16 @@ pub spec fn has_safe_reach(demand: Demand, pay: Pay, tables: Tables) -> Bool {
   }
 }
 
+// The tables have all that the order needs in this pay period.
+pub spec fn is_decidable(order: Order, period: Period, tables: Tables) -> Bool {
+  rule = tables.rules.get(order.rule) else return false
+  (order.current == 0 or rule.kind is :support)
+    and every formula in rule.protect { problem_with(formula, period, order.dependents) is none }
+}
+
 pub fn demand_of(order: Order, pay: Pay, tables: Tables) -> Demand {
+  claim succeeds == (pay.net() is not none and is_decidable(order, pay.period, tables))
+
   claim if succeeds {
     result.order == order and tables.rules.get(order.rule) == result.rule
   }

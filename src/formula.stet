@@ -49,6 +49,24 @@ pub spec fn is_rounded_up(amount: Money, exact: Int, scale: Int) -> Bool {
 // Returns a year of the protected hours, in cents.
 pub spec fn yearly(wage: MinimumWage) -> Int { wage.hourly.units * wage.hours_per_week * 52 }
 
+// Returns what's wrong with the formula for this pay period and this many dependents, if anything.
+pub spec fn problem_with(formula: Formula, period: Period, dependents: Int) -> FormulaProblem? {
+  match formula {
+    :percent(_) => none
+    :minimum_wage(wage) => if yearly(wage) > Int.max_value() * period.per_year {
+      :too_large
+    } else {
+      none
+    }
+    :exemption(rows) => {
+      row = rows.row(period) else return :no_row
+      total = row.base + row.per_dependent * dependents
+      if total.units > Int.max_value() { :too_large } else { none }
+    }
+    :brackets(rows) => if rows.row(period) is none { :no_row } else { none }
+  }
+}
+
 // Returns what one bracket protects, in millionths of a cent.
 pub spec fn in_bracket(disposable: Money, brackets: [Bracket], at: Int) -> Int {
   if not (0 <= at < brackets.size) { return 0 }
@@ -85,6 +103,8 @@ pub spec fn meets(
 
 // Returns the earnings that the formula protects, which may be more than there are.
 pub fn Formula.protects(self, disposable: Amount, period: Period, dependents: Size) -> Amount {
+  claim succeeds == (problem_with(self, period, dependents) is none)
+
   claim if self is :percent(percent) {
     succeeds and is_rounded_up(result, disposable.units * percent.units, 1_000_000)
   }

@@ -1,10 +1,10 @@
 // What the employee and the payees can count on, stated of `decide` from their side.
-import ./demand { Demand }
+import ./demand { Demand, is_decidable }
 import ./money { Money }
 import ./order { Order }
 import ./pay { Pay }
 import ./rank { paid }
-import ./statement { decide, demands_of }
+import ./statement { decide, demands_of, is_acceptable, total_due }
 import ./tables { Tables }
 import ./waterfall { awards_in, demands_in, lower_ranks_change_nothing }
 
@@ -26,6 +26,28 @@ pub proof fn adding_a_lower_order_changes_nothing(
     prove a == b.without(at)
     removing_a_lower_demand(b, at, rank)
     lower_ranks_change_nothing(a, b, tables.sharing, rank)
+  }
+}
+
+// Nor can a sound order cost the others their pay by having the whole paycheck refused.
+pub proof fn adding_a_sound_order_is_never_refused(
+  pay: Pay,
+  orders: [Order],
+  more: [Order],
+  at: Int,
+  tables: Tables,
+) {
+  require 0 <= at < more.size, orders == more.without(at)
+  require is_decidable(more[at], pay.period, tables), total_due(more).units <= Int.max_value()
+  require every order in orders { order.id != more[at].id }
+  claim if decide(pay, orders, tables) succeeds { decide(pay, more, tables) succeeds }
+
+  if is_acceptable(pay, orders, tables) {
+    prove every i in 0..more.size {
+      i == at or more[i] == orders[if i < at { i } else { i - 1 }]
+    }
+
+    prove is_acceptable(pay, more, tables)
   }
 }
 

@@ -46,6 +46,9 @@ test "a mistake in the paycheck is named, and nothing is decided" with scenarios
     expect refusal("creditor", "creditor_graduated")
       == "order CV-2: its rule has no figures for weekly pay"
     expect refusal("1000.00", "259.99") == "the deductions come to more than the gross pay"
+    expect refusal("500.00", "92233720368547758.07") == "the amounts due are too large to add up"
+    expect refusal(`"creditor"`, `"levy_single", "dependents": 1000000000000000`)
+      == "order CV-2: its protected earnings are too large to work out"
   })
 }
 

@@ -1,5 +1,5 @@
 // The library's entry: `decide` divides one paycheck among its orders and the employee.
-import ./demand { Demand, demand_of, has_safe_reach }
+import ./demand { Demand, demand_of, has_safe_reach, is_decidable }
 import ./money { Amount, Money }
 import ./order { Order }
 import ./pay { Pay }
@@ -22,8 +22,23 @@ pub data Statement {
 pub fn Statement.withheld(self) -> Amount { @remittances.sum(each => each.amount) }
 pub fn Statement.fees(self) -> Amount { @remittances.sum(each => each.fee) }
 
+// Returns all that the orders ask of one paycheck, before any cap.
+pub spec fn total_due(orders: [Order]) -> Money {
+  orders.sum(order => order.current + min(order.balance, order.installment else order.balance))
+}
+
+// A paycheck is refused for these reasons, and for no others.
+pub spec fn is_acceptable(pay: Pay, orders: [Order], tables: Tables) -> Bool {
+  pay.deductions.sum(each => each.amount) <= pay.gross
+    and orders.all_distinct(order => order.id)
+    and total_due(orders).units <= Int.max_value()
+    and every order in orders { is_decidable(order, pay.period, tables) }
+}
+
 // Fails with a Refusal if the pay, the orders and the tables don't make sense together.
 pub fn decide(pay: Pay, orders: [Order], tables: Tables) -> Statement {
+  claim succeeds == is_acceptable(pay, orders, tables)
+
   // Every cent of net pay is accounted for.
   claim if succeeds {
     result.net_pay == pay.gross - pay.deductions.sum(each => each.amount)
@@ -72,6 +87,10 @@ pub fn decide(pay: Pay, orders: [Order], tables: Tables) -> Statement {
 }
 
 pub fn demands_of(orders: [Order], pay: Pay, tables: Tables) -> List<Demand> {
+  claim succeeds == every order in orders {
+    pay.net() is not none and is_decidable(order, pay.period, tables)
+  }
+
   claim if succeeds { result.size == orders.size }
   claim if succeeds {
     every i in 0..orders.size { result[i] == demand_of(orders[i], pay, tables) }
@@ -98,8 +117,12 @@ fn check_ids(orders: [Order]) {
 
 // Once this passes, no sum of what orders ask can overflow.
 fn check_total(orders: [Order]) {
+  claim succeeds == (total_due(orders).units <= Int.max_value())
+
   var total: Money = 0
-  for order in orders {
+  for at, order in orders {
+    invariant total == total_due(orders[..at])
+
     total = total.checked_add(order.current) else fail Refusal.orders_too_large
     total = total.checked_add(order.overdue()) else fail Refusal.orders_too_large
   }

@@ -1,3 +1,4 @@
+import ./pay { Period }
 import ./samples { an_order, sample_tables, weekly }
 
 // Net pay is 800.00, of which a creditor reaches 200.00, support 400.00 and a levy 500.00.
@@ -63,4 +64,20 @@ test "a paycheck that makes no sense is refused" {
   expect decide(weekly(100, tax: 100.01), [], sample_tables()) fails :deductions_exceed_pay
   expect decided([order, order]) fails :bad_order("A", :repeated_id)
   expect decided([order, Order { ..order, id: "B" }]) fails :orders_too_large
+}
+
+test "a sound paycheck is accepted in every period, with few orders or many" {
+  pay = Pay { ..weekly(4000), period: each(Period.all) }
+  count = each(0, 1, 3, 40)
+  orders = List.filled_by(count, i => an_order("{i}", 1 + i % 3, "creditor", balance: 10))
+  expect decide(pay, orders, sample_tables(each(Sharing.all))).withheld() == Money(10) * count
+}
+
+test "what's due may add up to the largest amount, and a balance that isn't due doesn't count" {
+  most: Amount = Money.units(Int.max_value())
+  support = an_order("S", 1, "support", 1)
+  creditor = an_order("C", 2, "creditor", balance: most - 1)
+  expect decided([support, creditor]).withheld() == 198
+  expect decided([support, Order { ..creditor, balance: most - 0.99 }]) fails :orders_too_large
+  expect decided([support, Order { ..creditor, balance: most, installment: 9 }]).withheld() == 10
 }
