@@ -1,7 +1,42 @@
 // Divides one sum of money among orders that may ask for more than there is.
+part proofs/split
+
 import ./money { Amount, Money, cent }
 
 pub type Sharing = pro_rata | equal
+
+// The first order does no better than the second, beyond what rounding to a cent explains. Pro rata
+// compares the parts of their asks that they get, and equal sharing the amounts.
+pub spec fn is_not_favored(
+  share: Money,
+  ask: Money,
+  other_share: Money,
+  other_ask: Money,
+  sharing: Sharing,
+) -> Bool {
+  share == 0 or other_share == other_ask or match sharing {
+    :pro_rata => (share.units - 1) * other_ask.units < (other_share.units + 1) * ask.units
+    :equal => share <= other_share + cent
+  }
+}
+
+// The share is less than a cent from its exact part of the pool, which is `ask` in `asked`.
+pub spec fn is_pro_rata(share: Money, ask: Money, asked: Money, pool: Money) -> Bool {
+  (share.units - 1) * asked.units < pool.units * ask.units < (share.units + 1) * asked.units
+}
+
+pub spec fn is_fair_split(shares: [Amount], pool: Money, asks: [Amount], sharing: Sharing) -> Bool {
+  shares.size == asks.size
+    and shares.sum() == min(pool, asks.sum())
+    and (every i in 0..asks.size {
+      every j in 0..asks.size {
+        is_not_favored(shares[i], asks[i], shares[j], asks[j], sharing)
+      }
+    })
+    and (sharing is :equal
+      or asks.sum() <= pool
+      or every i in 0..asks.size { is_pro_rata(shares[i], asks[i], asks.sum(), pool) })
+}
 
 // Returns a share of `pool` for each of `asks`. If two have the same right to an odd cent, the
 // earlier one gets it.
@@ -10,10 +45,15 @@ pub fn split(pool: Amount, asks: [Amount], sharing: Sharing) -> List<Amount> {
   claim every i in 0..asks.size { result[i] <= asks[i] }
   claim result.sum() == min(pool, asks.sum())
   claim if asks.sum() <= pool { result == asks }
+  claim is_fair_split(result, pool, asks, sharing)
 
   if asks.sum() <= pool { return copy asks }
   match sharing {
-    :pro_rata => split_pro_rata(pool, asks)
+    :pro_rata => {
+      shares = split_pro_rata(pool, asks)
+      proof pro_rata_favors_nobody(shares, pool, asks)
+      shares
+    }
     :equal => split_equally(pool, asks)
   }
 }
@@ -22,12 +62,7 @@ fn split_pro_rata(pool: Amount, asks: [Amount]) -> List<Amount> {
   proved require pool < asks.sum()
   claim result.size == asks.size and result.sum() == pool
   claim every i in 0..asks.size { result[i] <= asks[i] }
-
-  // Each share is less than a cent from its exact part of the pool.
-  spec whole = asks.sum().units
-  claim every i in 0..asks.size {
-    (result[i].units - 1) * whole < pool.units * asks[i].units < (result[i].units + 1) * whole
-  }
+  claim every i in 0..asks.size { is_pro_rata(result[i], asks[i], asks.sum(), pool) }
 
   shares = Money(pool).split_by_weights(asks.map(ask => ask.units))
     else panic("a shortage means that some order asks for something")

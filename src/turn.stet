@@ -1,7 +1,9 @@
 // Serves one turn: requests that have the same right to be paid, such as the current support of one
 // rank, but that may each reach a different part of the pay.
+part proofs/turn
+
 import ./money { Amount, Money, left_of }
-import ./split { Sharing, split }
+import ./split { Sharing, is_fair_split, is_not_favored, split }
 
 // `reach` is the most that may have left the paycheck, for all orders, once this one is paid.
 pub data Request { ask: Amount, reach: Amount }
@@ -24,6 +26,54 @@ pub spec fn is_narrowest_first(requests: [Request]) -> Bool {
   }
 }
 
+// Those up to `at` can take no more, though the next request can.
+pub spec fn is_used_up(requests: [Request], amounts: [Amount], taken: Money, at: Int) -> Bool {
+  0 <= at < requests.size - 1
+    and at < amounts.size
+    and requests[at].reach < requests[at + 1].reach
+    and taken + amounts[..at + 1].sum() >= requests[at].reach
+}
+
+// Two requests are treated alike, unless a reach that lies between them is used up.
+pub spec fn treats_alike(
+  requests: [Request],
+  amounts: [Amount],
+  taken: Money,
+  sharing: Sharing,
+) -> Bool {
+  amounts.size <= requests.size and every j in 0..amounts.size {
+    every i in 0..j {
+      (is_not_favored(amounts[i], requests[i].ask, amounts[j], requests[j].ask, sharing)
+          and is_not_favored(amounts[j], requests[j].ask, amounts[i], requests[i].ask, sharing))
+        or any at in i..j { is_used_up(requests, amounts, taken, at) }
+    }
+  }
+}
+
+// The requests split what's left of the last one's reach among them.
+pub spec fn is_one_pool(
+  requests: [Request],
+  amounts: [Amount],
+  taken: Money,
+  sharing: Sharing,
+) -> Bool {
+  widest = requests.last() else return amounts.size == 0
+  is_fair_split(amounts, max(widest.reach - taken, 0), requests.map(each => each.ask), sharing)
+}
+
+pub spec fn is_fair_turn(
+  requests: [Request],
+  amounts: [Amount],
+  taken: Money,
+  sharing: Sharing,
+) -> Bool {
+  opaque
+  amounts.size == requests.size
+    and treats_alike(requests, amounts, taken, sharing)
+    and (is_one_pool(requests, amounts, taken, sharing)
+      or any at in 0..requests.size { is_used_up(requests, amounts, taken, at) })
+}
+
 // Returns a share for each request, when `taken` has gone to earlier turns.
 //
 // The requests all share the widest reach if they can. If that would take some past their own
@@ -44,6 +94,8 @@ pub fn serve_turn(requests: [Request], taken: Amount, sharing: Sharing) -> List<
     }
   }
 
+  claim is_fair_turn(requests, result.map(share => share.amount), taken, sharing)
+
   var shares = List<Share>(), gone = taken
   while shares.size < requests.size {
     invariant shares.size <= requests.size and gone == taken + shares.sum(share => share.amount)
@@ -57,11 +109,16 @@ pub fn serve_turn(requests: [Request], taken: Amount, sharing: Sharing) -> List<
       }
     }
 
+    invariant is_fair_so_far(requests, shares.map(share => share.amount), taken, sharing)
+
     waiting = requests[shares.size..]
     amounts = serve_narrowest(waiting, gone, sharing)
+    spec before = shares.map(share => share.amount)
+    proof fair_after_append(requests, before, amounts, taken, sharing)
     pool = pool_of(waiting[..amounts.size], gone)
     shares.append(amounts.map(amount => Share { amount, pool }))
     gone += amounts.sum()
+    prove shares.map(share => share.amount) == before + amounts
   }
 
   shares
@@ -91,12 +148,22 @@ fn serve_narrowest(requests: [Request], taken: Amount, sharing: Sharing) -> List
     }
   }
 
+  claim is_one_pool(requests[..result.size], result, taken, sharing)
+  claim result.size == requests.size or is_used_up(requests, result, taken, result.size - 1)
+
   var size = requests.size
   loop {
+    invariant 0 < size <= requests.size
+    invariant size == requests.size
+      or (requests[size - 1].reach < requests[size].reach
+        and requests[..size].sum(request => request.ask) > left_of(requests[size - 1].reach, taken))
+
     group = requests[..size]
     asks = group.map(request => request.ask)
     amounts = split(left_of(group[size - 1].reach, taken), asks, sharing)
     worst = find_worst_overreach(group, amounts, taken) else return amounts
+    prove worst + 1 < size
+    prove amounts[..worst + 1].sum() <= requests[..worst + 1].sum(request => request.ask)
     size = worst + 1
   }
 }
@@ -109,6 +176,10 @@ fn find_worst_overreach(requests: [Request], amounts: [Amount], taken: Amount) -
     at < requests.size and amounts[..at + 1].sum() > left_of(requests[at].reach, taken)
   }
 
+  claim if result is some(at) and at + 1 < requests.size {
+    requests[at].reach < requests[at + 1].reach
+  }
+
   claim if result is none {
     every i in 0..requests.size { amounts[..i + 1].sum() <= left_of(requests[i].reach, taken) }
   }
@@ -119,6 +190,15 @@ fn find_worst_overreach(requests: [Request], amounts: [Amount], taken: Amount) -
     invariant if worst is none {
       worst_excess == 0
         and every i in 0..at { amounts[..i + 1].sum() <= left_of(requests[i].reach, taken) }
+    }
+
+    invariant if worst is some(i) {
+      i < at
+        and if i + 1 < at {
+          requests[i].reach < requests[i + 1].reach
+        } else {
+          0 < worst_excess == total - left_of(requests[i].reach, taken)
+        }
     }
 
     total += amounts[at]
