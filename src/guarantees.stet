@@ -1,12 +1,18 @@
 // What the employee and the payees can count on, stated of `decide` from their side.
+part proofs/guarantees
+
 import ./demand { Demand, is_decidable }
-import ./money { Money }
+import ./money { Amount, Money }
 import ./order { Order }
 import ./pay { Pay }
-import ./rank { paid }
+import ./rank { Award, is_shared_fairly, paid, respects_every_reach }
+import ./split { Sharing, is_fair_split, is_not_favored }
 import ./statement { decide, demands_of, is_acceptable, total_due }
 import ./tables { Tables }
-import ./waterfall { awards_in, demands_in, lower_ranks_change_nothing }
+import ./turn { Request, is_fair_turn, is_used_up }
+import ./waterfall {
+  awards_in, demands_in, keeps_the_rules, lower_ranks_change_nothing, taken_ahead,
+}
 
 // Wherever a new order is put in the list, each higher rank gets exactly what it got before.
 pub proof fn adding_a_lower_order_changes_nothing(
@@ -51,15 +57,6 @@ pub proof fn adding_a_sound_order_is_never_refused(
   }
 }
 
-proof fn removing_a_lower_demand(demands: [Demand], at: Int, lowest: Int) {
-  require 0 <= at < demands.size, lowest < demands[at].order.rank
-  claim every rank: Int {
-    if rank <= lowest {
-      demands_in(demands.without(at), rank) == demands_in(demands, rank)
-    }
-  }
-}
-
 // However many orders and fees there are, their limits don't add up. If each order leaves the
 // employee at least `floor`, then so do all of them together.
 pub proof fn limits_never_stack(pay: Pay, orders: [Order], tables: Tables, floor: Money) {
@@ -81,4 +78,81 @@ pub proof fn limits_never_stack(pay: Pay, orders: [Order], tables: Tables, floor
 // Returns the protected earnings, less the deductions that come out of them.
 pub spec fn leaves(demand: Demand, net_pay: Money) -> Money {
   demand.protected - (demand.disposable - net_pay)
+}
+
+// Of two orders with the same rank and reach, neither is favored, whatever other orders there are.
+pub proof fn equals_are_treated_alike(
+  pay: Pay,
+  orders: [Order],
+  tables: Tables,
+  a: Award,
+  b: Award,
+) {
+  require a != b, a.demand.order.rank == b.demand.order.rank, a.demand.reach == b.demand.reach
+  claim if decide(pay, orders, tables) returns statement {
+    if statement.awards.has(a) and statement.awards.has(b) { is_even_handed(a, b, tables.sharing) }
+  }
+
+  if decide(pay, orders, tables) returns statement {
+    spec rank = a.demand.order.rank
+    spec peers = awards_in(statement.awards, rank)
+    prove keeps_the_rules(statement.awards, rank, tables.sharing)
+    if peers.find(a) is some(i) and peers.find(b) is some(j) {
+      peers_are_treated_alike(peers, taken_ahead(statement.awards, rank), tables.sharing, i, j)
+    }
+  }
+}
+
+pub spec fn is_even_handed(a: Award, b: Award, sharing: Sharing) -> Bool {
+  is_not_favored(
+    a.current.amount,
+    a.demand.current_ask(),
+    b.current.amount,
+    b.demand.current_ask(),
+    sharing,
+  )
+    and is_not_favored(
+      a.overdue.amount,
+      a.demand.overdue_ask(),
+      b.overdue.amount,
+      b.demand.overdue_ask(),
+      sharing,
+    )
+}
+
+// If the orders of a rank have one reach, their current support is a fair split of all that the
+// higher ranks left of it, and their overdue amounts are a fair split of the rest.
+pub proof fn one_reach_is_split_fairly(
+  pay: Pay,
+  orders: [Order],
+  tables: Tables,
+  rank: Int,
+  reach: Money,
+) {
+  claim if decide(pay, orders, tables) returns statement {
+    peers = awards_in(statement.awards, rank)
+    if every award in peers { award.demand.reach == reach } {
+      splits_fairly(peers, max(reach - taken_ahead(statement.awards, rank), 0), tables.sharing)
+    }
+  }
+
+  if decide(pay, orders, tables) returns statement {
+    spec peers = awards_in(statement.awards, rank)
+    prove keeps_the_rules(statement.awards, rank, tables.sharing)
+    if every award in peers { award.demand.reach == reach } {
+      peers_share_one_pool(peers, taken_ahead(statement.awards, rank), tables.sharing, reach)
+    }
+  }
+}
+
+pub spec fn splits_fairly(awards: [Award], pool: Money, sharing: Sharing) -> Bool {
+  current = awards.map(award => award.current.amount)
+  overdue = awards.map(award => award.overdue.amount)
+  is_fair_split(current, pool, awards.map(award => award.demand.current_ask()), sharing)
+    and is_fair_split(
+      overdue,
+      pool - current.sum(),
+      awards.map(award => award.demand.overdue_ask()),
+      sharing,
+    )
 }

@@ -119,6 +119,31 @@ test "arrears never cost the current support of their own rank a cent" (
     == without.awards.map(award => award.current)
 }
 
+// The claims say when a wider reach may do better. This is the other half of fairness.
+test "a narrower reach never does better than a wider one of its rank" (
+  wages: Wages,
+  drawn: List<Drawn>,
+  sharing: Sharing,
+) {
+  orders = with_shared_ranks(drawn).map(order => Order { ..order, rank: 1 })
+  awards = decide(wages.pay(), orders, sample_tables(sharing)).awards
+  current = awards.map(award => (award.current.amount.units, award.demand.current_ask().units))
+  overdue = awards.map(award => (award.overdue.amount.units, award.demand.overdue_ask().units))
+  for turn in [current, overdue] {
+    for at, (wide, wide_ask) in turn {
+      for (narrow, narrow_ask) in turn[..at] {
+        if wide == wide_ask or narrow == 0 { continue }
+        match sharing {
+          :equal => expect narrow <= wide + 1
+
+          // Each order's odd cent may have moved across the boundary between two pools.
+          :pro_rata => expect (narrow - turn.size) * wide_ask < (wide + turn.size) * narrow_ask
+        }
+      }
+    }
+  }
+}
+
 test "the worksheet blames other orders only for money that they really received" (
   wages: Wages,
   drawn: List<Drawn>,

@@ -5,7 +5,7 @@ part proofs/rank
 import ./demand { Demand }
 import ./money { Amount, Money, left_of }
 import ./split { Sharing }
-import ./turn { Request, Share, serve_turn }
+import ./turn { Request, Share, is_fair_turn, serve_turn }
 
 // What one order receives, and what the employer keeps for sending it.
 pub data Award { demand: Demand, current: Share, overdue: Share, fee: Amount }
@@ -51,6 +51,22 @@ pub spec fn is_short_only_by_need(awards: [Award], taken: Money) -> Bool {
   }
 }
 
+// Current support shares what the higher ranks left, and overdue amounts share what that leaves.
+pub spec fn is_shared_fairly(awards: [Award], taken: Money, sharing: Sharing) -> Bool {
+  is_fair_turn(
+    awards.map(award => Request { ask: award.demand.current_ask(), reach: award.demand.reach }),
+    awards.map(award => award.current.amount),
+    taken,
+    sharing,
+  )
+    and is_fair_turn(
+      awards.map(award => Request { ask: award.demand.overdue_ask(), reach: award.demand.reach }),
+      awards.map(award => award.overdue.amount),
+      taken + awards.sum(award => award.current.amount),
+      sharing,
+    )
+}
+
 // All of the payments and fees together fit within the reach of one order that was paid.
 pub spec fn fits_one_reach(awards: [Award], taken: Money) -> Bool {
   total = awards.sum(award => cost(award))
@@ -64,6 +80,7 @@ pub fn serve_rank(demands: [Demand], taken: Amount, sharing: Sharing) -> List<Aw
   claim every award in result { is_owed(award) }
   claim respects_every_reach(result, taken)
   claim is_short_only_by_need(result, taken)
+  claim is_shared_fairly(result, taken, sharing)
   claim fits_one_reach(result, taken)
 
   queue = demands.sorted_by(demand => (demand.reach, demand.order.id[..]))
@@ -98,6 +115,13 @@ pub fn serve_rank(demands: [Demand], taken: Amount, sharing: Sharing) -> List<Aw
   prove every n in 0..=awards.size { awards[..n].sum(award => award.fee) == fees[..n].sum() }
   prove every award in awards { is_owed(award) }
   prove respects_every_reach(awards, taken)
+  prove awards.map(award => award.current.amount) == current.map(share => share.amount)
+  prove awards.map(award => award.overdue.amount) == overdue.map(share => share.amount)
+  prove awards.map(award => Request { ask: award.demand.current_ask(), reach: award.demand.reach })
+    == queue.map(demand => Request { ask: demand.current_ask(), reach: demand.reach })
+  prove awards.map(award => Request { ask: award.demand.overdue_ask(), reach: award.demand.reach })
+    == queue.map(demand => Request { ask: demand.overdue_ask(), reach: demand.reach })
+  prove is_shared_fairly(awards, taken, sharing)
   proof widest_reach_holds_all(awards, taken)
 
   awards

@@ -28,6 +28,7 @@ pub spec fn is_pro_rata(share: Money, ask: Money, asked: Money, pool: Money) -> 
 pub spec fn is_fair_split(shares: [Amount], pool: Money, asks: [Amount], sharing: Sharing) -> Bool {
   shares.size == asks.size
     and shares.sum() == min(pool, asks.sum())
+    and (every i in 0..asks.size { shares[i] <= asks[i] })
     and (every i in 0..asks.size {
       every j in 0..asks.size {
         is_not_favored(shares[i], asks[i], shares[j], asks[j], sharing)

@@ -58,8 +58,9 @@ pub fn decide(pay: Pay, orders: [Order], tables: Tables) -> Statement {
     every award in result.awards { is_owed(award) and has_safe_reach(award.demand, pay, tables) }
   }
 
+  claim if succeeds { result.pay == pay and result.sharing == tables.sharing }
   claim if succeeds {
-    every rank: Int { keeps_the_rules(result.awards, rank) }
+    every rank: Int { keeps_the_rules(result.awards, rank, tables.sharing) }
   }
 
   claim if succeeds {

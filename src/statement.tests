@@ -53,6 +53,29 @@ test "a higher order's fee doesn't push a lower order into its protected earning
   expect statement.take_home == 600
 }
 
+// Returns what each order of one rank receives, for (rule, balance) pairs.
+fn shares(owed: [(Str, Amount)], sharing: Sharing) -> List<Amount> {
+  orders = List.filled_by(owed.size, i => an_order("{i}", 1, owed[i].0, balance: owed[i].1))
+  statement = decide(weekly(1000, tax: 200), orders, sample_tables(sharing))
+  statement.remittances.sorted_by(each => each.order_id[..]).map(each => each.amount)
+}
+
+test "the tables choose how a shortage is shared" {
+  owed: List<(Str, Amount)> = [("creditor", 300), ("creditor", 60), ("creditor", 140)]
+  expect shares(owed, :pro_rata) == [120, 24, 56]
+  expect shares(owed, :equal) == [70, 60, 70]
+}
+
+test "a narrow reach isn't served ahead of a wider one of its rank" {
+  expect shares([("support", 900), ("levy", 900)], each(Sharing.all)) == [250, 250]
+}
+
+test "of several reaches, the one that's passed by the most sets the first pool" {
+  // Sharing the levy's 500.00 would pass both narrower reaches, but support's by more.
+  owed: List<(Str, Amount)> = [("creditor", 450), ("support", 300), ("support", 250), ("levy", 20)]
+  expect shares(owed, :pro_rata) == [180, 120, 100, 20]
+}
+
 test "take-home pay stops at nothing when other deductions have used the protected earnings" {
   pay = weekly(1000, tax: 200, health: 700)
   statement = decide(pay, [an_order("S", 1, "support", 300)], sample_tables())

@@ -4,7 +4,8 @@ part proofs/waterfall
 import ./demand { Demand }
 import ./money { Amount, Money }
 import ./rank {
-  Award, cost, fits_one_reach, is_owed, is_short_only_by_need, respects_every_reach, serve_rank,
+  Award, cost, fits_one_reach, is_owed, is_shared_fairly, is_short_only_by_need,
+  respects_every_reach, serve_rank,
 }
 import ./split { Sharing }
 
@@ -15,9 +16,10 @@ pub spec fn taken_ahead(awards: [Award], rank: Int) -> Money {
   awards.sum(award => if rank_of(award) < rank { cost(award) } else { 0 })
 }
 
-pub spec fn keeps_the_rules(awards: [Award], rank: Int) -> Bool {
+pub spec fn keeps_the_rules(awards: [Award], rank: Int, sharing: Sharing) -> Bool {
   respects_every_reach(awards_in(awards, rank), taken_ahead(awards, rank))
     and is_short_only_by_need(awards_in(awards, rank), taken_ahead(awards, rank))
+    and is_shared_fairly(awards_in(awards, rank), taken_ahead(awards, rank), sharing)
 }
 
 pub spec fn awards_in(awards: [Award], rank: Int) -> [Award] {
@@ -45,7 +47,7 @@ pub spec fn is_outcome(demands: [Demand], taken: Money, sharing: Sharing, awards
 pub fn serve(demands: [Demand], sharing: Sharing) -> List<Award> {
   claim is_permutation(result.map(award => award.demand), demands)
   claim every award in result { is_owed(award) }
-  claim every rank: Int { keeps_the_rules(result, rank) }
+  claim every rank: Int { keeps_the_rules(result, rank, sharing) }
   claim fits_one_reach(result, 0)
   claim every rank: Int { is_served(rank, demands, sharing, result) }
 
@@ -78,7 +80,7 @@ pub fn serve(demands: [Demand], sharing: Sharing) -> List<Award> {
   }
 
   proof served_past_last(demands, sharing, awards, next)
-  prove every rank: Int { keeps_the_rules(awards, rank) } by {
+  prove every rank: Int { keeps_the_rules(awards, rank, sharing) } by {
     served_by_the_rules(rank, demands, sharing, awards)
   }
 

@@ -8,7 +8,7 @@ proof fn fits_after_append(awards: [Award], served: [Award]) {
 
 proof fn served_by_the_rules(rank: Int, demands: [Demand], sharing: Sharing, awards: [Award]) {
   require is_served(rank, demands, sharing, awards)
-  claim keeps_the_rules(awards, rank)
+  claim keeps_the_rules(awards, rank, sharing)
 }
 
 // No demand ranks from `next` up to `rank`, so serving `rank` leaves out none at or above it.

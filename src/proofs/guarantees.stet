@@ -1,0 +1,60 @@
+// The lemmas behind the guarantees.
+part of guarantees
+
+proof fn removing_a_lower_demand(demands: [Demand], at: Int, lowest: Int) {
+  require 0 <= at < demands.size, lowest < demands[at].order.rank
+  claim every rank: Int {
+    if rank <= lowest {
+      demands_in(demands.without(at), rank) == demands_in(demands, rank)
+    }
+  }
+}
+
+proof fn peers_are_treated_alike(peers: [Award], taken: Money, sharing: Sharing, i: Int, j: Int) {
+  require is_shared_fairly(peers, taken, sharing), respects_every_reach(peers, taken)
+  require 0 <= i < peers.size, 0 <= j < peers.size, i != j
+  require peers[i].demand.reach == peers[j].demand.reach
+  claim is_even_handed(peers[i], peers[j], sharing)
+
+  prove every at in min(i, j)..=max(i, j) { peers[at].demand.reach == peers[i].demand.reach }
+
+  same_reach_is_treated_alike(
+    peers.map(award => Request { ask: award.demand.current_ask(), reach: award.demand.reach }),
+    peers.map(award => award.current.amount),
+    taken,
+    sharing,
+    min(i, j),
+    max(i, j),
+  )
+
+  same_reach_is_treated_alike(
+    peers.map(award => Request { ask: award.demand.overdue_ask(), reach: award.demand.reach }),
+    peers.map(award => award.overdue.amount),
+    taken + peers.sum(award => award.current.amount),
+    sharing,
+    min(i, j),
+    max(i, j),
+  )
+}
+
+proof fn same_reach_is_treated_alike(
+  requests: [Request],
+  amounts: [Amount],
+  taken: Money,
+  sharing: Sharing,
+  i: Int,
+  j: Int,
+) {
+  require is_fair_turn(requests, amounts, taken, sharing), amounts.size == requests.size
+  require 0 <= i < j < requests.size, every at in i..=j { requests[at].reach == requests[i].reach }
+  claim is_not_favored(amounts[i], requests[i].ask, amounts[j], requests[j].ask, sharing)
+  claim is_not_favored(amounts[j], requests[j].ask, amounts[i], requests[i].ask, sharing)
+
+  prove every at in i..j { not is_used_up(requests, amounts, taken, at) }
+}
+
+proof fn peers_share_one_pool(peers: [Award], taken: Money, sharing: Sharing, reach: Money) {
+  require is_shared_fairly(peers, taken, sharing),
+    every award in peers { award.demand.reach == reach }
+  claim splits_fairly(peers, max(reach - taken, 0), sharing)
+}
