@@ -40,6 +40,28 @@ pub spec fn respects_every_reach(awards: [Award], taken: Money) -> Bool {
   }
 }
 
+// Returns the usual fee, cut to what's left of the order's cap, and of its reach once `gone` has
+// left the paycheck.
+pub spec fn fee_due(demand: Demand, withheld: Money, gone: Money) -> Money {
+  if withheld == 0 { return 0 }
+  room = if demand.cap is some(cap) {
+    min(cap - withheld, demand.reach - gone)
+  } else {
+    demand.reach - gone
+  }
+
+  min(demand.rule.fee, max(room, 0))
+}
+
+// A fee is cut or waived only for lack of room, after its rank's payments and the fees before it.
+pub spec fn charges_each_fee(awards: [Award], taken: Money) -> Bool {
+  gone = taken + awards.sum(award => paid(award))
+  every i in 0..awards.size {
+    awards[i].fee
+      == fee_due(awards[i].demand, paid(awards[i]), gone + awards[..i].sum(award => award.fee))
+  }
+}
+
 // An order gets less than it asks only if its whole reach went to those with as good a right. That
 // leaves out the fees of its own rank, and for current support, the overdue amounts too.
 pub spec fn is_short_only_by_need(awards: [Award], taken: Money) -> Bool {
@@ -81,6 +103,7 @@ pub fn serve_rank(demands: [Demand], taken: Amount, sharing: Sharing) -> List<Aw
   claim respects_every_reach(result, taken)
   claim is_short_only_by_need(result, taken)
   claim is_shared_fairly(result, taken, sharing)
+  claim charges_each_fee(result, taken)
   claim fits_one_reach(result, taken)
 
   queue = demands.sorted_by(demand => (demand.reach, demand.order.id[..]))
@@ -111,10 +134,15 @@ pub fn serve_rank(demands: [Demand], taken: Amount, sharing: Sharing) -> List<Aw
     current[..n].sum(share => share.amount) <= current.sum(share => share.amount)
   }
 
+  prove awards.sum(award => award.current.amount) == current.sum(share => share.amount)
+  prove awards.sum(award => paid(award))
+    == current.sum(share => share.amount) + overdue.sum(share => share.amount)
+  prove is_short_only_by_need(awards, taken)
   prove awards.sum(award => paid(award)) == withheld.sum()
   prove every n in 0..=awards.size { awards[..n].sum(award => award.fee) == fees[..n].sum() }
   prove every award in awards { is_owed(award) }
   prove respects_every_reach(awards, taken)
+  prove charges_each_fee(awards, taken)
   prove awards.map(award => award.current.amount) == current.map(share => share.amount)
   prove awards.map(award => award.overdue.amount) == overdue.map(share => share.amount)
   prove awards.map(award => Request { ask: award.demand.current_ask(), reach: award.demand.reach })
@@ -142,11 +170,19 @@ fn fees_for(demands: [Demand], withheld: [Amount], taken: Amount) -> List<Amount
     fee_fits(result[i], demands[i], withheld[i], taken + result[..i + 1].sum())
   }
 
+  claim every i in 0..demands.size {
+    result[i] == fee_due(demands[i], withheld[i], taken + result[..i].sum())
+  }
+
   var fees = List<Amount>(), gone = taken
   for at, demand in demands {
     invariant fees.size == at and gone == taken + fees.sum()
     invariant every i in 0..at {
       fee_fits(fees[i], demands[i], withheld[i], taken + fees[..i + 1].sum())
+    }
+
+    invariant every i in 0..at {
+      fees[i] == fee_due(demands[i], withheld[i], taken + fees[..i].sum())
     }
 
     usual = if withheld[at] > 0 { demand.rule.fee } else { 0 }

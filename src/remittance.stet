@@ -33,6 +33,9 @@ pub fn remit(awards: [Award]) -> List<Remittance> {
   claim are_for(result, awards)
   claim result.sum(each => each.amount) == awards.sum(award => paid(award))
   claim result.sum(each => each.fee) <= awards.sum(award => award.fee)
+  claim if every award in awards { paid(award) > 0 or award.fee == 0 } {
+    result.sum(each => each.fee) == awards.sum(award => award.fee)
+  }
 
   awards.filter(award => award.withheld() > 0).map(award => {
     order = award.demand.order

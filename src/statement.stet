@@ -65,7 +65,7 @@ pub fn decide(pay: Pay, orders: [Order], tables: Tables) -> Statement {
 
   claim if succeeds {
     fits_one_reach(result.awards, 0)
-      and result.net_pay - result.take_home <= result.awards.sum(award => cost(award))
+      and result.net_pay - result.take_home == result.awards.sum(award => cost(award))
   }
 
   net_pay = pay.net() else fail Refusal.deductions_exceed_pay
