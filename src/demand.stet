@@ -21,6 +21,10 @@ pub data Demand {
 
 // Returns as much of `amount` as the cap allows, when the order has used `used` of it already.
 pub fn Demand.within_cap(self, amount: Amount, used: Amount) -> Amount {
+  claim result <= amount
+  claim if @cap is some(cap) { result == 0 or used + result <= cap }
+  claim result == amount or (@cap is some(cap) and used + result >= cap)
+
   if @cap is some(cap) { min(amount, left_of(cap, used)) } else { amount }
 }
 

@@ -2,7 +2,7 @@
 part proofs/guarantees
 
 import ./demand { Demand, is_decidable }
-import ./money { Amount, Money }
+import ./money { Amount, Money, fits }
 import ./order { Order }
 import ./pay { Pay }
 import ./rank { Award, is_shared_fairly, paid, respects_every_reach }
@@ -31,7 +31,9 @@ pub proof fn adding_a_lower_order_changes_nothing(
   if demands_of(orders, pay, tables) returns a and demands_of(more, pay, tables) returns b {
     prove a == b.without(at)
     removing_a_lower_demand(b, at, rank)
-    lower_ranks_change_nothing(a, b, tables.sharing, rank)
+    if fits(total_due(orders)) and fits(total_due(more)) {
+      lower_ranks_change_nothing(a, b, tables.sharing, rank)
+    }
   }
 }
 
@@ -44,7 +46,7 @@ pub proof fn adding_a_sound_order_is_never_refused(
   tables: Tables,
 ) {
   require 0 <= at < more.size, orders == more.without(at)
-  require is_decidable(more[at], pay.period, tables), total_due(more).units <= Int.max_value()
+  require is_decidable(more[at], pay.period, tables), fits(total_due(more))
   require every order in orders { order.id != more[at].id }
   claim if decide(pay, orders, tables) succeeds { decide(pay, more, tables) succeeds }
 

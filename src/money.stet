@@ -5,6 +5,9 @@ pub type Amount = Money where it >= 0, "can't be negative"
 
 pub const cent: Money = 0.01
 
+// A total that a claim has worked out exactly is small enough for the code to hold.
+pub spec fn fits(total: Money) -> Bool { total.units <= Int.max_value() }
+
 // Returns what's left of `whole` once `used` is gone, which is nothing if `used` is more.
 pub fn left_of(whole: Amount, used: Amount) -> Amount {
   claim result == max(whole - used, 0)

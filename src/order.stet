@@ -1,5 +1,5 @@
 // An order to withhold wages, as it stands before this paycheck.
-import ./money { Amount }
+import ./money { Amount, Money }
 
 pub type Name = Text where not it.is_blank(), "can't be blank"
 pub type Rank = Int where it >= 1
@@ -22,4 +22,9 @@ pub fn Order.overdue(self) -> Amount {
   claim result == @balance or result == @installment
 
   min(@balance, @installment else @balance)
+}
+
+// Returns all that the order asks of one paycheck, before any cap.
+pub spec fn due(order: Order) -> Money {
+  order.current + min(order.balance, order.installment else order.balance)
 }

@@ -3,7 +3,8 @@
 part proofs/rank
 
 import ./demand { Demand }
-import ./money { Amount, Money, left_of }
+import ./money { Amount, Money, fits, left_of }
+import ./order { due }
 import ./split { Sharing }
 import ./turn { Request, Share, is_fair_turn, serve_turn }
 
@@ -98,6 +99,9 @@ pub spec fn fits_one_reach(awards: [Award], taken: Money) -> Bool {
 // Returns an award for each demand, when `taken` has gone to higher ranks. They're sorted by reach
 // and then by id, so that the odd cents don't depend on how the orders were listed.
 pub fn serve_rank(demands: [Demand], taken: Amount, sharing: Sharing) -> List<Award> {
+  proved require fits(demands.sum(demand => due(demand.order)))
+  claim never panics
+  claim terminates
   claim is_permutation(result.map(award => award.demand), demands)
   claim every award in result { is_owed(award) }
   claim respects_every_reach(result, taken)
@@ -107,19 +111,24 @@ pub fn serve_rank(demands: [Demand], taken: Amount, sharing: Sharing) -> List<Aw
   claim fits_one_reach(result, taken)
 
   queue = demands.sorted_by(demand => (demand.reach, demand.order.id[..]))
+  proof asks_fit(demands, queue)
   current = serve_turn(
     queue.map(demand => Request { ask: demand.current_ask(), reach: demand.reach }),
     taken,
     sharing,
   )
 
+  proof turn_fits(queue, current, taken)
   overdue = serve_turn(
     queue.map(demand => Request { ask: demand.overdue_ask(), reach: demand.reach }),
     taken + current.sum(share => share.amount),
     sharing,
   )
 
+  proof turn_fits(queue, overdue, taken + current.sum(share => share.amount))
+  prove fits(taken + current.sum(share => share.amount) + overdue.sum(share => share.amount))
   withheld: List<Amount> = List.filled_by(queue.size, i => current[i].amount + overdue[i].amount)
+  prove withheld.sum() == current.sum(share => share.amount) + overdue.sum(share => share.amount)
   fees = fees_for(queue, withheld, taken + withheld.sum())
   awards = List.filled_by(queue.size, i => {
     Award { demand: queue[i], current: current[i], overdue: overdue[i], fee: fees[i] }

@@ -1,6 +1,6 @@
 // Turns awards into the payments that the employer sends.
-import ./money { Amount }
-import ./rank { Award, paid }
+import ./money { Amount, fits }
+import ./rank { Award, is_owed, paid }
 
 pub data Remittance {
   order_id: Text,
@@ -30,12 +30,11 @@ pub spec fn are_for(remittances: [Remittance], awards: [Award]) -> Bool {
 }
 
 pub fn remit(awards: [Award]) -> List<Remittance> {
+  proved require every award in awards { is_owed(award) and fits(paid(award)) }
+  claim never panics
   claim are_for(result, awards)
   claim result.sum(each => each.amount) == awards.sum(award => paid(award))
-  claim result.sum(each => each.fee) <= awards.sum(award => award.fee)
-  claim if every award in awards { paid(award) > 0 or award.fee == 0 } {
-    result.sum(each => each.fee) == awards.sum(award => award.fee)
-  }
+  claim result.sum(each => each.fee) == awards.sum(award => award.fee)
 
   awards.filter(award => award.withheld() > 0).map(award => {
     order = award.demand.order

@@ -1,7 +1,7 @@
 // Divides one sum of money among orders that may ask for more than there is.
 part proofs/split
 
-import ./money { Amount, Money, cent }
+import ./money { Amount, Money, cent, fits }
 
 pub type Sharing = pro_rata | equal
 
@@ -42,6 +42,8 @@ pub spec fn is_fair_split(shares: [Amount], pool: Money, asks: [Amount], sharing
 // Returns a share of `pool` for each of `asks`. If two have the same right to an odd cent, the
 // earlier one gets it.
 pub fn split(pool: Amount, asks: [Amount], sharing: Sharing) -> List<Amount> {
+  proved require fits(asks.sum())
+  claim never panics
   claim result.size == asks.size
   claim every i in 0..asks.size { result[i] <= asks[i] }
   claim result.sum() == min(pool, asks.sum())
@@ -60,7 +62,7 @@ pub fn split(pool: Amount, asks: [Amount], sharing: Sharing) -> List<Amount> {
 }
 
 fn split_pro_rata(pool: Amount, asks: [Amount]) -> List<Amount> {
-  proved require pool < asks.sum()
+  proved require pool < asks.sum(), fits(asks.sum())
   claim result.size == asks.size and result.sum() == pool
   claim every i in 0..asks.size { result[i] <= asks[i] }
   claim every i in 0..asks.size { is_pro_rata(result[i], asks[i], asks.sum(), pool) }
@@ -72,7 +74,7 @@ fn split_pro_rata(pool: Amount, asks: [Amount]) -> List<Amount> {
 
 // What a small order doesn't need of its equal share goes to the others.
 fn split_equally(pool: Amount, asks: [Amount]) -> List<Amount> {
-  proved require pool < asks.sum()
+  proved require pool < asks.sum(), fits(asks.sum())
   claim result.size == asks.size and result.sum() == pool
   claim every i in 0..asks.size { result[i] <= asks[i] }
 
@@ -105,7 +107,7 @@ fn split_equally(pool: Amount, asks: [Amount]) -> List<Amount> {
 
 // Returns the highest level that the pool can pay every order up to.
 fn highest_level(pool: Amount, asks: [Amount]) -> Amount {
-  proved require pool < asks.sum()
+  proved require pool < asks.sum(), fits(asks.sum())
   claim cost_of_level(result, asks) <= pool < cost_of_level(result + cent, asks)
 
   var low: Amount = 0, high: Amount = asks.sum()

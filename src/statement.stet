@@ -1,7 +1,7 @@
 // The library's entry: `decide` divides one paycheck among its orders and the employee.
 import ./demand { Demand, demand_of, has_safe_reach, is_decidable }
-import ./money { Amount, Money }
-import ./order { Order }
+import ./money { Amount, Money, fits }
+import ./order { Order, due }
 import ./pay { Pay }
 import ./rank { Award, cost, fits_one_reach, is_owed, paid }
 import ./refusal { Refusal }
@@ -22,21 +22,20 @@ pub data Statement {
 pub fn Statement.withheld(self) -> Amount { @remittances.sum(each => each.amount) }
 pub fn Statement.fees(self) -> Amount { @remittances.sum(each => each.fee) }
 
-// Returns all that the orders ask of one paycheck, before any cap.
-pub spec fn total_due(orders: [Order]) -> Money {
-  orders.sum(order => order.current + min(order.balance, order.installment else order.balance))
-}
+pub spec fn total_due(orders: [Order]) -> Money { orders.sum(order => due(order)) }
 
 // A paycheck is refused for these reasons, and for no others.
 pub spec fn is_acceptable(pay: Pay, orders: [Order], tables: Tables) -> Bool {
   pay.deductions.sum(each => each.amount) <= pay.gross
     and orders.all_distinct(order => order.id)
-    and total_due(orders).units <= Int.max_value()
+    and fits(total_due(orders))
     and every order in orders { is_decidable(order, pay.period, tables) }
 }
 
 // Fails with a Refusal if the pay, the orders and the tables don't make sense together.
 pub fn decide(pay: Pay, orders: [Order], tables: Tables) -> Statement {
+  claim never panics
+  claim terminates
   claim succeeds == is_acceptable(pay, orders, tables)
 
   // Every cent of net pay is accounted for.
@@ -82,6 +81,7 @@ pub fn decide(pay: Pay, orders: [Order], tables: Tables) -> Statement {
       == awards.sum(award => paid(award)) + awards.sum(award => award.fee)
   }
 
+  prove 0 <= remittances.sum(each => each.amount) and 0 <= remittances.sum(each => each.fee)
   take_home: Amount =
     net_pay - remittances.sum(each => each.amount) - remittances.sum(each => each.fee)
   Statement { pay, sharing: tables.sharing, net_pay, awards, remittances, take_home }
@@ -93,6 +93,7 @@ pub fn demands_of(orders: [Order], pay: Pay, tables: Tables) -> List<Demand> {
   }
 
   claim if succeeds { result.size == orders.size }
+  claim if succeeds { result.sum(demand => due(demand.order)) == total_due(orders) }
   claim if succeeds {
     every i in 0..orders.size { result[i] == demand_of(orders[i], pay, tables) }
   }
@@ -118,7 +119,7 @@ fn check_ids(orders: [Order]) {
 
 // Once this passes, no sum of what orders ask can overflow.
 fn check_total(orders: [Order]) {
-  claim succeeds == (total_due(orders).units <= Int.max_value())
+  claim succeeds == fits(total_due(orders))
 
   var total: Money = 0
   for at, order in orders {

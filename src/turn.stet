@@ -2,7 +2,7 @@
 // rank, but that may each reach a different part of the pay.
 part proofs/turn
 
-import ./money { Amount, Money, left_of }
+import ./money { Amount, Money, fits, left_of }
 import ./split { Sharing, is_fair_split, is_not_favored, split }
 
 // `reach` is the most that may have left the paycheck, for all orders, once this one is paid.
@@ -79,7 +79,8 @@ pub spec fn is_fair_turn(
 // The requests all share the widest reach if they can. If that would take some past their own
 // reach, those share what they can reach first, and the others share the rest.
 pub fn serve_turn(requests: [Request], taken: Amount, sharing: Sharing) -> List<Share> {
-  proved require is_narrowest_first(requests)
+  proved require is_narrowest_first(requests), fits(requests.sum(request => request.ask))
+  claim never panics
   claim result.size == requests.size
   claim every i in 0..requests.size { result[i].amount <= requests[i].ask }
   claim every i in 0..requests.size {
@@ -126,6 +127,7 @@ pub fn serve_turn(requests: [Request], taken: Amount, sharing: Sharing) -> List<
 
 fn pool_of(group: [Request], taken: Amount) -> Pool {
   require group.size > 0
+  proved require fits(group.sum(request => request.ask))
 
   Pool {
     reach: group[group.size - 1].reach,
@@ -138,6 +140,8 @@ fn pool_of(group: [Request], taken: Amount) -> Pool {
 // Returns the amounts for as many of the first requests as can share one pool.
 fn serve_narrowest(requests: [Request], taken: Amount, sharing: Sharing) -> List<Amount> {
   require requests.size > 0
+  proved require fits(requests.sum(request => request.ask))
+  claim never panics
   claim 0 < result.size <= requests.size
   claim every i in 0..result.size { result[i] <= requests[i].ask }
   claim every i in 0..result.size { result[..i + 1].sum() <= left_of(requests[i].reach, taken) }
@@ -172,6 +176,7 @@ fn serve_narrowest(requests: [Request], taken: Amount, sharing: Sharing) -> List
 // any. A tie goes to the later request, so that those with the same reach stay together.
 fn find_worst_overreach(requests: [Request], amounts: [Amount], taken: Amount) -> Size? {
   require amounts.size == requests.size
+  proved require fits(amounts.sum())
   claim if result is some(at) {
     at < requests.size and amounts[..at + 1].sum() > left_of(requests[at].reach, taken)
   }

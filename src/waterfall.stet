@@ -2,10 +2,11 @@
 part proofs/waterfall
 
 import ./demand { Demand }
-import ./money { Amount, Money }
+import ./money { Amount, Money, fits }
+import ./order { due }
 import ./rank {
   Award, charges_each_fee, cost, fits_one_reach, is_owed, is_shared_fairly, is_short_only_by_need,
-  respects_every_reach, serve_rank,
+  paid, respects_every_reach, serve_rank,
 }
 import ./split { Sharing }
 
@@ -41,11 +42,14 @@ pub spec fn is_outcome(demands: [Demand], taken: Money, sharing: Sharing, awards
   if demands.size == 0 { return awards.size == 0 }
   demands.size <= 1 << 48
     and 0 <= taken.units <= Int.max_value()
+    and fits(demands.sum(demand => due(demand.order)))
     and serve_rank(demands, taken, sharing) returns _
     and serve_rank(demands, taken, sharing) == awards
 }
 
 pub fn serve(demands: [Demand], sharing: Sharing) -> List<Award> {
+  proved require fits(demands.sum(demand => due(demand.order)))
+  claim never panics
   claim is_permutation(result.map(award => award.demand), demands)
   claim every award in result { is_owed(award) }
   claim every rank: Int { keeps_the_rules(result, rank, sharing) }
@@ -75,6 +79,7 @@ pub fn serve(demands: [Demand], sharing: Sharing) -> List<Award> {
     proof fits_after_append(awards, served)
     proof demands_after_append(demands, awards, served, next, rank)
     proof served_after_append(demands, sharing, awards, served, next, rank)
+    proof costs_fit(served, taken)
     taken += served.sum(award => award.withheld() + award.fee)
     awards.append(served)
     spec next = rank + 1
@@ -91,6 +96,7 @@ pub fn serve(demands: [Demand], sharing: Sharing) -> List<Award> {
 // Two sets of demands that agree down to some rank get the same awards down to that rank, whatever
 // each has below it.
 pub proof fn lower_ranks_change_nothing(a: [Demand], b: [Demand], sharing: Sharing, lowest: Int) {
+  require fits(a.sum(demand => due(demand.order))), fits(b.sum(demand => due(demand.order)))
   require every rank: Int {
     if rank <= lowest { demands_in(a, rank) == demands_in(b, rank) }
   }

@@ -1,4 +1,4 @@
-// The lemma behind a rank's claims.
+// The lemmas behind a rank's claims.
 part of rank
 
 // The last payment or fee that isn't empty has the whole total within its order's reach.
@@ -19,5 +19,30 @@ proof fn widest_reach_holds_all(awards: [Award], taken: Money) {
       paid(awards[i]) > 0
         and taken + withheld + awards[..n].sum(award => award.fee) <= awards[i].demand.reach
     }
+  }
+}
+
+proof fn asks_fit(demands: [Demand], queue: [Demand]) {
+  require is_permutation(queue, demands), fits(demands.sum(demand => due(demand.order)))
+  claim fits(queue.sum(demand => demand.current_ask()))
+  claim fits(queue.sum(demand => demand.overdue_ask()))
+
+  prove fits(queue.sum(demand => due(demand.order)))
+  prove every demand in queue {
+    demand.current_ask() <= due(demand.order) and demand.overdue_ask() <= due(demand.order)
+  }
+}
+
+// What has left the paycheck stays within the widest reach, or where it was.
+proof fn turn_fits(queue: [Demand], shares: [Share], taken: Money) {
+  require shares.size == queue.size, fits(taken), every demand in queue { fits(demand.reach) }
+  require every i in 0..queue.size {
+    shares[..i + 1].sum(share => share.amount) <= max(queue[i].reach - taken, 0)
+  }
+
+  claim fits(taken + shares.sum(share => share.amount))
+
+  prove if queue.size > 0 {
+    shares[..queue.size - 1 + 1] == shares and fits(queue[queue.size - 1].reach)
   }
 }

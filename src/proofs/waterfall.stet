@@ -118,3 +118,14 @@ proof fn same_down_to(
   prove taken_ahead(of_a, lowest) == taken_ahead(of_b, lowest)
   prove is_served(lowest, a, sharing, of_a) and is_served(lowest, b, sharing, of_b)
 }
+
+proof fn costs_fit(served: [Award], taken: Amount) {
+  require fits_one_reach(served, taken),
+    fits(taken),
+    every award in served { fits(award.demand.reach) }
+  claim fits(taken + served.sum(award => cost(award)))
+  claim every award in served { fits(paid(award)) and fits(cost(award)) }
+  claim every n in 0..=served.size {
+    0 <= served[..n].sum(award => cost(award)) <= served.sum(award => cost(award))
+  }
+}
