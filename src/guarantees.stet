@@ -11,7 +11,8 @@ import ./statement { decide, demands_of, is_acceptable, total_due }
 import ./tables { Tables }
 import ./turn { Request, is_fair_turn, is_used_up }
 import ./waterfall {
-  awards_in, demands_in, keeps_the_rules, lower_ranks_change_nothing, taken_ahead,
+  awards_in, demands_in, keeps_the_rules, listing_changes_no_rank, lower_ranks_change_nothing,
+  taken_ahead,
 }
 
 // Wherever a new order is put in the list, each higher rank gets exactly what it got before.
@@ -157,4 +158,28 @@ pub spec fn splits_fairly(awards: [Award], pool: Money, sharing: Sharing) -> Boo
       awards.map(award => award.demand.overdue_ask()),
       sharing,
     )
+}
+
+// Whichever order is listed first, each gets the same, down to the odd cents and the fees.
+pub proof fn listing_changes_nothing(
+  pay: Pay,
+  orders: [Order],
+  shuffled: [Order],
+  tables: Tables,
+  rank: Int,
+) {
+  require is_permutation(orders, shuffled)
+  claim is_acceptable(pay, orders, tables) == is_acceptable(pay, shuffled, tables)
+  claim if decide(pay, orders, tables) returns one and decide(pay, shuffled, tables) returns other {
+    awards_in(one.awards, rank) == awards_in(other.awards, rank)
+  }
+
+  if is_acceptable(pay, orders, tables)
+      and demands_of(orders, pay, tables) returns a
+      and demands_of(shuffled, pay, tables) returns b {
+    prove a.map(demand => demand.order) == orders and b.map(demand => demand.order) == shuffled
+    shuffled_with_their_orders(a, b)
+    prove a.all_distinct(demand => demand.order.id)
+    listing_changes_no_rank(a, b, tables.sharing, rank)
+  }
 }

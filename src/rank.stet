@@ -96,6 +96,15 @@ pub spec fn fits_one_reach(awards: [Award], taken: Money) -> Bool {
   total == 0 or any award in awards { paid(award) > 0 and taken + total <= award.demand.reach }
 }
 
+pub spec fn is_well_served(awards: [Award], taken: Money, sharing: Sharing) -> Bool {
+  (every award in awards { is_owed(award) })
+    and respects_every_reach(awards, taken)
+    and is_short_only_by_need(awards, taken)
+    and is_shared_fairly(awards, taken, sharing)
+    and charges_each_fee(awards, taken)
+    and fits_one_reach(awards, taken)
+}
+
 // Returns an award for each demand, when `taken` has gone to higher ranks. They're sorted by reach
 // and then by id, so that the odd cents don't depend on how the orders were listed.
 pub fn serve_rank(demands: [Demand], taken: Amount, sharing: Sharing) -> List<Award> {
@@ -103,15 +112,24 @@ pub fn serve_rank(demands: [Demand], taken: Amount, sharing: Sharing) -> List<Aw
   claim never panics
   claim terminates
   claim is_permutation(result.map(award => award.demand), demands)
-  claim every award in result { is_owed(award) }
-  claim respects_every_reach(result, taken)
-  claim is_short_only_by_need(result, taken)
-  claim is_shared_fairly(result, taken, sharing)
-  claim charges_each_fee(result, taken)
-  claim fits_one_reach(result, taken)
+  claim is_well_served(result, taken, sharing)
 
   queue = demands.sorted_by(demand => (demand.reach, demand.order.id[..]))
-  proof asks_fit(demands, queue)
+  serve_queue(queue, taken, sharing)
+}
+
+fn serve_queue(queue: [Demand], taken: Amount, sharing: Sharing) -> List<Award> {
+  proved require fits(queue.sum(demand => due(demand.order)))
+  proved require every j in 0..queue.size {
+    every i in 0..j { queue[i].reach <= queue[j].reach }
+  }
+
+  claim never panics
+  claim terminates
+  claim result.map(award => award.demand) == queue
+  claim is_well_served(result, taken, sharing)
+
+  proof asks_fit(queue)
   current = serve_turn(
     queue.map(demand => Request { ask: demand.current_ask(), reach: demand.reach }),
     taken,
@@ -201,4 +219,14 @@ fn fees_for(demands: [Demand], withheld: [Amount], taken: Amount) -> List<Amount
   }
 
   fees
+}
+
+// How a rank's demands are listed changes nothing, not even an odd cent.
+pub proof fn listing_changes_no_award(a: [Demand], b: [Demand], taken: Amount, sharing: Sharing) {
+  require is_permutation(a, b), a.all_distinct(demand => demand.order.id)
+  require fits(a.sum(demand => due(demand.order))), fits(b.sum(demand => due(demand.order)))
+  claim serve_rank(a, taken, sharing) == serve_rank(b, taken, sharing)
+
+  prove a.sorted_by(demand => (demand.reach, demand.order.id[..]))
+    == b.sorted_by(demand => (demand.reach, demand.order.id[..]))
 }

@@ -6,7 +6,7 @@ import ./money { Amount, Money, fits }
 import ./order { due }
 import ./rank {
   Award, charges_each_fee, cost, fits_one_reach, is_owed, is_shared_fairly, is_short_only_by_need,
-  paid, respects_every_reach, serve_rank,
+  listing_changes_no_award, paid, respects_every_reach, serve_rank,
 }
 import ./split { Sharing }
 
@@ -107,5 +107,18 @@ pub proof fn lower_ranks_change_nothing(a: [Demand], b: [Demand], sharing: Shari
 
   if serve(a, sharing) returns of_a and serve(b, sharing) returns of_b {
     same_down_to(a, b, sharing, of_a, of_b, lowest)
+  }
+}
+
+// How the demands are listed changes no rank's awards.
+pub proof fn listing_changes_no_rank(a: [Demand], b: [Demand], sharing: Sharing, rank: Int) {
+  require is_permutation(a, b), a.all_distinct(demand => demand.order.id)
+  require fits(a.sum(demand => due(demand.order))), fits(b.sum(demand => due(demand.order)))
+  claim if serve(a, sharing) returns of_a and serve(b, sharing) returns of_b {
+    awards_in(of_a, rank) == awards_in(of_b, rank)
+  }
+
+  if serve(a, sharing) returns of_a and serve(b, sharing) returns of_b {
+    same_when_shuffled(a, b, sharing, of_a, of_b, rank)
   }
 }

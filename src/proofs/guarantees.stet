@@ -58,3 +58,28 @@ proof fn peers_share_one_pool(peers: [Award], taken: Money, sharing: Sharing, re
     every award in peers { award.demand.reach == reach }
   claim splits_fairly(peers, max(reach - taken, 0), sharing)
 }
+
+// An order has just one demand, so the demands are shuffled as their orders are.
+proof fn shuffled_with_their_orders(a: [Demand], b: [Demand]) {
+  require is_permutation(a.map(demand => demand.order), b.map(demand => demand.order))
+  require every one in a {
+    every other in b { one.order != other.order or one == other }
+  }
+
+  claim is_permutation(a, b)
+  decreases a.size
+
+  if a.size > 0 {
+    spec last = a.size - 1
+    spec orders = b.map(demand => demand.order)
+    prove a.map(demand => demand.order)[last] == a[last].order
+    prove orders.has(a[last].order)
+    if orders.find(a[last].order) is some(at) {
+      prove b[at] == a[last]
+      prove a.without(last).map(demand => demand.order)
+        == a.map(demand => demand.order).without(last)
+      prove b.without(at).map(demand => demand.order) == orders.without(at)
+      shuffled_with_their_orders(a.without(last), b.without(at))
+    }
+  }
+}

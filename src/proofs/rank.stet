@@ -22,12 +22,11 @@ proof fn widest_reach_holds_all(awards: [Award], taken: Money) {
   }
 }
 
-proof fn asks_fit(demands: [Demand], queue: [Demand]) {
-  require is_permutation(queue, demands), fits(demands.sum(demand => due(demand.order)))
+proof fn asks_fit(queue: [Demand]) {
+  require fits(queue.sum(demand => due(demand.order)))
   claim fits(queue.sum(demand => demand.current_ask()))
   claim fits(queue.sum(demand => demand.overdue_ask()))
 
-  prove fits(queue.sum(demand => due(demand.order)))
   prove every demand in queue {
     demand.current_ask() <= due(demand.order) and demand.overdue_ask() <= due(demand.order)
   }

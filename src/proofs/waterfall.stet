@@ -129,3 +129,53 @@ proof fn costs_fit(served: [Award], taken: Amount) {
     0 <= served[..n].sum(award => cost(award)) <= served.sum(award => cost(award))
   }
 }
+
+proof fn same_when_shuffled(
+  a: [Demand],
+  b: [Demand],
+  sharing: Sharing,
+  of_a: [Award],
+  of_b: [Award],
+  lowest: Int,
+) {
+  require is_permutation(a, b), a.all_distinct(demand => demand.order.id)
+  require every rank: Int {
+    is_served(rank, a, sharing, of_a) and is_served(rank, b, sharing, of_b)
+  }
+
+  claim taken_ahead(of_a, lowest) == taken_ahead(of_b, lowest)
+  claim awards_in(of_a, lowest) == awards_in(of_b, lowest)
+  decreases max(lowest, 0)
+
+  if lowest > 1 {
+    same_when_shuffled(a, b, sharing, of_a, of_b, lowest - 1)
+    one_more_rank(of_a, lowest - 1)
+    one_more_rank(of_b, lowest - 1)
+  }
+
+  prove taken_ahead(of_a, lowest) == taken_ahead(of_b, lowest)
+  prove is_served(lowest, a, sharing, of_a) and is_served(lowest, b, sharing, of_b)
+  one_outcome(
+    demands_in(a, lowest),
+    demands_in(b, lowest),
+    taken_ahead(of_a, lowest),
+    sharing,
+    awards_in(of_a, lowest),
+    awards_in(of_b, lowest),
+  )
+}
+
+proof fn one_outcome(
+  a: [Demand],
+  b: [Demand],
+  taken: Money,
+  sharing: Sharing,
+  of_a: [Award],
+  of_b: [Award],
+) {
+  require is_permutation(a, b), a.all_distinct(demand => demand.order.id)
+  require is_outcome(a, taken, sharing, of_a), is_outcome(b, taken, sharing, of_b)
+  claim of_a == of_b
+
+  if a.size > 0 { listing_changes_no_award(a, b, taken, sharing) }
+}
