@@ -3,6 +3,7 @@ import ./money { Amount }
 import ./samples { an_order, sample_tables, weekly }
 import ./split { Sharing }
 import ./tables { Rule }
+import ./turn { Pool }
 import ./worksheet { worksheet_of }
 
 type RuleName = support | support_60 | capped_support | levy | creditor | loan
@@ -174,6 +175,37 @@ test "the worksheet blames other orders only for money that they really received
         expect (shortfall.paid.units * pool.asked.units - exact).abs() < pool.asked.units
       }
     }
+  }
+}
+
+test "a pool's figures are those of the orders that shared it" (
+  wages: Wages,
+  drawn: List<Drawn>,
+  sharing: Sharing,
+) {
+  awards = decide(wages.pay(), with_shared_ranks(drawn), sample_tables(sharing)).awards
+  var gone: Money = 0
+  for rank in 1..=3 {
+    peers = awards.filter(award => award.demand.order.rank == rank)
+    current = peers.map(award => (award.current, award.demand.current_ask(), award.demand.reach))
+    overdue = peers.map(award => (award.overdue, award.demand.overdue_ask(), award.demand.reach))
+    for turn in [current, overdue] {
+      for group in turn.chunks_by(each => each.0.pool.reach) {
+        pool = Pool {
+          reach: group.map(each => each.2).max() else 0,
+          taken: gone,
+          asked: group.sum(each => each.1),
+          orders: group.count(each => each.1 > 0),
+        }
+
+        received = group.sum(each => each.0.amount)
+        expect group.all(each => each.0.pool == pool)
+        expect received == min(pool.asked, pool.available())
+        gone += received
+      }
+    }
+
+    gone += peers.sum(award => award.fee)
   }
 }
 

@@ -25,6 +25,45 @@ pub spec fn explained(entry: Entry) -> Money {
   entry.shortfalls.sum(shortfall => shortfall.losses.sum(loss => loss.amount))
 }
 
+pub spec fn lost_to(shortfall: Shortfall, cause: Cause) -> Money {
+  shortfall.losses.sum(loss => if loss.cause == cause { loss.amount } else { 0 })
+}
+
+// Without the causes so far, an order would have had the least of its ask and their limits. So each
+// cause is blamed for just the cents that it's the first to stop.
+pub spec fn is_traced(
+  shortfall: Shortfall,
+  due: Money,
+  ask: Money,
+  share: Share,
+  demand: Demand,
+) -> Bool {
+  past_cap = due - lost_to(shortfall, :cap)
+  past_protection = past_cap - lost_to(shortfall, :protected_earnings)
+  past_net_pay = past_protection - lost_to(shortfall, :net_pay)
+  past_earlier = past_net_pay - lost_to(shortfall, :served_earlier)
+  shortfall.due == due
+    and shortfall.paid == share.amount
+    and shortfall.pool == share.pool
+    and past_cap == ask
+    and past_protection == min(ask, max(demand.disposable - demand.protected, 0))
+    and past_net_pay == min(past_protection, demand.reach)
+    and past_earlier == min(past_net_pay, max(demand.reach - share.pool.taken, 0))
+    and past_earlier - lost_to(shortfall, :shared) == share.amount
+}
+
+pub spec fn gives_true_causes(entry: Entry, award: Award) -> Bool {
+  demand = award.demand
+  every shortfall in entry.shortfalls {
+    match shortfall.part {
+      :current =>
+        is_traced(shortfall, demand.order.current, demand.current_ask(), award.current, demand)
+      :overdue =>
+        is_traced(shortfall, demand.order.overdue(), demand.overdue_ask(), award.overdue, demand)
+    }
+  }
+}
+
 pub fn worksheet_of(statement: Statement) -> List<Entry> {
   // Each order that went short has an entry, whose losses add up to just what it's missing.
   spec short = statement.awards.filter(award => missing(award) > 0)
@@ -32,6 +71,8 @@ pub fn worksheet_of(statement: Statement) -> List<Entry> {
   claim every i in 0..short.size {
     result[i].demand == short[i].demand and explained(result[i]) == missing(short[i])
   }
+
+  claim every i in 0..short.size { gives_true_causes(result[i], short[i]) }
 
   statement.awards.filter(award => is_short(award)).map(award => entry_of(award))
 }
@@ -43,6 +84,7 @@ fn is_short(award: Award) -> Bool {
 
 fn entry_of(award: Award) -> Entry {
   claim result.demand == award.demand and explained(result) == missing(award)
+  claim gives_true_causes(result, award)
 
   demand = award.demand
   var shortfalls = List<Shortfall>()
@@ -64,6 +106,7 @@ fn entry_of(award: Award) -> Entry {
 // Each limit cuts down what the one before it left, until only what was paid remains.
 fn explain(part: Part, due: Amount, ask: Amount, share: Share, demand: Demand) -> Shortfall {
   claim result.losses.sum(loss => loss.amount) == due - share.amount
+  claim result.part == part and is_traced(result, due, ask, share, demand)
 
   unprotected = min(ask, left_of(demand.disposable, demand.protected))
   in_reach = min(unprotected, demand.reach)
