@@ -69,6 +69,14 @@ test "a mistake in the tables is named" with scenarios {
   })
 }
 
+test "input that isn't JSON is refused" with scenarios {
+  with_tool(() => {
+    result = run_command("tables -", input: "")
+    expect result
+      == CommandResult { exit_code: 1, stderr: "garnish: -: must be JSON, but is empty\n" }
+  })
+}
+
 test "a missing file or operand exits with 2" with scenarios {
   with_tool(() => {
     expect run_command(each("x paycheck", "tables x"))

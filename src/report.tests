@@ -1,3 +1,4 @@
+import ./drawn { AnyPaycheck }
 import ./formula { Bracket, ByPeriod, MinimumWage }
 import ./order { Order }
 import ./samples { an_order, sample_tables, weekly }
@@ -96,4 +97,75 @@ test "each formula is named" {
 test "a payee's name can't forge a line" {
   order = Order { ..an_order("C", 1, "creditor", 0, 900), payee: "X\nNo order went short." }
   expect not report_of([order]).lines().has("No order went short.")
+}
+
+test "a rule with no formulas says that it protects nothing" {
+  var tables = sample_tables()
+  tables.rules["creditor"].protect = []
+  expect report(decide(weekly(100), [an_order("C", 1, "creditor", 0, 900)], tables))
+    .contains("  Protected: nothing     0.00\n  Within reach         100.00\n")
+}
+
+// Returns the amounts in a line of the report, read without the code that wrote them.
+fn amounts_in(line: Str) -> List<Money> {
+  line.words()
+    .filter(word => word.size > 3 and word[word.size - 3] == '.')
+    .filter_map(word => word.replace(",", "").replace(".", "").to_int())
+    .map(cents => Money.units(cents))
+}
+
+// Returns the amount at the end of each line that has this label.
+fn figures(section: Str, label: Str) -> List<Money> {
+  lines = section.lines().filter(line => line.starts_with("  {label}"))
+  lines.filter_map(line => amounts_in(line).last())
+}
+
+test "every figure in the report is the statement's own" (paycheck: AnyPaycheck) {
+  var named = copy paycheck
+  for edit each in named.orders { each.0.payee = "P" }  // A payee could look like an amount.
+  statement = named.decided()
+  pay = statement.pay
+  sections = report(statement).split_text("\n\n").list()
+
+  expect sections[0].starts_with("Paycheck, {pay.period.name}\n")
+  expect sections[0].lines().flat_map(line => amounts_in(line)) == [
+    pay.gross,
+    -pay.deductions.sum(each => each.amount),
+    statement.net_pay,
+    -statement.awards.sum(award => award.withheld()),
+    -statement.awards.sum(award => award.fee),
+    statement.take_home,
+  ]
+
+  rows = sections[1].lines().filter(line => amounts_in(line).size > 0)
+  expect rows.size == statement.remittances.size
+  for at, each in statement.remittances {
+    expect rows[at].starts_with("  {each.order_id} ")
+    expect amounts_in(rows[at])
+      == [each.amount, each.current, each.overdue, each.balance_left, each.fee]
+  }
+
+  entries = worksheet_of(statement)
+  expect sections.size == 2 + max(entries.size, 1)
+  for at, entry in entries {
+    section = sections[2 + at]
+    demand = entry.demand
+    expect section.starts_with("Worksheet for {demand.order.id} ")
+    expect figures(section, "Gross pay").sum() + figures(section, "Deduction").sum()
+      == demand.disposable
+    expect figures(section, "Disposable earnings") == [demand.disposable]
+    expect figures(section, "Protected") == [-demand.protected]
+    expect figures(section, "Within reach") == [demand.reach]
+    expect figures(section, "Cap").first() == demand.cap
+
+    // Each shortfall has a line, and then each of its losses has one that begins with the amount.
+    lines = section.lines()
+    expect lines.filter(line => line.ends_with(" short")).map(line => amounts_in(line))
+      == entry.shortfalls.map(
+        each => [each.due, each.paid, each.due - each.paid].map(x => Money(x))
+      )
+    losses = lines.filter(line => line.starts_with("    ") and not line.ends_with(")"))
+    expect losses.map(line => amounts_in(line)[0])
+      == entry.shortfalls.flat_map(each => each.losses.map(loss => Money(loss.amount)))
+  }
 }

@@ -57,3 +57,10 @@ for sharing in ["pro_rata", "equal"]:
     check("a rank each", sharing, lambda i: i + 1, lambda i: 0, lambda i: 20 + i % 7)
     # The narrower an order's reach, the more it asks, so under pro rata each needs its own pool.
     check("a reach each", sharing, lambda i: 1, lambda i: i, lambda i: 20 + i)
+
+# A statement that couldn't be written mustn't pass for one that was.
+if os.path.exists("/dev/full"):
+    with open("/dev/full", "w") as full:
+        command = [os.environ["PROGRAM"], "tables.json", "paycheck.json"]
+        result = subprocess.run(command, stdout=full, stderr=subprocess.PIPE, text=True)
+    assert result.returncode == 3 and "the output is incomplete" in result.stderr, result
