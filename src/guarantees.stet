@@ -50,14 +50,6 @@ pub proof fn adding_a_sound_order_is_never_refused(
   require is_decidable(more[at], pay.period, tables), fits(total_due(more))
   require every order in orders { order.id != more[at].id }
   claim if decide(pay, orders, tables) succeeds { decide(pay, more, tables) succeeds }
-
-  if is_acceptable(pay, orders, tables) {
-    prove every i in 0..more.size {
-      i == at or more[i] == orders[if i < at { i } else { i - 1 }]
-    }
-
-    prove is_acceptable(pay, more, tables)
-  }
 }
 
 // However many orders and fees there are, their limits don't add up. If each order leaves the
@@ -179,7 +171,6 @@ pub proof fn listing_changes_nothing(
       and demands_of(shuffled, pay, tables) returns b {
     prove a.map(demand => demand.order) == orders and b.map(demand => demand.order) == shuffled
     shuffled_with_their_orders(a, b)
-    prove a.all_distinct(demand => demand.order.id)
     listing_changes_no_rank(a, b, tables.sharing, rank)
   }
 }

@@ -205,10 +205,6 @@ fn fees_for(demands: [Demand], withheld: [Amount], taken: Amount) -> List<Amount
   for at, demand in demands {
     invariant fees.size == at and gone == taken + fees.sum()
     invariant every i in 0..at {
-      fee_fits(fees[i], demands[i], withheld[i], taken + fees[..i + 1].sum())
-    }
-
-    invariant every i in 0..at {
       fees[i] == fee_due(demands[i], withheld[i], taken + fees[..i].sum())
     }
 

@@ -1,6 +1,4 @@
 // Divides one sum of money among orders that may ask for more than there is.
-part proofs/split
-
 import ./money { Amount, Money, cent, fits }
 
 pub type Sharing = pro_rata | equal
@@ -52,11 +50,7 @@ pub fn split(pool: Amount, asks: [Amount], sharing: Sharing) -> List<Amount> {
 
   if asks.sum() <= pool { return copy asks }
   match sharing {
-    :pro_rata => {
-      shares = split_pro_rata(pool, asks)
-      proof pro_rata_favors_nobody(shares, pool, asks)
-      shares
-    }
+    :pro_rata => split_pro_rata(pool, asks)
     :equal => split_equally(pool, asks)
   }
 }

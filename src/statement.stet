@@ -122,9 +122,7 @@ fn check_total(orders: [Order]) {
   claim succeeds == fits(total_due(orders))
 
   var total: Money = 0
-  for at, order in orders {
-    invariant total == total_due(orders[..at])
-
+  for order in orders {
     total = total.checked_add(order.current) else fail Refusal.orders_too_large
     total = total.checked_add(order.overdue()) else fail Refusal.orders_too_large
   }

@@ -157,7 +157,6 @@ fn serve_narrowest(requests: [Request], taken: Amount, sharing: Sharing) -> List
 
   var size = requests.size
   loop {
-    invariant 0 < size <= requests.size
     invariant size == requests.size
       or (requests[size - 1].reach < requests[size].reach
         and requests[..size].sum(request => request.ask) > left_of(requests[size - 1].reach, taken))

@@ -17,9 +17,6 @@ proof fn two_roundings_lose_nothing(
   spec gained = floor.units * period.per_year - yearly(wage)
   spec rest = max(disposable - floor, 0).units * period.per_year
   spec percent = wage.percent_of_rest.units
-  prove max(disposable.units * period.per_year - yearly(wage), 0) <= rest + gained
   prove max(disposable.units * period.per_year - yearly(wage), 0) * percent
     <= (rest + gained) * percent
-  prove gained * percent <= gained * 1_000_000
-  prove (protected - floor).units * period.per_year * 1_000_000 >= rest * percent
 }

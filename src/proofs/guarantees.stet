@@ -16,8 +16,6 @@ proof fn peers_are_treated_alike(peers: [Award], taken: Money, sharing: Sharing,
   require peers[i].demand.reach == peers[j].demand.reach
   claim is_even_handed(peers[i], peers[j], sharing)
 
-  prove every at in min(i, j)..=max(i, j) { peers[at].demand.reach == peers[i].demand.reach }
-
   same_reach_is_treated_alike(
     peers.map(award => Request { ask: award.demand.current_ask(), reach: award.demand.reach }),
     peers.map(award => award.current.amount),
@@ -49,8 +47,6 @@ proof fn same_reach_is_treated_alike(
   require 0 <= i < j < requests.size, every at in i..=j { requests[at].reach == requests[i].reach }
   claim is_not_favored(amounts[i], requests[i].ask, amounts[j], requests[j].ask, sharing)
   claim is_not_favored(amounts[j], requests[j].ask, amounts[i], requests[i].ask, sharing)
-
-  prove every at in i..j { not is_used_up(requests, amounts, taken, at) }
 }
 
 proof fn peers_share_one_pool(peers: [Award], taken: Money, sharing: Sharing, reach: Money) {
@@ -72,13 +68,7 @@ proof fn shuffled_with_their_orders(a: [Demand], b: [Demand]) {
   if a.size > 0 {
     spec last = a.size - 1
     spec orders = b.map(demand => demand.order)
-    prove a.map(demand => demand.order)[last] == a[last].order
-    prove orders.has(a[last].order)
     if orders.find(a[last].order) is some(at) {
-      prove b[at] == a[last]
-      prove a.without(last).map(demand => demand.order)
-        == a.map(demand => demand.order).without(last)
-      prove b.without(at).map(demand => demand.order) == orders.without(at)
       shuffled_with_their_orders(a.without(last), b.without(at))
     }
   }

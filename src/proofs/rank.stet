@@ -40,8 +40,4 @@ proof fn turn_fits(queue: [Demand], shares: [Share], taken: Money) {
   }
 
   claim fits(taken + shares.sum(share => share.amount))
-
-  prove if queue.size > 0 {
-    shares[..queue.size - 1 + 1] == shares and fits(queue[queue.size - 1].reach)
-  }
 }

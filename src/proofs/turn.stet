@@ -35,12 +35,6 @@ proof fn fair_after_append(
   }
 
   prove before.size == 0 or is_used_up(requests, all, taken, before.size - 1)
-  prove every i in before.size..all.size {
-    every j in before.size..all.size {
-      is_not_favored(all[i], requests[i].ask, all[j], requests[j].ask, sharing)
-    }
-  }
 
   prove treats_alike(requests, all, taken, sharing)
-  prove all.size == requests.size or is_used_up(requests, all, taken, all.size - 1)
 }

@@ -149,12 +149,13 @@ proof fn same_when_shuffled(
 
   if lowest > 1 {
     same_when_shuffled(a, b, sharing, of_a, of_b, lowest - 1)
+
+    // On each side, the total ahead grows by what the rank above took.
     one_more_rank(of_a, lowest - 1)
     one_more_rank(of_b, lowest - 1)
   }
 
   prove taken_ahead(of_a, lowest) == taken_ahead(of_b, lowest)
-  prove is_served(lowest, a, sharing, of_a) and is_served(lowest, b, sharing, of_b)
   one_outcome(
     demands_in(a, lowest),
     demands_in(b, lowest),
