@@ -34,3 +34,11 @@ test "the odd cent goes by id, and not by place in the list" {
   orders = ["C", "A", "B"].map(id => an_order(id, 1, "support", 200))
   expect served(orders) == ["A 133.34 0.00", "B 133.33 0.00", "C 133.33 0.00"]
 }
+
+test "the odd cent goes to the narrower reach, and the payee's name plays no part" {
+  orders = [an_order("A", 1, "support_60", 300), an_order("B", 1, "support", 300)]
+  expect served(orders, taken: 279.99) == ["B 100.01 0.00", "A 100.00 0.00"]
+
+  named = [Order { ..an_order("A", 1, "support", 300), payee: "Z" }, orders[1]]
+  expect served(named, taken: 199.99) == ["A 100.01 0.00", "B 100.00 0.00"]
+}

@@ -108,7 +108,8 @@ test "a rule with no formulas says that it protects nothing" {
 
 // Returns the amounts in a line of the report, read without the code that wrote them.
 fn amounts_in(line: Str) -> List<Money> {
-  line.words()
+  line.replace(", ", " ")
+    .words()
     .filter(word => word.size > 3 and word[word.size - 3] == '.')
     .filter_map(word => word.replace(",", "").replace(".", "").to_int())
     .map(cents => Money.units(cents))
@@ -118,6 +119,23 @@ fn amounts_in(line: Str) -> List<Money> {
 fn figures(section: Str, label: Str) -> List<Money> {
   lines = section.lines().filter(line => line.starts_with("  {label}"))
   lines.filter_map(line => amounts_in(line).last())
+}
+
+fn figures_for_losses(shortfall: Shortfall) -> List<List<Money>> {
+  pool = shortfall.pool
+  var lines = List<List<Money>>()
+  for loss in shortfall.losses {
+    match loss.cause {
+      :cap | :protected_earnings | :net_pay => lines.push([loss.amount])
+      :served_earlier => lines.push([loss.amount, pool.taken])
+      :shared => {
+        lines.push([loss.amount, pool.asked, pool.reach - pool.taken])
+        lines.push([pool.reach, pool.taken])
+      }
+    }
+  }
+
+  lines
 }
 
 test "every figure in the report is the statement's own" (paycheck: AnyPaycheck) {
@@ -150,7 +168,10 @@ test "every figure in the report is the statement's own" (paycheck: AnyPaycheck)
   for at, entry in entries {
     section = sections[2 + at]
     demand = entry.demand
-    expect section.starts_with("Worksheet for {demand.order.id} ")
+    order = demand.order
+    expect section.starts_with(
+      "Worksheet for {order.id} ({demand.rule.kind.name}, rank {order.rank})"
+    )
     expect figures(section, "Gross pay").sum() + figures(section, "Deduction").sum()
       == demand.disposable
     expect figures(section, "Disposable earnings") == [demand.disposable]
@@ -158,14 +179,13 @@ test "every figure in the report is the statement's own" (paycheck: AnyPaycheck)
     expect figures(section, "Within reach") == [demand.reach]
     expect figures(section, "Cap").first() == demand.cap
 
-    // Each shortfall has a line, and then each of its losses has one that begins with the amount.
+    // Each shortfall has a line, and then so does each of its losses.
     lines = section.lines()
     expect lines.filter(line => line.ends_with(" short")).map(line => amounts_in(line))
       == entry.shortfalls.map(
         each => [each.due, each.paid, each.due - each.paid].map(x => Money(x))
       )
-    losses = lines.filter(line => line.starts_with("    ") and not line.ends_with(")"))
-    expect losses.map(line => amounts_in(line)[0])
-      == entry.shortfalls.flat_map(each => each.losses.map(loss => Money(loss.amount)))
+    expect lines.filter(line => line.starts_with("    ")).map(line => amounts_in(line))
+      == entry.shortfalls.flat_map(each => figures_for_losses(each))
   }
 }
