@@ -3,6 +3,7 @@
 ## Open questions
 - **Does current support come before overdue amounts across ranks?** SPEC.md asks for current support first, and also that a lower rank never reduces a higher one. Both can't hold if a rank 1 order is overdue and a rank 2 order has current support. Here rank wins, and current support comes first within each rank. Where the law puts all current support ahead of all arrears, give the support orders one rank.
 - **What if orders of one rank have different protected earnings?** Each keeps its own formula. One that protects more takes only from the part of the pay that it may reach, and one that protects less may go on into the rest. So the rank's total can exceed the narrower reach, but never the wider.
+- **How exact must pro rata be across different reaches?** Whether a narrower reach is passed is judged on shares that are already rounded. So odd cents can move between two pools, up to about one for each order, even toward the narrower reach. That takes very many tiny orders to show: beside 200 orders of a few cents, two of 1,000.00 got 600.39 and 599.61. Judging on exact shares should end it, but would change some odd cents.
 - **Where do fees come?** SPEC.md doesn't rank them. Here a rank's fees come after all of its orders, and before the next rank. So a fee never costs its own or a higher rank a cent, and it counts against the reach of each lower one. A fee that doesn't fit in its order's reach and cap is cut or waived.
 - **Who bears a deduction that a rule doesn't subtract?** Here it comes out of the protected earnings, so take-home pay can be less than what's protected. But no deduction is ever cut to make room for an order. If net pay runs out first, the worksheet says so, and it's for the clerk to stop the deduction.
 

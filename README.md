@@ -99,14 +99,28 @@ The [tables](examples/tables.json) have `sharing`, which is `pro_rata` or `equal
 
 ## What's proved, and what's tested
 
-Proved, for every statement that `decide` returns:
+Proved of `decide`, for all pay, orders and tables:
+- It accepts a paycheck exactly when the deductions fit in gross pay, the ids differ, each order has a known rule with figures for the pay period, only support orders have current support, and what's due and what's protected fit in 64 bits of cents. It always ends, and it never panics or overflows, given the memory.
 - Withholdings, fees and take-home pay add up to net pay, to the cent, and none is negative.
-- Each payment and fee stays within its order's reach, together with all that was served before it. Limits don't stack: everything that's taken fits within the reach of a single order that was paid.
-- No order gets more than its current support, balance, installment or cap allows, and an order that gets nothing costs no fee.
-- Adding a lower-ranked order leaves what each higher one receives exactly as it was, unless the new order is refused.
+- Each payment and fee stays within its order's reach, together with all that was served before it. Taking a whole reach still leaves what every formula in the rule protects, with nothing lost to rounding. Limits don't stack: everything that's taken fits within the reach of a single order that was paid.
+- Each formula and cap comes to just the amount described, and the most protective formula is the one applied.
+- No order gets more than its current support, balance, installment or cap allows, and an order that gets nothing costs no fee. Any other fee is charged as far as there's room.
+- Adding a lower-ranked order leaves what each higher one receives exactly as it was. The paycheck is still accepted, unless the new order has a mistake of its own or makes the total due too large.
 - An order goes short only if its cap stops it, or its whole reach went to higher ranks and orders of its own rank. For current support, no overdue amount of its own rank counts toward that.
-- Each order that went short has a worksheet entry, whose losses add up to what it's missing.
+- Orders of one rank share a shortage as the tables say, first for current support and then for what's overdue:
+  - If they all have one reach, each pro rata share is less than a cent from exact. In equal sharing, no order gets over a cent more than one that goes short.
+  - Any two with the same reach are treated alike, whatever the others reach. Pro rata, they get the same part of their asks, to within a cent each.
+  - Two with different reaches are treated alike too, unless the narrower reach, or one between the two, is used up.
+- How the orders are listed changes nothing that any of them receives, and no fee.
 
-Also proved: the most protective formula is the one applied. The `percent` and `exemption` formulas and the caps come out as described, and a minimum wage formula protects at least its hours. A pro rata split is within a cent of exact, and in an equal split no order gets over a cent more than one that goes short.
+Proved of `worksheet_of`, whenever it returns: each order that went short has an entry, whose losses add up to what it's missing. Each cent is put down to the first limit that stops it, going by the figures of the order's pool.
 
-Only tested: that sensible input isn't refused, the exact amounts from brackets and minimum wages, that the right split is applied to the right orders (so fairness as a whole), that the order of the list doesn't matter, that a fee is charged when there's room, which cause each loss is put down to, and the JSON and the printed report. The tests include a clerk's calculation by hand and a model that deals out one cent at a time. Overflow is checked at run time.
+Only tested:
+- That once a reach is used up, it was shared no more generously than the wider ones. Pro rata, the test allows a cent for each order, as [NOTES.md](NOTES.md) explains.
+- Which order gets an odd cent.
+- That a pool's figures, which the worksheet quotes, are those of the orders that shared it.
+- That each pay period reads its own row of a table, and has the right number of weeks.
+- Which reason a refusal gives.
+- Reading the JSON, writing the JSON and the report, and the command's exit codes. Every figure that's written is compared with the statement, on generated paychecks and tables.
+
+The tests include a clerk's calculation by hand and a model that deals out one cent at a time. The input's own limits, such as no negative amount, are checked at run time. So is the arithmetic of the worksheet and the report, where a `Statement` that didn't come from `decide` could cause a panic.
