@@ -116,11 +116,11 @@ Proved of `decide`, for all pay, orders and tables:
 Proved of `worksheet_of`, whenever it returns: each order that went short has an entry, whose losses add up to what it's missing. Each cent is put down to the first limit that stops it, going by the figures of the order's pool.
 
 Only tested:
-- That once a reach is used up, it was shared no more generously than the wider ones. Pro rata, the test allows a cent for each order, as [NOTES.md](NOTES.md) explains.
+- That an order with a narrower reach doesn't do better than a wider one of its rank, when a reach is used up. Pro rata, the test allows a cent for each order, as [NOTES.md](NOTES.md) explains.
 - Which order gets an odd cent.
 - That a pool's figures, which the worksheet quotes, are those of the orders that shared it.
 - That each pay period reads its own row of a table, and has the right number of weeks.
 - Which reason a refusal gives.
-- Reading the JSON, writing the JSON and the report, and the command's exit codes. Every figure that's written is compared with the statement, on generated paychecks and tables.
+- Reading the JSON, writing the JSON and the report, and the command's exit codes. The statement's amounts are read back from both, on generated paychecks and tables.
 
 The tests include a clerk's calculation by hand and a model that deals out one cent at a time. The input's own limits, such as no negative amount, are checked at run time. So is the arithmetic of the worksheet and the report, where a `Statement` that didn't come from `decide` could cause a panic.

@@ -176,6 +176,8 @@ test "every figure in the report is the statement's own" (paycheck: AnyPaycheck)
       == demand.disposable
     expect figures(section, "Disposable earnings") == [demand.disposable]
     expect figures(section, "Protected") == [-demand.protected]
+    expect figures(section, "Not protected")
+      .all(each => each == demand.disposable - demand.protected)
     expect figures(section, "Within reach") == [demand.reach]
     expect figures(section, "Cap").first() == demand.cap
 
