@@ -29,13 +29,18 @@ pub spec fn is_owed(award: Award) -> Bool {
 }
 
 // The awards are listed from the narrowest reach. Each payment stays within its order's reach,
-// together with what higher ranks took and the payments before it. The fees follow the payments.
+// together with what higher ranks took and the payments before it. Overdue amounts follow all of
+// the current support, even that of a wider reach, and the fees follow the payments.
 pub spec fn respects_every_reach(awards: [Award], taken: Money) -> Bool {
+  current = awards.sum(award => award.current.amount)
   withheld = awards.sum(award => paid(award))
   every i in 0..awards.size {
     (every k in 0..i { awards[k].demand.reach <= awards[i].demand.reach })
       and (paid(awards[i]) == 0
         or taken + awards[..i + 1].sum(award => paid(award)) <= awards[i].demand.reach)
+      and (awards[i].overdue.amount == 0
+        or taken + current + awards[..i + 1].sum(award => award.overdue.amount)
+          <= awards[i].demand.reach)
       and (awards[i].fee == 0
         or taken + withheld + awards[..i + 1].sum(award => award.fee) <= awards[i].demand.reach)
   }
@@ -167,6 +172,10 @@ fn serve_queue(queue: [Demand], taken: Amount, sharing: Sharing) -> List<Award> 
   prove is_short_only_by_need(awards, taken)
   prove awards.sum(award => paid(award)) == withheld.sum()
   prove every n in 0..=awards.size { awards[..n].sum(award => award.fee) == fees[..n].sum() }
+  prove every n in 0..=awards.size {
+    awards[..n].sum(award => award.overdue.amount) == overdue[..n].sum(share => share.amount)
+  }
+
   prove every award in awards { is_owed(award) }
   prove respects_every_reach(awards, taken)
   prove charges_each_fee(awards, taken)

@@ -42,3 +42,16 @@ test "the odd cent goes to the narrower reach, and the payee's name plays no par
   named = [Order { ..an_order("A", 1, "support", 300), payee: "Z" }, orders[1]]
   expect served(named, taken: 199.99) == ["A 100.01 0.00", "B 100.00 0.00"]
 }
+
+test "the claims don't let a debt ignore the current support of a wider reach" {
+  orders = [an_order("C", 1, "creditor", balance: 900), an_order("S", 1, "support_60", 300)]
+  demands = orders.map(order => demand_of(order, weekly(1000, tax: 200), sample_tables()))
+  var awards = serve_rank(demands, 0, :pro_rata)
+  expect awards.map(award => award.withheld()) == [0, 300]
+  claim is_well_served(awards, 0, :pro_rata)
+
+  // The creditor reaches 200.00, and support has taken more than that already.
+  awards[0].overdue.amount = 180
+  awards[1].fee = 0
+  claim not is_well_served(awards, 0, :pro_rata)
+}
