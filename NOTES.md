@@ -26,5 +26,5 @@
 - Arrears may be paid while current support of the same rank goes short, but only from pay that the short order may not take.
 - Current support uses an order's cap first, then what's overdue, and then the fee.
 - Nothing is kept between paychecks. Current support that goes unpaid isn't added to the balance left, and a waived fee isn't carried over.
-- A rule with no formulas protects nothing.
+- A rule with no formulas protects nothing. If two protect the same, the report names the first.
 - A mistake anywhere refuses the whole paycheck: an unknown field, a fraction of a cent, a negative amount, deductions above gross pay, a repeated id, an unknown rule, current support under a rule that isn't for support, a table with no row for the pay period, or amounts too large for 64 bits of cents.

@@ -13,6 +13,16 @@ test "the formula that protects the most applies" {
   expect under("creditor", weekly(400)).formula == :percent(75)
 }
 
+test "of two formulas that protect the same, the first is named" {
+  // 75% of 290.00 is 217.50, and so are 30 hours at 7.25.
+  expect under("creditor", weekly(290)).formula == :percent(75)
+
+  var tables = sample_tables()
+  tables.rules["creditor"].protect.reverse()
+  expect demand_of(an_order("A", 1, "creditor"), weekly(290), tables).formula
+    is some(:minimum_wage(_))
+}
+
 test "each rule subtracts its own deductions" {
   pay = weekly(1000, tax: 200, health: 60)
   expect under("creditor", pay).disposable == 800
