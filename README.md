@@ -102,7 +102,9 @@ The [tables](examples/tables.json) have `sharing`, which is `pro_rata` or `equal
 Proved of `decide`, for all pay, orders and tables:
 - It accepts a paycheck exactly when the deductions fit in gross pay, the ids differ, each order has a known rule with figures for the pay period, only support orders have current support, and what's due and what's protected fit in 64 bits of cents. It always ends, and it never panics or overflows, given the memory.
 - Withholdings, fees and take-home pay add up to net pay, to the cent, and none is negative.
-- Each payment and fee stays within its order's reach, together with all that was served before it. Taking a whole reach still leaves what every formula in the rule protects, with nothing lost to rounding. Limits don't stack: everything that's taken fits within the reach of a single order that was paid.
+- Each payment and fee stays within its order's reach, together with all that was served before it. Among orders that share, the narrower reach counts as served first, so their total may pass it.
+- Taking a whole reach still leaves the disposable earnings that every formula in the rule protects, with nothing lost to rounding. Take-home pay can be less than that, by the deductions that the rule doesn't subtract.
+- Limits don't stack: everything that's taken fits within the reach of a single order that was paid.
 - Each formula and cap comes to just the amount described, and the most protective formula is the one applied.
 - No order gets more than its current support, balance, installment or cap allows, and an order that gets nothing costs no fee. Any other fee is charged as far as there's room.
 - Adding a lower-ranked order leaves what each higher one receives exactly as it was. The paycheck is still accepted, unless the new order has a mistake of its own or makes the total due too large.
@@ -117,7 +119,7 @@ Proved of `worksheet_of`, whenever it returns: each order that went short has an
 
 Only tested:
 - That an order with a narrower reach doesn't do better than a wider one of its rank, when a reach is used up. Pro rata, the test allows a cent for each order, as [NOTES.md](NOTES.md) explains.
-- Which order gets an odd cent.
+- Which order gets an odd cent, and which formula is named when two protect the same.
 - That a pool's figures, which the worksheet quotes, are those of the orders that shared it.
 - That each pay period reads its own row of a table, and has the right number of weeks.
 - Which reason a refusal gives.

@@ -11,7 +11,7 @@ pub data Request { ask: Amount, reach: Amount }
 // The money that some of a turn's requests divided among themselves.
 pub data Pool {
   reach: Amount,  // The widest reach among them.
-  taken: Amount,  // What earlier turns had taken, with their fees.
+  taken: Amount,  // What earlier turns and this turn's narrower pools had taken, with any fees.
   asked: Amount,  // What they asked for together.
   orders: Size,   // How many of them asked for anything.
 }
