@@ -1,6 +1,6 @@
 // Works out the earnings that one order may reach, without regard to the other orders.
 import ./formula { Formula, meets, problem_with }
-import ./money { Amount, Money, Percent, left_of, percent_of }
+import ./money { Amount, Money, Percent, fits, left_of, percent_of }
 import ./order { Order }
 import ./pay { Pay, Period }
 import ./refusal { OrderProblem, Refusal }
@@ -17,7 +17,14 @@ pub data Demand {
   // The most that may have left the paycheck, for all orders and fees, once this order is paid.
   reach: Amount,
   cap: Amount?,
+
+  // A rule applies to a whole pay period. The limits above are what the earlier paychecks left of
+  // these, so for a period's first paycheck they're the same.
+  so_far: SoFar,
 }
+
+// The period's pay so far, this paycheck included, and the limits that the rule sets on it.
+pub data SoFar { gross: Amount, disposable: Amount, protected: Amount, cap: Amount? }
 
 // Returns as much of `amount` as the cap allows, when the order has used `used` of it already.
 pub fn Demand.within_cap(self, amount: Amount, used: Amount) -> Amount {
@@ -50,25 +57,31 @@ pub spec fn is_part(part: Amount?, percent: Percent, whole: Amount) -> Bool {
   part is some(amount) and 0 <= whole.units * percent.units - amount.units * 1_000_000 < 1_000_000
 }
 
-// Even if all of the order's reach is taken, what's left meets each formula in its rule. This reads
-// the tables, and not the protected earnings that the code worked out.
+// Even if all of the order's reach is taken, what's left meets each formula in its rule, together
+// with what the period's earlier paychecks protected. This reads the tables, and not the protected
+// earnings that the code worked out.
 pub spec fn has_safe_reach(demand: Demand, pay: Pay, tables: Tables) -> Bool {
   rule = tables.rules.get(demand.order.rule) else return false
   disposable = disposable_under(rule, pay)
+  earlier = demand.order.earlier
+  kept = earlier.protected + disposable - demand.reach
   demand.reach == 0 or every formula in rule.protect {
-    meets(disposable - demand.reach, formula, disposable, pay.period, demand.order.dependents)
+    meets(kept, formula, earlier.disposable + disposable, pay.period, demand.order.dependents)
   }
 }
 
-// The tables have all that the order needs in this pay period.
-pub spec fn is_decidable(order: Order, period: Period, tables: Tables) -> Bool {
+// The tables have all that the order needs in this pay period, and the period's pay adds up.
+pub spec fn is_decidable(order: Order, pay: Pay, tables: Tables) -> Bool {
   rule = tables.rules.get(order.rule) else return false
   (order.current == 0 or rule.kind is :support)
-    and every formula in rule.protect { problem_with(formula, period, order.dependents) is none }
+    and fits(order.earlier.gross + pay.gross)
+    and every formula in rule.protect {
+      problem_with(formula, pay.period, order.dependents) is none
+    }
 }
 
 pub fn demand_of(order: Order, pay: Pay, tables: Tables) -> Demand {
-  claim succeeds == (pay.net() is not none and is_decidable(order, pay.period, tables))
+  claim succeeds == (pay.net() is not none and is_decidable(order, pay, tables))
 
   claim if succeeds {
     result.order == order and tables.rules.get(order.rule) == result.rule
@@ -76,8 +89,16 @@ pub fn demand_of(order: Order, pay: Pay, tables: Tables) -> Demand {
 
   claim if succeeds { result.disposable == disposable_under(result.rule, pay) }
   claim if succeeds {
+    result.so_far.gross == order.earlier.gross + pay.gross
+      and result.so_far.disposable == order.earlier.disposable + result.disposable
+      and result.protected == max(result.so_far.protected - order.earlier.protected, 0)
+      and result.cap == result.so_far.cap.map(cap => left_of(cap, order.earlier.taken))
+  }
+
+  claim if succeeds {
     every formula in result.rule.protect {
-      formula.protects(result.disposable, pay.period, order.dependents) <= result.protected
+      formula.protects(result.so_far.disposable, pay.period, order.dependents)
+        <= result.so_far.protected
     }
   }
 
@@ -89,17 +110,19 @@ pub fn demand_of(order: Order, pay: Pay, tables: Tables) -> Demand {
   claim if succeeds { has_safe_reach(result, pay, tables) }
 
   // No more is protected than some formula says, so a payee loses nothing that it has a right to.
-  claim if succeeds and result.protected > 0 {
+  claim if succeeds and result.so_far.protected > 0 {
     result.formula is some(formula)
       and result.rule.protect.has(formula)
-      and formula.protects(result.disposable, pay.period, order.dependents) == result.protected
+      and formula.protects(result.so_far.disposable, pay.period, order.dependents)
+        == result.so_far.protected
   }
 
   claim if succeeds {
+    so_far = result.so_far
     match result.rule.cap {
-      none => result.cap is none
-      some(:percent_of_disposable(percent)) => is_part(result.cap, percent, result.disposable)
-      some(:percent_of_gross(percent)) => is_part(result.cap, percent, pay.gross)
+      none => so_far.cap is none
+      some(:percent_of_disposable(percent)) => is_part(so_far.cap, percent, so_far.disposable)
+      some(:percent_of_gross(percent)) => is_part(so_far.cap, percent, so_far.gross)
     }
   }
 
@@ -109,8 +132,11 @@ pub fn demand_of(order: Order, pay: Pay, tables: Tables) -> Demand {
 
   subtracted = pay.deductions.filter(each => rule.subtract.has(each.kind))
   disposable: Amount = pay.gross - subtracted.sum(each => each.amount)
-  (protected, formula) = most_protective(
-    rule.protect, disposable, pay.period, order.dependents,
+  earlier = order.earlier
+  gross_so_far: Amount = Money(earlier.gross).checked_add(pay.gross) else fail Refusal.pay_too_large
+  disposable_so_far = earlier.disposable + disposable
+  (protected_so_far, formula) = most_protective(
+    rule.protect, disposable_so_far, pay.period, order.dependents,
   ) catch problem {
     fail refuse(order, match problem {
       :no_row => :no_row(pay.period)
@@ -118,10 +144,19 @@ pub fn demand_of(order: Order, pay: Pay, tables: Tables) -> Demand {
     })
   }
 
+  so_far = SoFar {
+    gross: gross_so_far,
+    disposable: disposable_so_far,
+    protected: protected_so_far,
+    cap: rule.cap.map(cap => cap_amount(cap, gross_so_far, disposable_so_far)),
+  }
+
+  protected = left_of(so_far.protected, earlier.protected)
+  cap = so_far.cap.map(cap => left_of(cap, earlier.taken))
+
   // Deductions that the rule doesn't subtract can leave less in the paycheck than the rule exposes.
   reach = min(left_of(disposable, protected), net)
-  cap = rule.cap.map(cap => cap_amount(cap, pay.gross, disposable))
-  Demand { order, rule, disposable, protected, formula, reach, cap }
+  Demand { order, rule, disposable, protected, formula, reach, cap, so_far }
 }
 
 fn refuse(order: Order, take problem: OrderProblem) -> Refusal { :bad_order(order.id, problem) }

@@ -1,3 +1,4 @@
+import ./order { Earlier }
 import ./samples { an_order, sample_tables, weekly }
 
 fn under(rule: Str, pay: Pay) -> Demand {
@@ -59,4 +60,37 @@ test "an order that the tables can't decide is refused" {
     weekly(9),
     sample_tables(),
   ) fails :bad_order("A", :not_support)
+}
+
+fn later(rule: Str, earlier: Earlier, pay: Pay) -> Demand {
+  demand_of(Order { ..an_order("A", 1, rule, balance: 5000), earlier }, pay, sample_tables())
+}
+
+test "a later paycheck protects only what the earlier ones left to protect" {
+  exempted = Earlier { gross: 1000, disposable: 800, protected: 300 }
+  bonus = later("levy", exempted, weekly(500, tax: 100))
+  expect (bonus.disposable, bonus.protected, bonus.reach) == (400, 0, 400)
+
+  // The floor of 217.50 applies until the period's pay passes 290.00.
+  below_floor = Earlier { gross: 200, disposable: 200, protected: 200 }
+  demands = [weekly(10), weekly(50), weekly(100)].map(pay => later("creditor", below_floor, pay))
+  expect demands.map(demand => demand.protected) == [17.50, 17.50, 25]
+  expect demands.map(demand => demand.reach) == [0, 32.50, 75]
+}
+
+test "a later paycheck reaches no more than its own net pay" {
+  earlier = Earlier { gross: 1000, disposable: 1000, protected: 500 }
+  expect later("support", earlier, weekly(400, health: 350)).reach == 50
+}
+
+test "a cap is on the period's pay so far, less what the order has taken" {
+  earlier = Earlier { gross: 1000, disposable: 800, protected: 600, taken: 50 }
+  expect later("loan", earlier, weekly(500, tax: 100)).cap == 130
+  expect later("capped_support", earlier, weekly(500, tax: 100)).cap == 100
+}
+
+test "a period's pay may add up to the largest amount" {
+  earlier = Earlier { gross: Money.units(Int.max_value() - 100) }
+  expect later("support", earlier, weekly(1)).reach == 0.50
+  expect later("support", earlier, weekly(1.01)) fails :pay_too_large
 }

@@ -47,7 +47,7 @@ pub proof fn adding_a_sound_order_is_never_refused(
   tables: Tables,
 ) {
   require 0 <= at < more.size, orders == more.without(at)
-  require is_decidable(more[at], pay.period, tables), fits(total_due(more))
+  require is_decidable(more[at], pay, tables), fits(total_due(more))
   require every order in orders { order.id != more[at].id }
   claim if decide(pay, orders, tables) succeeds { decide(pay, more, tables) succeeds }
 }

@@ -39,6 +39,8 @@ test "a mistake in the paycheck is named, and nothing is decided" with scenarios
     expect refusal("Acme Finance", " ") == "orders[1].payee: can't be blank"
     expect refusal(`"rank": 1`, `"rank": 0`) == "orders[0].rank: must be at least 1"
     expect refusal("installment", "instalment").contains("instalment isn't allowed here")
+    expect refusal("installment", "earlier")
+      == "orders[0].earlier: line 9: the name at column 45 isn't allowed here"
     expect refusal("CV-2", "CS-1") == "order CS-1: another order has the same id"
     expect refusal("creditor", "bank") == "order CV-2: the tables have no rule named bank"
     expect refusal("support", "creditor")

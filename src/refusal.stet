@@ -4,6 +4,7 @@ import ./pay { Period }
 pub type Refusal =
   | deductions_exceed_pay
   | orders_too_large
+  | pay_too_large
   | bad_order(id: Text, problem: OrderProblem)
 
 pub type OrderProblem = repeated_id | unknown_rule(Text) | not_support | no_row(Period) | too_large
@@ -13,6 +14,7 @@ pub Refusal is Shown {
     match self {
       :deductions_exceed_pay => "the deductions come to more than the gross pay"
       :orders_too_large => "the amounts due are too large to add up"
+      :pay_too_large => "the period's pay is too large to add up"
       :bad_order(id, problem) => "order {id}: {problem.message()}"
     }
   }

@@ -4,6 +4,7 @@ import unicode { Align }
 import ./demand { Demand }
 import ./formula { Formula }
 import ./money { Money, Percent, left_of }
+import ./order { Earlier }
 import ./pay { Pay }
 import ./split { Sharing }
 import ./statement { Statement }
@@ -52,6 +53,11 @@ fn entry_section(entry: Entry, statement: Statement) -> Text {
     "Worksheet for {order.id} ({entry.demand.rule.kind.name}, rank {order.rank}), to {order.payee}"
   var text = printf.replace_control_chars(title) + "\n"
   text += indented(reach_rows(entry.demand, statement), [:left, :right])
+  if is_later(entry.demand) {
+    text += "  The period so far, with this paycheck\n"
+    text += indented(period_rows(entry.demand), [:left, :right], margin: "    ")
+  }
+
   for shortfall in entry.shortfalls {
     part = match shortfall.part {
       :current => "Current support"
@@ -66,6 +72,9 @@ fn entry_section(entry: Entry, statement: Statement) -> Text {
   text
 }
 
+// If earlier paychecks paid nothing, they change no limit, and there are no steps to show.
+fn is_later(demand: Demand) -> Bool { demand.order.earlier != Earlier {} }
+
 fn reach_rows(demand: Demand, statement: Statement) -> List<Row> {
   var rows: List<Row> = [row("Gross pay", statement.pay.gross)]
   for deduction in statement.pay.deductions {
@@ -74,7 +83,7 @@ fn reach_rows(demand: Demand, statement: Statement) -> List<Row> {
     }
   }
 
-  basis = demand.formula.map(formula => formula_text(formula, demand)) else "nothing"
+  basis = if is_later(demand) { "what's left to protect" } else { protection_text(demand) }
   rows.push(row("Disposable earnings", demand.disposable))
   rows.push(row("Protected: {basis}", -demand.protected))
   if demand.reach < left_of(demand.disposable, demand.protected) {
@@ -85,10 +94,38 @@ fn reach_rows(demand: Demand, statement: Statement) -> List<Row> {
   }
 
   if demand.rule.cap is some(cap) and demand.cap is some(amount) {
-    rows.push(row("Cap: {cap_text(cap)}", amount))
+    rows.push(
+      row(if is_later(demand) { "Cap: what's left of it" } else { "Cap: {cap_text(cap)}" }, amount)
+    )
   }
 
   rows
+}
+
+// Shows how a later paycheck's protected earnings and cap come from the period's.
+fn period_rows(demand: Demand) -> List<Row> {
+  earlier = demand.order.earlier
+  so_far = demand.so_far
+  var rows: List<Row> = [
+    row("Disposable earnings of earlier paychecks", earlier.disposable),
+    row("Disposable earnings so far", so_far.disposable),
+    row("Protected: {protection_text(demand)}", so_far.protected),
+    row("Protected by earlier paychecks", -earlier.protected),
+    row("Left to protect", demand.protected),
+  ]
+
+  if demand.rule.cap is some(cap) and so_far.cap is some(whole) and demand.cap is some(left) {
+    if cap is :percent_of_gross(_) { rows.push(row("Gross pay so far", so_far.gross)) }
+    rows.push(row("Cap: {cap_text(cap)}", whole))
+    rows.push(row("Taken by the order and its fees", -earlier.taken))
+    rows.push(row("Left of the cap", left))
+  }
+
+  rows
+}
+
+fn protection_text(demand: Demand) -> Text {
+  demand.formula.map(formula => formula_text(formula, demand)) else "nothing"
 }
 
 fn formula_text(formula: Formula, demand: Demand) -> Text {

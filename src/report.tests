@@ -72,6 +72,33 @@ test "a cap, and net pay that runs out, have their own lines" {
       """)
 }
 
+test "a later paycheck's worksheet shows how its limits come from the period's" {
+  earlier = Earlier { gross: 1000, disposable: 800, protected: 600, taken: 50 }
+  loan = Order { ..an_order("L", 1, "loan", 0, 500), earlier }
+  expect report_of([loan], weekly(500, tax: 100)).ends_with("""
+    Worksheet for L (creditor, rank 1), to Payee L
+      Gross pay                           500.00
+      Deduction: tax                     -100.00
+      Disposable earnings                 400.00
+      Protected: what's left to protect  -300.00
+      Within reach                        100.00
+      Cap: what's left of it              130.00
+      The period so far, with this paycheck
+        Disposable earnings of earlier paychecks    800.00
+        Disposable earnings so far                1,200.00
+        Protected: 75% of disposable earnings       900.00
+        Protected by earlier paychecks             -600.00
+        Left to protect                             300.00
+        Cap: 15% of disposable earnings             180.00
+        Taken by the order and its fees             -50.00
+        Left of the cap                             130.00
+      Overdue: 500.00 due, 100.00 paid, 400.00 short
+        370.00  is over the order's cap
+         30.00  would cut into the protected earnings
+
+    """)
+}
+
 test "each formula is named" {
   order = Order { ..an_order("L", 1, "levy"), dependents: 1 }
   demand = decide(weekly(1000), [order], sample_tables()).awards[0].demand
@@ -138,6 +165,26 @@ fn figures_for_losses(shortfall: Shortfall) -> List<List<Money>> {
   lines
 }
 
+fn figures_for_period(demand: Demand, pay: Pay) -> List<Money> {
+  earlier = demand.order.earlier
+  if earlier.gross == 0 and earlier.taken == 0 { return [] }
+
+  var lines: List<Money> = [
+    earlier.disposable,
+    earlier.disposable + demand.disposable,
+    demand.so_far.protected,
+    -earlier.protected,
+    demand.protected,
+  ]
+
+  if demand.rule.cap is some(:percent_of_gross(_)) { lines.push(earlier.gross + pay.gross) }
+  if demand.so_far.cap is some(whole) and demand.cap is some(left) {
+    lines.extend([whole, -earlier.taken, left])
+  }
+
+  lines
+}
+
 test "every figure in the report is the statement's own" (paycheck: AnyPaycheck) {
   var named = copy paycheck
   for edit each in named.orders { each.0.payee = "P" }  // A payee could look like an amount.
@@ -181,13 +228,17 @@ test "every figure in the report is the statement's own" (paycheck: AnyPaycheck)
     expect figures(section, "Within reach") == [demand.reach]
     expect figures(section, "Cap").first() == demand.cap
 
-    // Each shortfall has a line, and then so does each of its losses.
+    // The period's steps come first. Each shortfall has a line, and then so does each of its
+    // losses.
     lines = section.lines()
+    steps = lines.filter(line => line.starts_with("    "))
+    period = figures_for_period(demand, pay)
+    expect steps[..period.size].filter_map(line => amounts_in(line).last()) == period
     expect lines.filter(line => line.ends_with(" short")).map(line => amounts_in(line))
       == entry.shortfalls.map(
         each => [each.due, each.paid, each.due - each.paid].map(x => Money(x))
       )
-    expect lines.filter(line => line.starts_with("    ")).map(line => amounts_in(line))
+    expect steps[period.size..].map(line => amounts_in(line))
       == entry.shortfalls.flat_map(each => figures_for_losses(each))
   }
 }

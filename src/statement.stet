@@ -29,7 +29,7 @@ pub spec fn is_acceptable(pay: Pay, orders: [Order], tables: Tables) -> Bool {
   pay.deductions.sum(each => each.amount) <= pay.gross
     and orders.all_distinct(order => order.id)
     and fits(total_due(orders))
-    and every order in orders { is_decidable(order, pay.period, tables) }
+    and every order in orders { is_decidable(order, pay, tables) }
 }
 
 // Fails with a Refusal if the pay, the orders and the tables don't make sense together.
@@ -88,9 +88,8 @@ pub fn decide(pay: Pay, orders: [Order], tables: Tables) -> Statement {
 }
 
 pub fn demands_of(orders: [Order], pay: Pay, tables: Tables) -> List<Demand> {
-  claim succeeds == every order in orders {
-    pay.net() is not none and is_decidable(order, pay.period, tables)
-  }
+  claim succeeds
+    == every order in orders { pay.net() is not none and is_decidable(order, pay, tables) }
 
   claim if succeeds { result.size == orders.size }
   claim if succeeds { result.sum(demand => due(demand.order)) == total_due(orders) }
