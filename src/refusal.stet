@@ -1,4 +1,5 @@
 // The reasons why a paycheck can't be decided.
+import time { Date }
 import ./pay { Period }
 
 pub type Refusal =
@@ -6,6 +7,8 @@ pub type Refusal =
   | orders_too_large
   | pay_too_large
   | bad_order(id: Text, problem: OrderProblem)
+  | mixed_periods(period: Period, before: Period)
+  | out_of_sequence(period: Period, before: Date)
 
 pub type OrderProblem = repeated_id | unknown_rule(Text) | not_support | no_row(Period) | too_large
 
@@ -16,6 +19,9 @@ pub Refusal is Shown {
       :orders_too_large => "the amounts due are too large to add up"
       :pay_too_large => "the period's pay is too large to add up"
       :bad_order(id, problem) => "order {id}: {problem.message()}"
+      :mixed_periods(period, before) => "it's {period.name}, but the one before is {before.name}"
+      :out_of_sequence(period, before) =>
+        "its period_end must repeat {before}, or end the next {period.name} period"
     }
   }
 }

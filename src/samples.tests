@@ -1,4 +1,5 @@
 // Tables, pay and orders that several modules' tests use.
+import time { Date }
 import ./formula { ByPeriod, Exemption, Formula, MinimumWage }
 import ./money { Amount }
 import ./order { Order, Rank }
@@ -30,3 +31,5 @@ pub fn weekly(gross: Amount, tax: Amount = 0, health: Amount = 0) -> Pay {
 pub fn an_order(id: Str, rank: Rank, rule: Str, current: Amount = 0, balance: Amount = 0) -> Order {
   Order { id, payee: "Payee {id}", rank, rule, current, balance }
 }
+
+pub fn date(text: Str) -> Date { Date.parse(text) else panic("that isn't a date") }
