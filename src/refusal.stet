@@ -10,7 +10,13 @@ pub type Refusal =
   | mixed_periods(period: Period, before: Period)
   | out_of_sequence(period: Period, before: Date)
 
-pub type OrderProblem = repeated_id | unknown_rule(Text) | not_support | no_row(Period) | too_large
+pub type OrderProblem =
+  | repeated_id
+  | unknown_rule(Text)
+  | not_support
+  | no_row(Period)
+  | too_large
+  | totals_too_large
 
 pub Refusal is Shown {
   fn text(self) -> Text {
@@ -33,5 +39,6 @@ fn OrderProblem.message(self) -> Text {
     :not_support => "it has current support, but its rule isn't for support"
     :no_row(period) => "its rule has no figures for {period.name} pay"
     :too_large => "its protected earnings are too large to work out"
+    :totals_too_large => "its totals are too large to add up"
   }
 }
