@@ -1,4 +1,4 @@
-// The reasons why a paycheck can't be decided.
+// The reasons why a paycheck, or a run of them, can't be decided.
 import time { Date }
 import ./pay { Period }
 
@@ -7,6 +7,7 @@ pub type Refusal =
   | orders_too_large
   | pay_too_large
   | bad_order(id: Text, problem: OrderProblem)
+  | no_paychecks
   | mixed_periods(period: Period, before: Period)
   | out_of_sequence(period: Period, before: Date)
 
@@ -17,6 +18,7 @@ pub type OrderProblem =
   | no_row(Period)
   | too_large
   | totals_too_large
+  | ends_before_starts
 
 pub Refusal is Shown {
   fn text(self) -> Text {
@@ -25,9 +27,22 @@ pub Refusal is Shown {
       :orders_too_large => "the amounts due are too large to add up"
       :pay_too_large => "the period's pay is too large to add up"
       :bad_order(id, problem) => "order {id}: {problem.message()}"
+      :no_paychecks => "a run needs at least one paycheck"
       :mixed_periods(period, before) => "it's {period.name}, but the one before is {before.name}"
       :out_of_sequence(period, before) =>
         "its period_end must repeat {before}, or end the next {period.name} period"
+    }
+  }
+}
+
+// A run's paychecks are numbered from 1.
+pub type RunRefusal = of_run(Refusal) | of_paycheck(number: Size, period_end: Date, reason: Refusal)
+
+pub RunRefusal is Shown {
+  fn text(self) -> Text {
+    match self {
+      :of_run(reason) => "{reason}"
+      :of_paycheck(number, period_end, reason) => "paycheck {number} ({period_end}): {reason}"
     }
   }
 }
@@ -40,5 +55,6 @@ fn OrderProblem.message(self) -> Text {
     :no_row(period) => "its rule has no figures for {period.name} pay"
     :too_large => "its protected earnings are too large to work out"
     :totals_too_large => "its totals are too large to add up"
+    :ends_before_starts => "it ends before it starts"
   }
 }

@@ -101,7 +101,7 @@ pub fn demands_of(orders: [Order], pay: Pay, tables: Tables) -> List<Demand> {
 }
 
 // An order that's entered twice would be paid twice.
-fn check_ids(orders: [Order]) {
+pub fn check_ids(orders: [Order]) {
   claim succeeds == orders.all_distinct(order => order.id)
 
   var ids = Set<Text>()

@@ -1,0 +1,191 @@
+import json
+import ./money { Amount }
+import ./order { Rank }
+import ./samples { an_order, date, weekly }
+import ./worksheet { worksheet_of }
+
+const tables_file: Str = embed "../examples/tables.json"
+
+fn run_of(paydays: [Payday], orders: [DatedOrder]) -> Run {
+  decide_run(paydays, orders, json.decode_strict<Tables>(tables_file) catch _ { never })
+}
+
+fn january(day: Int, gross: Amount = 1000, tax: Amount = 200) -> Payday {
+  Payday { period_end: date("2027-01-{day.zero_pad(2)}"), pay: weekly(gross, tax) }
+}
+
+fn debt(id: Str, rank: Rank, rule: Str, balance: Amount) -> DatedOrder {
+  DatedOrder { order: an_order(id, rank, rule, balance: balance) }
+}
+
+fn support(
+  rank: Rank,
+  current: Amount,
+  balance: Amount = 0,
+  installment: Amount? = none,
+) -> DatedOrder {
+  DatedOrder { order: Order { ..an_order("CS", rank, "support", current, balance), installment } }
+}
+
+fn plain(amounts: [Amount]) -> Text {
+  amounts.map(amount => amount.text().without_trailing_zeros()).join(" ")
+}
+
+// Returns each statement's remittances: current support, overdue amount and fee.
+fn Run.sent(self) -> List<Text> {
+  @statements.map(dated => {
+    dated.statement.remittances
+      .map(each => "{each.order_id} {plain([each.current, each.overdue, each.fee])}")
+      .join(", ")
+  })
+}
+
+// Returns a statement's worksheet: disposable earnings, protected earnings and reach.
+fn Run.limits(self, at: Size) -> List<Text> {
+  worksheet_of(@statements[at].statement).map(entry => {
+    demand = entry.demand
+    "{demand.order.id} {plain([demand.disposable, demand.protected, demand.reach])}"
+  })
+}
+
+fn Run.lines(self) -> List<Text> {
+  @ledger.map(line => {
+    figures = [line.opening_balance, line.current_due, line.paid, line.fees, line.closing_balance]
+    "{line.order_id} {plain(figures)}"
+  })
+}
+
+test "one debt is paid off, and the next begins" {
+  orders = [debt("A", 1, "creditor", 250), debt("B", 2, "creditor", 300)]
+  run = run_of([january(8), january(15), january(22), january(29)], orders)
+  expect run.sent() == ["A 0 200 0", "A 0 50 5, B 0 145 0", "B 0 155 5", ""]
+  expect run.statements.map(each => each.statement.take_home) == [600, 600, 640, 800]
+  expect run.lines() == ["A 250 0 250 5 0", "B 300 0 300 5 0"]
+}
+
+test "a short week, then unpaid leave" {
+  run = run_of([january(8, 125, 25), january(15, 0, 0), january(22)], [support(1, 110, 0, 25)])
+  expect run.sent() == ["CS 60 0 0", "", "CS 110 25 2"]
+  expect run.statements[2].statement.remittances[0].balance_left == 135
+  expect run.lines() == ["CS 0 330 195 2 135"]
+}
+
+test "a bonus under a levy" {
+  orders = [support(1, 110, 1200, 25), debt("TX", 2, "levy_single", 5000)]
+  run = run_of([january(8), january(8, 500, 100)], orders)
+  expect run.sent() == ["CS 110 25 2, TX 0 363 0", "TX 0 400 0"]
+  expect run.limits(1) == ["TX 400 0 400"] and run.statements[1].statement.take_home == 0
+  expect run.lines() == ["CS 1200 110 135 2 1175", "TX 5000 0 763 0 4237"]
+}
+
+test "a second paycheck makes up the week's support" {
+  run = run_of([january(8, 125, 25), january(8, 500, 100)], [support(1, 110, 1200, 25)])
+  expect run.sent() == ["CS 60 0 0", "CS 50 25 2"]
+  expect run.lines() == ["CS 1200 110 135 2 1175"]
+}
+
+test "the wage floor counts once" {
+  orders = [debt("CV", 1, "creditor", 1000), support(2, 200)]
+  run = run_of([january(8, 200, 0), january(8, 100, 0)], orders)
+  expect run.sent() == ["CS 120 0 0", "CV 0 75 0"]
+  expect run.limits(1) == ["CV 100 25 75", "CS 100 40 60"]
+  expect run.lines() == ["CV 1000 0 75 0 925", "CS 0 200 120 0 80"]
+}
+
+test "a cap covers the period" {
+  orders = [support(1, 148), debt("SL", 2, "student_loan", 5000)]
+  run = run_of([january(8), january(8, 500, 100)], orders)
+  expect run.sent() == ["CS 148 0 2, SL 0 50 0", "SL 0 100 0"]
+  expect run.limits(1) == ["SL 400 300 100"]
+  expect run.statements[1].statement.awards[1].demand.cap == 130
+  expect run.lines() == ["CS 0 148 148 2 0", "SL 5000 0 150 0 4850"]
+}
+
+test "orders start and end" {
+  pay = Pay { ..weekly(2000, tax: 400), period: :semimonthly }
+  days = [date("2027-01-31"), date("2027-02-15"), date("2027-02-28")]
+  run = run_of(days.map(period_end => Payday { period_end, pay }), [
+    DatedOrder { ..support(1, 300), starts: days[1] },
+    DatedOrder { ..debt("CV", 2, "creditor", 5000), ends: days[1] },
+  ])
+
+  expect run.statements.map(each => each.period_end) == days
+  expect run.sent() == ["CV 0 400 0", "CS 300 0 2, CV 0 98 0", "CS 300 0 2"]
+  expect run.statements.map(each => each.statement.awards.size) == [1, 2, 1]
+  expect run.lines() == ["CS 0 600 600 4 0", "CV 5000 0 498 0 4502"]
+}
+
+test "the ledger has every order, by rank and then id, even one that's never in force" {
+  ended = DatedOrder { ..support(2, 100, 70), ends: date("2026-12-31") }
+  orders = [debt("A", 10, "creditor", 0), ended, debt("B", 2, "creditor", 9)]
+  expect run_of([january(8)], orders).lines() == ["B 9 0 9 5 0", "CS 70 0 0 0 70", "A 0 0 0 0 0"]
+  expect run_of([january(8)], []).ledger == []
+}
+
+test "a paycheck with a mistake is named" {
+  expect run_of([], []) fails :of_run(:no_paychecks)
+  (first, second) = each((8, 22), (8, 9), (15, 8))
+  expect run_of([january(first), january(second)], []) fails :of_paycheck(
+    2,
+    _,
+    :out_of_sequence(_, _),
+  )
+  expect run_of([january(8), january(8), january(15, 1, 2)], []) fails :of_paycheck(
+    3,
+    _,
+    :deductions_exceed_pay,
+  )
+}
+
+test "an order with a mistake is named, even if it's never in force" {
+  sound = an_order("X", 1, "support", 1)
+  (order, problem) = each(
+    (Order { ..sound, id: "CS" }, "another order has the same id"),
+    (Order { ..sound, rule: "bank" }, "the tables have no rule named bank"),
+    (Order { ..sound, rule: "creditor" }, "it has current support, but its rule isn't for support"),
+    (an_order("X", 1, "creditor_graduated"), "its rule has no figures for weekly pay"),
+    (
+      Order { ..sound, balance: Money.units(Int.max_value()) },
+      "its totals are too large to add up",
+    ),
+  )
+
+  orders = [support(1, 100), DatedOrder { order, starts: date("2030-01-01") }]
+  message = {
+    _ = run_of([january(8)], orders)
+    ""
+  } catch e {
+    "{e}"
+  }
+
+  expect message == "order {order.id}: {problem}"
+}
+
+test "an order may end on the day that it starts, but not before" {
+  terms = DatedOrder { ..support(1, 100), starts: date("2027-01-08"), ends: date("2027-01-08") }
+  expect run_of([january(8)], [terms]).sent() == ["CS 100 0 2"]
+  expect run_of([january(8)], [DatedOrder { ..terms, ends: date("2027-01-07") }]) fails :of_run(
+    :bad_order("CS", :ends_before_starts)
+  )
+}
+
+test "totals that are too large are refused" {
+  huge: Amount = 50_000_000_000_000_000
+  expect run_of([january(8, huge), january(8, huge)], [support(1, 1)]) fails :of_paycheck(
+    2,
+    _,
+    :pay_too_large,
+  )
+  expect run_of(
+    [january(8)],
+    [support(1, huge), debt("B", 2, "creditor", huge)],
+  ) fails :of_paycheck(1, _, :orders_too_large)
+  expect run_of([january(8), january(15)], [support(1, huge)]) fails :of_paycheck(
+    2,
+    _,
+    :bad_order("CS", :totals_too_large),
+  )
+  expect run_of([january(8)], [support(1, huge, huge, 1)]) fails :of_run(
+    :bad_order("CS", :totals_too_large)
+  )
+}
