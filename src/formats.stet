@@ -1,9 +1,14 @@
-// The JSON that a paycheck and its tables are read from, and that a statement is written as.
-import json { Json }
+// The JSON that paychecks and tables are read from, and that a statement or a run is written as.
+import format { Flat }
+import json { Json, RawJson }
+import time { Date }
+import ./account { DatedOrder, LedgerLine }
 import ./money { Amount }
 import ./order { Order }
 import ./pay { Pay }
+import ./payday { Payday }
 import ./remittance { Remittance }
+import ./run { Run }
 import ./statement { Statement }
 import ./tables { Tables }
 import ./worksheet { Entry, Shortfall, worksheet_of }
@@ -15,6 +20,45 @@ Paycheck is Json
 // Both are read strictly, since a misspelled "installment" or "cap" would take too much.
 pub fn read_paycheck(source: [u8]) -> Paycheck { json.decode_strict<Paycheck>(source) }
 pub fn read_tables(source: [u8]) -> Tables { json.decode_strict<Tables>(source) }
+
+pub data History { paydays: List<Payday>, orders: List<DatedOrder> }
+pub type Input = single(Paycheck) | run(History)
+
+// The names that tell a run from a single paycheck.
+data Outline { pay: RawJson?, paychecks: RawJson? }
+
+data HistoryJson { paychecks: List<PaydayJson>, orders: List<DatedOrderJson> }
+data PaydayJson { period_end: Date, pay: Flat<Pay> }
+data DatedOrderJson { order: Flat<Order>, starts: Date? = none, ends: Date? = none }
+
+Outline is Json
+HistoryJson is Json
+
+// Reads a run if the input has `paychecks`, and otherwise a single paycheck.
+pub fn read_input(source: [u8]) -> Input {
+  outline = json.decode<Outline>(source) catch e {
+    if e.path == "paychecks" { fail e }
+    return :single(read_paycheck(source))  // This fails too, and names the first mistake.
+  }
+
+  if outline.paychecks is none { return :single(read_paycheck(source)) }
+  if outline.pay is not none {
+    fail json.Error { path: "pay", reason: "can't be given together with paychecks" }
+  }
+
+  history = json.decode_strict<HistoryJson>(source)
+  :run(History {
+    paydays: history.paychecks.map(each => Payday {
+      period_end: each.period_end,
+      pay: each.pay.value,
+    }),
+    orders: history.orders.map(each => DatedOrder {
+      order: each.order.value,
+      starts: each.starts,
+      ends: each.ends,
+    }),
+  })
+}
 
 data StatementJson {
   net_pay: Amount,
@@ -34,19 +78,36 @@ data EntryJson {
   shortfalls: List<Shortfall>,
 }
 
+data DatedStatementJson { period_end: Date, statement: Flat<StatementJson> }
+data RunJson { statements: List<DatedStatementJson>, ledger: List<LedgerLine> }
+
 StatementJson is Json
+RunJson is Json
 
 pub fn statement_json(statement: Statement) -> Text {
-  written = json.encode(StatementJson {
+  json.pretty(json.encode(figures_of(statement))) + "\n"
+}
+
+pub fn run_json(run: Run) -> Text {
+  statements = run.statements.map(dated => {
+    DatedStatementJson {
+      period_end: dated.period_end,
+      statement: Flat(figures_of(dated.statement)),
+    }
+  })
+
+  json.pretty(json.encode(RunJson { statements, ledger: run.ledger })) + "\n"
+}
+
+fn figures_of(statement: Statement) -> StatementJson {
+  StatementJson {
     net_pay: statement.net_pay,
     withheld: statement.withheld(),
     fees: statement.fees(),
     take_home: statement.take_home,
     remittances: statement.remittances,
     worksheet: worksheet_of(statement).map(entry => entry_json(entry)),
-  })
-
-  json.pretty(written) + "\n"
+  }
 }
 
 fn entry_json(entry: Entry) -> EntryJson {

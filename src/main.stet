@@ -1,19 +1,22 @@
 // garnish [--json] TABLES PAYCHECK
 //
-// A small driver for the library, whose entry is `decide` in statement.stet.
+// A small driver for the library, whose entries are `decide` in statement.stet and `decide_run` in
+// run.stet.
 import cli
 import io
 import json
 import system
-import ./formats { read_paycheck, read_tables, statement_json }
-import ./report { report }
+import ./formats { read_input, read_tables, run_json, statement_json }
+import ./report { report, run_report }
+import ./run { decide_run }
 import ./statement { decide }
 
-// Decides how much each order receives from one paycheck.
+// Decides how much each order receives from one paycheck, or from a run of them.
 data Options {
-  tables: cli.File,          // the jurisdiction's tables, in JSON
-  paycheck: cli.FileOrDash,  // the pay, deductions and orders, in JSON, or - for standard input
-  as_json: Bool,             // print JSON in place of the report
+  tables: cli.File,  // the jurisdiction's tables, in JSON
+  // the pay or paychecks, and the orders, in JSON, or - for standard input
+  paycheck: cli.FileOrDash,
+  as_json: Bool,  // print JSON in place of the report
 }
 
 Options is cli.Cli {
@@ -40,12 +43,24 @@ fn run(options: Options) {
   }
 
   tables = read_tables(tables_json) catch e { fail misread(options.tables.text(), e) }
-  paycheck = read_paycheck(paycheck_json) catch e { fail misread(options.paycheck.text(), e) }
-  statement = decide(paycheck.pay, paycheck.orders, tables) catch e {
-    fail refused(options.paycheck.text(), "{e}")
+  input = read_input(paycheck_json) catch e { fail misread(options.paycheck.text(), e) }
+  output = match input {
+    :single(paycheck) => {
+      statement = decide(paycheck.pay, paycheck.orders, tables) catch e {
+        fail refused(options.paycheck.text(), "{e}")
+      }
+
+      if options.as_json { statement_json(statement) } else { report(statement) }
+    }
+    :run(history) => {
+      decided = decide_run(history.paydays, history.orders, tables) catch e {
+        fail refused(options.paycheck.text(), "{e}")
+      }
+
+      if options.as_json { run_json(decided) } else { run_report(decided) }
+    }
   }
 
-  output = if options.as_json { statement_json(statement) } else { report(statement) }
   io.with_stdout(add => add(output)) catch e {
     fail Failure { exit_code: 3, message: "the output is incomplete: {e}" }
   }

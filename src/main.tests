@@ -5,15 +5,17 @@ const tables_file: Str = embed "../examples/tables.json"
 const paycheck_file: Str = embed "../examples/paycheck.json"
 const statement_file: Str = embed "../examples/statement.txt"
 const json_file: Str = embed "../examples/statement.json"
+const run_file: Str = embed "../examples/run.json"
+const run_report_file: Str = embed "../examples/run.txt"
 
 fn with_tool(scene: fn()) {
   files = [("tables", tables_file.bytes), ("paycheck", paycheck_file.bytes)]
   scenarios.run(main, autostart: false, files: files, scene)
 }
 
-// Returns the error for the example paycheck with one mistake in it.
-fn refusal(right: Str, wrong: Str) -> Text {
-  result = run_command("tables -", input: paycheck_file.replace(right, wrong))
+// Returns the error for an example with one mistake in it.
+fn refusal(right: Str, wrong: Str, example: Str = paycheck_file) -> Text {
+  result = run_command("tables -", input: example.replace(right, wrong))
   expect result.exit_code == 1 and result.stdout == ""
   result.stderr.trim_prefix("garnish: -: ").trim()
 }
@@ -84,5 +86,94 @@ test "a missing file or operand exits with 2" with scenarios {
     expect run_command(each("x paycheck", "tables x"))
       == CommandResult { exit_code: 2, stderr: "garnish: \"x\": no such file or folder\n" }
     expect run_command("tables").exit_code == 2
+  })
+}
+
+test "the example run" with scenarios {
+  with_tool(() => {
+    expect run_command("tables -", input: run_file) == CommandResult { stdout: run_report_file }
+  })
+}
+
+const ledger_json = `
+  [{"order_id": "CS", "payee": "State Disbursement Unit", "opening_balance": 1200.00,
+    "current_due": 220.00, "paid": 135.00, "fees": 2.00, "closing_balance": 1285.00},
+   {"order_id": "TX", "payee": "Tax Office", "opening_balance": 5000.00,
+    "current_due": 0.00, "paid": 763.00, "fees": 0.00, "closing_balance": 4237.00}]
+  `
+
+test "the example run as JSON" with scenarios {
+  with_tool(() => {
+    document = json.parse(run_command("--json tables -", input: run_file).stdout)
+    expect document.at("statements").items().map(each => each.at("period_end").text())
+      == ["2027-01-08", "2027-01-08", "2027-01-15"]
+    expect document.at("statements").item(1).at("worksheet").item(0).at("reach").json() == "400.00"
+    expect document.at("ledger").json() == json.parse(ledger_json).root().json()
+  })
+}
+
+test "a run of one paycheck has that paycheck's statement, and its date" with scenarios {
+  with_tool(() => {
+    input = paycheck_file
+      .replace(`"pay": {`, `"paychecks": [{"period_end": "2027-01-08",`)
+      .replace("\n  },", "}],")
+    expect run_command("tables -", input: input).stdout.contains(statement_file)
+
+    document = json.parse(run_command("--json tables -", input: input).stdout)
+    expect document.at("statements").item(0).json().replace(`"period_end":"2027-01-08",`, "")
+      == json.parse(json_file).root().json()
+  })
+}
+
+fn run_refusal(right: Str, wrong: Str) -> Text { refusal(right, wrong, run_file) }
+
+test "a mistake in a run's dates is named, and nothing is decided" with scenarios {
+  with_tool(() => {
+    for day in ["2027-01-22", "2027-01-09", "2027-01-01"] {
+      expect run_refusal("2027-01-15", day)
+        == "paycheck 3 ({day}): its period_end must repeat 2027-01-08, or end the next weekly period"
+    }
+
+    for day in ["2027-02-29", "2027-1-15", "2027-01-15T00:00:00Z"] {
+      expect run_refusal("2027-01-15", day)
+        == "paychecks[2].period_end: must be a date, such as 2026-01-02"
+    }
+
+    expect run_refusal(`"period_end": "2027-01-15",`, "") == "paychecks[2].period_end: is needed"
+    expect run_refusal("2027-01-01", "2027-04-31").starts_with("orders[0].starts: must be a date")
+    expect run_refusal(`"2027-01-01"`, `"2027-02-01", "ends": "2027-01-31"`)
+      == "order CS: it ends before it starts"
+  })
+}
+
+test "any other mistake in a run is named too" with scenarios {
+  with_tool(() => {
+    expect run_refusal(`"weekly", "gross": 0`, `"monthly", "gross": 0`)
+      == "paycheck 3 (2027-01-15): it's monthly, but the one before is weekly"
+    expect run_refusal("500.00", "99.99")
+      == "paycheck 2 (2027-01-08): the deductions come to more than the gross pay"
+    expect run_refusal("500.00", "92233720368547758.07")
+      == "paycheck 2 (2027-01-08): the period's pay is too large to add up"
+    expect run_refusal("500.00", "-1") == "paychecks[1].gross: can't be negative"
+    expect run_refusal("500.00", `5, "gross": 6`) == "paychecks[1].gross: appears twice"
+    expect run_refusal("500.00", `5, "bonus": 6`).starts_with("paychecks[1].bonus: ")
+    expect run_refusal("installment", "instalment").contains("instalment isn't allowed here")
+    expect run_refusal("installment", "earlier").starts_with("orders[0].earlier: ")
+    expect run_refusal(`"orders"`, `"pay": null, "orders"`)
+      == "pay: can't be given together with paychecks"
+    expect run_refusal(`"orders"`, `"paychecks": [], "orders"`) == "paychecks: appears twice"
+    expect refusal("X", "", `{"paychecks": [], "orders": []}`)
+      == "a run needs at least one paycheck"
+  })
+}
+
+test "a single paycheck has no dates" with scenarios {
+  with_tool(() => {
+    expect refusal(`"rank": 1`, `"rank": 1, "starts": "2027-01-01"`)
+      .starts_with("orders[0].starts: ")
+    expect refusal(`"rank": 1`, `"rank": 1, "ends": "2027-01-01"`).starts_with("orders[0].ends: ")
+    expect refusal(`"gross"`, `"period_end": "2027-01-08", "gross"`).starts_with("pay.period_end: ")
+    expect refusal(`"orders"`, `"paychecks": [], "orders"`)
+      == "pay: can't be given together with paychecks"
   })
 }

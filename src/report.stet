@@ -1,11 +1,14 @@
-// Writes a statement for a clerk to read: the paycheck, the remittances and the worksheet.
+// Writes a statement for a clerk to read: the paycheck, the remittances and the worksheet. A run
+// has one for each paycheck, and then its ledger.
 import printf
 import unicode { Align }
+import ./account { LedgerLine }
 import ./demand { Demand }
 import ./formula { Formula }
 import ./money { Money, Percent, left_of }
 import ./order { Earlier }
 import ./pay { Pay }
+import ./run { Run }
 import ./split { Sharing }
 import ./statement { Statement }
 import ./tables { Cap }
@@ -19,6 +22,35 @@ pub fn report(statement: Statement) -> Text {
   if entries.is_empty() { sections.push("No order went short.\n") }
   for entry in entries { sections.push(entry_section(entry, statement)) }
   sections.join("\n")
+}
+
+pub fn run_report(run: Run) -> Text {
+  var sections = List<Text>()
+  for at, dated in run.statements {
+    sections.push(heading("Paycheck {at + 1}, for the period ending {dated.period_end}"))
+    sections.push(report(dated.statement))
+  }
+
+  sections.push(heading("Ledger"))
+  sections.push(ledger_section(run.ledger))
+  sections.join("\n")
+}
+
+fn heading(title: Str) -> Text { "{title}\n{"=".repeat(title.size)}\n" }
+
+fn ledger_section(ledger: [LedgerLine]) -> Text {
+  if ledger.is_empty() { return "There are no orders.\n" }
+
+  var rows: List<Row> = [
+    ["Order", "Payee", "Opening balance", "Current due", "Paid", "Fees", "Closing balance"],
+  ]
+  for line in ledger {
+    amounts = [line.opening_balance, line.current_due, line.paid, line.fees, line.closing_balance]
+    names: Row = [line.order_id, line.payee]
+    rows.push(names + amounts.map(amount => shown(amount)))
+  }
+
+  indented(rows, [:left, :left, :right, :right, :right, :right, :right])
 }
 
 fn paycheck_section(statement: Statement) -> Text {

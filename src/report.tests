@@ -242,3 +242,5 @@ test "every figure in the report is the statement's own" (paycheck: AnyPaycheck)
       == entry.shortfalls.flat_map(each => figures_for_losses(each))
   }
 }
+
+test "a ledger with no orders says so" { expect ledger_section([]) == "There are no orders.\n" }

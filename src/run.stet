@@ -3,7 +3,7 @@ import time { Date }
 import ./account { Account, DatedOrder, LedgerLine, account_for }
 import ./demand { demand_of }
 import ./money { Money }
-import ./order { Earlier, Order }
+import ./order { Order }
 import ./pay { Pay, Period }
 import ./payday { Payday }
 import ./refusal { Refusal, RunRefusal }
