@@ -1,0 +1,213 @@
+// Generated weekly runs, and what a clerk would make of one by hand, in cents.
+import time { Date }
+import ./account { DatedOrder }
+import ./money { Amount, Money }
+import ./order { Order }
+import ./payday { Payday }
+import ./run { Run, decide_run }
+import ./samples { an_order, date, sample_tables, weekly }
+import ./split { Sharing }
+
+type RuleName = support | support_60 | capped_support | levy | creditor | loan
+type Cents = Int where 0 <= it <= 60_000
+type Few = Int where 0 <= it <= 2
+
+data Wages { net: Cents, tax: Cents, health: Cents }
+
+// The first paycheck of a week, and any others.
+data Week { first: Wages, others: List<Wages> }
+
+data Drawn {
+  rule: RuleName,
+  rank: Few,
+  current: Cents,
+  balance: Cents,
+  installment: Cents?,
+  dependents: Few,
+  first_week: Few?,
+  more_weeks: Few?,
+}
+
+data AnyRun { first: Week, others: List<Week>, orders: List<Drawn>, sharing: Sharing }
+
+fn dollars(cents: Int) -> Amount { Money.units(cents) }
+fn friday(week: Int) -> Date { date("2027-12-24").plus_days(7 * week) else never }
+
+fn AnyRun.weeks(self) -> List<List<Wages>> {
+  weeks: List<Week> = [@first]
+  (weeks + @others.first_items(5)).map(week => {
+    first: List<Wages> = [week.first]
+    first + week.others.first_items(3)
+  })
+}
+
+fn AnyRun.paydays(self) -> List<Payday> {
+  var paydays = List<Payday>()
+  for week, paychecks in @weeks() {
+    for wages in paychecks {
+      gross = wages.net + wages.tax + wages.health
+      pay = weekly(dollars(gross), dollars(wages.tax), dollars(wages.health))
+      paydays.push(Payday { period_end: friday(week), pay })
+    }
+  }
+
+  paydays
+}
+
+fn AnyRun.drawn(self) -> [Drawn] { @orders.first_items(8) }
+
+fn AnyRun.with_shared_ranks(self) -> List<DatedOrder> {
+  List.filled_by(@drawn().size, id => @orders[id].terms(id, @orders[id].rank + 1))
+}
+
+fn AnyRun.decided(self, paydays: [Payday], orders: [DatedOrder]) -> Run {
+  decide_run(paydays, orders, sample_tables(@sharing))
+}
+
+fn Drawn.support(self) -> Int {
+  if @rule.name.contains("support") { @current } else { 0 }
+}
+
+fn Drawn.last_week(self) -> Int? { @more_weeks.map(more => (@first_week else 0) + more) }
+
+fn Drawn.terms(self, id: Int, rank: Int) -> DatedOrder {
+  order = Order {
+    ..an_order("{id}", rank, @rule.name, dollars(@support()), dollars(@balance)),
+    installment: @installment.map(cents => dollars(cents)),
+    dependents: @dependents,
+  }
+
+  DatedOrder {
+    order,
+    starts: @first_week.map(week => friday(week)),
+    ends: @last_week().map(week => friday(week)),
+  }
+}
+
+// This and `cap` are the sample tables, worked by hand for some paychecks of one week together.
+fn Drawn.unprotected(self, paychecks: [Wages]) -> Int {
+  disposable = paychecks.sum(wages => wages.net + wages.health)
+  max(0, match @rule {
+    :support | :capped_support => disposable / 2
+    :support_60 => disposable * 60 / 100
+    :levy => paychecks.sum(wages => Int(wages.net)) - 30_000 - 10_000 * @dependents
+    :creditor | :loan => min(disposable / 4, disposable - 21_750)
+  })
+}
+
+fn Drawn.cap(self, paychecks: [Wages]) -> Int {
+  match @rule {
+    :capped_support => paychecks.sum(wages => wages.net + wages.health + wages.tax) / 10
+    :loan => paychecks.sum(wages => wages.net + wages.health) * 15 / 100
+    else => Int.max_value()
+  }
+}
+
+table usual_fee(rule: RuleName) -> Int {
+  :support or :support_60 or :capped_support => 200
+  :levy                                      => 0
+  :creditor or :loan                         => 500
+}
+
+data Tally { current: Int = 0, overdue: Int = 0, fees: Int = 0 }
+
+// The clerk takes one order at a time through the whole run, from the highest rank. She never works
+// out what a later paycheck protects, but only how much it adds to the week's unprotected earnings.
+test "a run of different ranks comes to what a clerk would work out by hand" (drawn: AnyRun) {
+  paydays = drawn.paydays()
+  var taken = List.filled(paydays.size, 0), ledger = List<List<Int>>()
+  var sent = List.filled(paydays.size, List<(Text, Int, Int, Int, Int)>())
+  for id, order in drawn.drawn() {
+    var at = 0, balance = Int(order.balance), due = 0, paid = 0, fees = 0
+    for week, paychecks in drawn.weeks() {
+      if week < (order.first_week else 0) or week > (order.last_week() else week) {
+        at += paychecks.size
+        continue
+      }
+
+      var got = Tally {}
+      overdue_this_week = min(balance, order.installment else balance)
+      for n, wages in paychecks {
+        reach =
+          min(wages.net, order.unprotected(paychecks[..n + 1]) - order.unprotected(paychecks[..n]))
+        cap = order.cap(paychecks[..n + 1]) - got.current - got.overdue - got.fees
+        room = max(0, min(reach - taken[at], cap))
+        current = min(order.support() - got.current, room)
+        overdue = min(overdue_this_week - got.overdue, room - current)
+        if current + overdue > 0 {
+          fee = min(usual_fee(order.rule), room - current - overdue)
+          got = Tally {
+            current: got.current + current,
+            overdue: got.overdue + overdue,
+            fees: got.fees + fee,
+          }
+
+          taken[at] += current + overdue + fee
+          sent[at].push(("{id}", current, overdue, fee, balance - got.overdue))
+        }
+
+        at += 1
+      }
+
+      balance += order.support() - got.current - got.overdue
+      due += order.support()
+      paid += got.current + got.overdue
+      fees += got.fees
+    }
+
+    ledger.push([order.balance, due, paid, fees, balance])
+  }
+
+  orders = List.filled_by(drawn.drawn().size, id => drawn.orders[id].terms(id, rank: id + 1))
+  run = drawn.decided(paydays, orders.reversed())
+  expect sent == run.statements.map(dated => dated.statement.remittances.map(each => {
+    (each.order_id, each.current.units, each.overdue.units, each.fee.units, each.balance_left.units)
+  }))
+
+  expect ledger == run.ledger.map(line => {
+    figures: List<Amount> = [
+      line.opening_balance,
+      line.current_due,
+      line.paid,
+      line.fees,
+      line.closing_balance,
+    ]
+    figures.map(amount => amount.units)
+  })
+}
+
+test "a run's ledger agrees with its remittances, when orders share ranks" (drawn: AnyRun) {
+  run = drawn.decided(drawn.paydays(), drawn.with_shared_ranks())
+  remittances = run.statements.flat_map(dated => dated.statement.remittances)
+  expect run.ledger.size == drawn.drawn().size
+  for line in run.ledger {
+    own = remittances.filter(each => each.order_id == line.order_id)
+    expect line.paid == own.sum(each => each.amount) and line.fees == own.sum(each => each.fee)
+    expect line.opening_balance + line.current_due - line.paid == line.closing_balance
+  }
+}
+
+test "a paycheck at the end changes no earlier statement" (drawn: AnyRun) {
+  paydays = drawn.paydays()
+  orders = drawn.with_shared_ranks()
+  whole = drawn.decided(paydays, orders)
+  for size in 1..paydays.size {
+    expect drawn.decided(paydays[..size], orders).statements == whole.statements[..size]
+  }
+}
+
+test "lower ranks change nothing for higher ones, anywhere in a run" (drawn: AnyRun, lowest: Few) {
+  orders = drawn.with_shared_ranks()
+  all = drawn.decided(drawn.paydays(), orders)
+  higher = drawn.decided(drawn.paydays(), orders.filter(terms => terms.order.rank <= lowest))
+  expect higher.ledger == all.ledger[..higher.ledger.size]
+  for at, dated in higher.statements {
+    awards = dated.statement.awards
+    expect awards == all.statements[at].statement.awards[..awards.size]
+  }
+}
+
+test "how a run's orders are listed changes nothing" (drawn: AnyRun) {
+  orders = drawn.with_shared_ranks()
+  expect drawn.decided(drawn.paydays(), orders.reversed()) == drawn.decided(drawn.paydays(), orders)
+}
