@@ -1,13 +1,16 @@
 #!/usr/bin/env python3
-"""Runs the built program on far more orders than a paycheck has, and audits what it prints.
+"""Runs the built program on far more orders than a paycheck has, and on far more paychecks than a run
+has, and audits what it prints.
 
-The number of orders is the first argument, if there is one.
+The number of orders or paychecks is the first argument, if there is one.
 """
 import json
 import os
 import subprocess
 import sys
 import time
+from collections import Counter
+from datetime import date, timedelta
 from decimal import Decimal
 
 COUNT = int(sys.argv[1]) if len(sys.argv) > 1 else 2000
@@ -57,6 +60,50 @@ for sharing in ["pro_rata", "equal"]:
     check("a rank each", sharing, lambda i: i + 1, lambda i: 0, lambda i: 20 + i % 7)
     # The narrower an order's reach, the more it asks, so under pro rata each needs its own pool.
     check("a reach each", sharing, lambda i: 1, lambda i: i, lambda i: 20 + i)
+
+
+def check_run(title, weeks, each_week, order_count):
+    rule = {"kind": "support", "subtract": ["tax"], "protect": [{"percent": 50}], "fee": 1}
+    tables = {"sharing": "pro_rata", "rules": {"support": rule}}
+    orders = [
+        {"id": str(i), "payee": "P", "rule": "support", "rank": 1 + i % 3,
+         "current": 60 * each_week, "balance": 1000, "installment": 10}
+        for i in range(order_count)
+    ]
+    paychecks = [
+        {"period_end": str(date(2027, 1, 8) + timedelta(weeks=week)), "period": "weekly",
+         "gross": 100 * order_count + 20, "deductions": [{"kind": "tax", "amount": 20}]}
+        for week in range(weeks)
+        for _ in range(each_week)
+    ]
+    history = {"paychecks": paychecks, "orders": orders}
+
+    start = time.monotonic()
+    result = json.loads(run(tables, history, "--json"), parse_float=Decimal)
+    print(f"{title}: {time.monotonic() - start:.2f} s")
+
+    # The orders ask for more than there is, so the employee keeps just half of each paycheck.
+    statements = result["statements"]
+    assert [each["period_end"] for each in statements] == [each["period_end"] for each in paychecks]
+    assert all(each["take_home"] == 50 * order_count for each in statements)
+
+    paid, fees = Counter(), Counter()
+    for statement in statements:
+        for each in statement["remittances"]:
+            paid[each["order_id"]] += each["amount"]
+            fees[each["order_id"]] += each["fee"]
+    due = 60 * len(paychecks)
+    assert result["ledger"] == [
+        {"order_id": id, "payee": "P", "opening_balance": 1000, "current_due": due,
+         "paid": paid[id], "fees": fees[id], "closing_balance": 1000 + due - paid[id]}
+        for _, id in sorted((order["rank"], order["id"]) for order in orders)
+    ]
+    assert run(tables, history).count("for the period ending") == len(paychecks)
+
+
+check_run("many weeks", COUNT, 1, 6)
+check_run("many paychecks in a week", 1, COUNT, 6)
+check_run("many orders in a run", 3, 2, COUNT)
 
 # A statement that couldn't be written mustn't pass for one that was.
 if os.path.exists("/dev/full"):
