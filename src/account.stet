@@ -1,14 +1,18 @@
 // Follows one order through a run: what falls due in each period, what's paid, and what's left.
 import time { Date }
-import ./money { Amount, Money }
+import ./money { Amount, Money, fits }
 import ./order { Earlier, Order }
-import ./rank { Award }
+import ./rank { Award, cost, is_owed, paid }
 import ./refusal { Refusal }
 
 // An order as it stands when a run begins. Its `earlier` is ignored, since a run begins a period.
 pub data DatedOrder { order: Order, starts: Date? = none, ends: Date? = none }
 
 pub fn DatedOrder.is_in_force(self, period_end: Date) -> Bool {
+  claim result
+    == not ((@starts is some(starts) and period_end < starts)
+      or (@ends is some(ends) and ends < period_end))
+
   (@starts else period_end) <= period_end <= (@ends else period_end)
 }
 
@@ -33,6 +37,15 @@ pub data Account {
   fees: Amount = 0,
 }
 
+// All that has fallen due is either paid or still owed, and the order is still the same one.
+pub spec fn is_balanced(account: Account) -> Bool {
+  order = account.terms.order
+  standing = account.standing
+  order.balance + account.current_due - account.paid == standing.balance + standing.current
+    and (standing.id, standing.payee, standing.rank) == (order.id, order.payee, order.rank)
+    and (standing.rule, standing.dependents) == (order.rule, order.dependents)
+}
+
 // Nothing is due until a period opens.
 pub fn account_for(terms: DatedOrder) -> Account {
   Account { terms, standing: Order { ..terms.order, current: 0 } }
@@ -40,6 +53,26 @@ pub fn account_for(terms: DatedOrder) -> Account {
 
 // Closes the period that was open, and opens the one that ends on `period_end`.
 pub fn Account.in_new_period(self, period_end: Date) -> Account {
+  spec due = if @terms.is_in_force(period_end) { @terms.order.current } else { 0 }
+  claim never panics
+  claim succeeds == (fits(@standing.balance + @standing.current) and fits(@current_due + due))
+  claim if succeeds {
+    result.terms == @terms
+      and result.paid == @paid
+      and result.fees == @fees
+      and result.current_due == @current_due + due
+  }
+
+  // Missed support joins the balance, but nothing else is carried into the period.
+  claim if succeeds {
+    result.standing.balance == @standing.balance + @standing.current
+      and result.standing.current == due
+      and result.standing.installment == @terms.order.installment
+      and result.standing.earlier == Earlier {}
+  }
+
+  claim if succeeds and is_balanced(self) { is_balanced(result) }
+
   order = @terms.order
   current: Amount = if @terms.is_in_force(period_end) { order.current } else { 0 }
   Account {
@@ -49,8 +82,36 @@ pub fn Account.in_new_period(self, period_end: Date) -> Account {
   }
 }
 
+// The award stays within what its order is owed, and what isn't protected from it.
+pub spec fn is_within_limits(award: Award) -> Bool {
+  demand = award.demand
+  is_owed(award)
+    and cost(award) <= max(demand.disposable - demand.protected, 0)
+    and demand.so_far.disposable == demand.order.earlier.disposable + demand.disposable
+    and demand.so_far.disposable <= demand.so_far.gross
+}
+
 // Records what a paycheck gave the standing order, even if that's nothing.
 pub fn Account.after(self, award: Award) -> Account {
+  proved require award.demand.order == @standing, is_within_limits(award)
+  claim never panics
+  claim succeeds == (fits(@paid + paid(award)) and fits(@fees + award.fee))
+  claim if succeeds {
+    result.terms == @terms
+      and result.current_due == @current_due
+      and result.paid == @paid + paid(award)
+      and result.fees == @fees + award.fee
+  }
+
+  // A later paycheck in the period owes only what's still unpaid.
+  claim if succeeds {
+    result.standing.current == @standing.current - award.current.amount
+      and result.standing.overdue() == @standing.overdue() - award.overdue.amount
+      and result.standing.balance == @standing.balance - award.overdue.amount
+  }
+
+  claim if succeeds and is_balanced(self) { is_balanced(result) }
+
   demand = award.demand
   earlier = Earlier {
     gross: demand.so_far.gross,

@@ -26,7 +26,7 @@ pub data Earlier {
   disposable: Amount = 0,
   protected: Amount = 0,
   taken: Amount = 0,  // What went to this order and its fees.
-} where protected <= disposable <= gross
+} where protected <= disposable <= gross and taken <= disposable - protected
 
 // Returns the part of the balance that's due from this paycheck.
 pub fn Order.overdue(self) -> Amount {

@@ -1,14 +1,20 @@
 // The library's entry for a run: `decide_run` works through the paychecks, and keeps the ledger.
+part proofs/run
+
 import time { Date }
-import ./account { Account, DatedOrder, LedgerLine, account_for }
-import ./demand { demand_of }
-import ./money { Money }
-import ./order { Order }
+import ./account { Account, DatedOrder, LedgerLine, account_for, is_balanced, is_within_limits }
+import ./demand { Demand, demand_of, is_decidable }
+import ./money { Money, fits }
+import ./order { Order, due }
 import ./pay { Pay, Period }
-import ./payday { Payday }
+import ./payday { Payday, follows }
+import ./rank { Award, cost, is_owed, paid, respects_every_reach }
 import ./refusal { Refusal, RunRefusal }
-import ./statement { Statement, check_ids, decide }
+import ./remittance { Remittance, are_for }
+import ./split { Sharing }
+import ./statement { Statement, check_ids, decide, demands_of }
 import ./tables { Tables }
+import ./waterfall { awards_in, keeps_the_rules, taken_ahead }
 
 pub data DatedStatement { period_end: Date, statement: Statement }
 
@@ -17,16 +23,72 @@ pub data Run {
   ledger: List<LedgerLine>,          // One for each order, by rank and then id.
 }
 
+pub spec fn sent_to(id: Text, statement: Statement) -> Money {
+  statement.remittances.sum(each => if each.order_id == id { each.amount } else { 0 })
+}
+
+pub spec fn fees_for(id: Text, statement: Statement) -> Money {
+  statement.remittances.sum(each => if each.order_id == id { each.fee } else { 0 })
+}
+
+// Returns the order's current support, once for each period in which it's in force.
+pub spec fn fallen_due(terms: DatedOrder, paydays: [Payday]) -> Money {
+  last = paydays.last() else return 0
+  before = paydays[..paydays.size - 1]
+  is_due = terms.is_in_force(last.period_end) and before.last()?.period_end != last.period_end
+  fallen_due(terms, before) + if is_due { terms.order.current } else { 0 }
+}
+
+// This reads the order as it was entered and the remittances, and not the accounts.
+pub spec fn is_line_for(
+  line: LedgerLine,
+  terms: DatedOrder,
+  paydays: [Payday],
+  statements: [DatedStatement],
+) -> Bool {
+  order = terms.order
+  line.order_id == order.id
+    and line.payee == order.payee
+    and line.opening_balance == order.balance
+    and line.current_due == fallen_due(terms, paydays)
+    and line.paid == statements.sum(dated => sent_to(order.id, dated.statement))
+    and line.fees == statements.sum(dated => fees_for(order.id, dated.statement))
+    and line.opening_balance + line.current_due - line.paid == line.closing_balance
+}
+
 // Fails with a RunRefusal if there's a mistake anywhere, even in an order that's never in force.
 pub fn decide_run(paydays: [Payday], orders: [DatedOrder], tables: Tables) -> Run {
+  claim never panics
+  claim terminates
+  claim if succeeds {
+    paydays.size > 0 and every i in 1..paydays.size { follows(paydays[i - 1], paydays[i]) }
+  }
+
+  claim if succeeds { result.ledger.size == orders.size }
+  claim if succeeds {
+    every terms in orders {
+      any line in result.ledger { is_line_for(line, terms, paydays, result.statements) }
+    }
+  }
+
   first = paydays.first() else fail RunRefusal.of_run(:no_paychecks)
   check_orders(orders, first.pay.period, tables) catch e { fail RunRefusal.of_run(e) }
 
   var books = opening_books(orders), statements = List<DatedStatement>()
   for at, payday in paydays {
+    invariant statements.size == at and books.last == paydays[..at].last()
+    invariant every i in 1..at { follows(paydays[i - 1], paydays[i]) }
+    invariant are_accounts_for(books.accounts, orders)
+    invariant every account in books.accounts { has_totals(account, paydays[..at], statements) }
+
     (statement, next) = books.work_through(payday, tables) catch e {
       fail RunRefusal.of_paycheck(at + 1, payday.period_end, e)
     }
+
+    proof totals_after_push(books, next, paydays[..at], payday, statements, DatedStatement {
+      period_end: payday.period_end,
+      statement,
+    })
 
     statements.push(DatedStatement { period_end: payday.period_end, statement })
     books = next
@@ -45,10 +107,26 @@ fn opening_books(orders: [DatedOrder]) -> Books {
 
 // Returns the paycheck's statement, and the books as it leaves them.
 fn Books.work_through(self, payday: Payday, tables: Tables) -> (Statement, Books) {
+  proved require are_sound(@accounts)
+  claim never panics
+  claim terminates
+  claim if succeeds and @last is some(before) { follows(before, payday) }
+  claim if succeeds {
+    result.1.last == payday and result.1.accounts.size == @accounts.size
+  }
+
+  claim if succeeds {
+    every i in 0..@accounts.size {
+      is_step(@accounts[i], result.1.accounts[i], @last, payday, result.0)
+    }
+  }
+
   if @last is some(before) { payday.check_follows(before) }
 
   accounts = @accounts_on(payday.period_end)
-  statement = decide(payday.pay, orders_in_force(accounts, payday.period_end), tables)
+  orders = orders_in_force(accounts, payday.period_end)
+  statement = decide(payday.pay, orders, tables)
+  proof awards_answer_orders(payday.pay, orders, tables)
   (statement, Books { last: payday, accounts: posted(accounts, statement) })
 }
 
@@ -63,10 +141,37 @@ fn orders_in_force(accounts: [Account], period_end: Date) -> List<Order> {
 
 // An order that isn't in force has no award, and its account stays as it was.
 fn posted(accounts: [Account], statement: Statement) -> List<Account> {
+  proved require statement.awards.all_distinct(award => award.demand.order.id)
+  proved require every award in statement.awards {
+    is_within_limits(award) and every account in accounts {
+      if account.standing.id == award.demand.order.id { account.standing == award.demand.order }
+    }
+  }
+
+  proved require are_for(statement.remittances, statement.awards)
+  claim never panics
+  claim if succeeds {
+    result.size == accounts.size and every i in 0..accounts.size {
+      result[i].paid == accounts[i].paid + sent_to(accounts[i].standing.id, statement)
+        and result[i].fees == accounts[i].fees + fees_for(accounts[i].standing.id, statement)
+    }
+  }
+
+  claim if succeeds {
+    result.size == accounts.size
+      and every i in 0..accounts.size { is_posted(accounts[i], result[i], statement.awards) }
+  }
+
   var places = Map<Text, Size>()
-  for at, award in statement.awards { places[award.demand.order.id] = at }
+  for at, award in statement.awards {
+    invariant every i in 0..at { places.get(statement.awards[i].demand.order.id) == i }
+    invariant every id, i in places { i < at and statement.awards[i].demand.order.id == id }
+
+    places[award.demand.order.id] = at
+  }
 
   accounts.map(account => {
+    proof remitted_as_awarded(statement, account.standing.id)
     if places.get(account.standing.id) is some(at) {
       account.after(statement.awards[at])
     } else {
@@ -83,6 +188,8 @@ fn ledger_of(accounts: [Account]) -> List<LedgerLine> {
 
 // `decide` only sees the orders that are in force, so each is first tried alone, on unpaid leave.
 fn check_orders(orders: [DatedOrder], period: Period, tables: Tables) {
+  claim if succeeds { orders.all_distinct(terms => terms.order.id) }
+
   check_ids(orders.map(terms => terms.order))
   for terms in orders {
     order = terms.order
