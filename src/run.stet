@@ -56,12 +56,42 @@ pub spec fn is_line_for(
     and line.opening_balance + line.current_due - line.paid == line.closing_balance
 }
 
+// Returns the books once these paychecks have been worked through, unless one is refused.
+spec fn books_after(paydays: [Payday], opening: Books, tables: Tables) -> Books? {
+  if paydays.size == 0 { return opening }
+  before = books_after(paydays[..paydays.size - 1], opening, tables) else return none
+  if not are_sound(before.accounts) { return none }
+  if before.work_through(paydays[paydays.size - 1], tables) returns step { step.1 } else { none }
+}
+
+// The last paycheck's statement follows from it and those before it.
+spec fn is_last_statement(
+  dated: DatedStatement,
+  paydays: [Payday],
+  opening: Books,
+  tables: Tables,
+) -> Bool {
+  opaque
+  payday = paydays.last() else return false
+  before = books_after(paydays[..paydays.size - 1], opening, tables) else return false
+  dated.period_end == payday.period_end
+    and are_sound(before.accounts)
+    and before.work_through(payday, tables) returns step
+    and step.0 == dated.statement
+}
+
 // Fails with a RunRefusal if there's a mistake anywhere, even in an order that's never in force.
 pub fn decide_run(paydays: [Payday], orders: [DatedOrder], tables: Tables) -> Run {
   claim never panics
   claim terminates
   claim if succeeds {
     paydays.size > 0 and every i in 1..paydays.size { follows(paydays[i - 1], paydays[i]) }
+  }
+
+  claim if succeeds {
+    result.statements.size == paydays.size and every i in 0..paydays.size {
+      is_last_statement(result.statements[i], paydays[..i + 1], opening_books(orders), tables)
+    }
   }
 
   claim if succeeds { result.ledger.size == orders.size }
@@ -75,9 +105,15 @@ pub fn decide_run(paydays: [Payday], orders: [DatedOrder], tables: Tables) -> Ru
   check_orders(orders, first.pay.period, tables) catch e { fail RunRefusal.of_run(e) }
 
   var books = opening_books(orders), statements = List<DatedStatement>()
+  spec opening = books
   for at, payday in paydays {
     invariant statements.size == at and books.last == paydays[..at].last()
     invariant every i in 1..at { follows(paydays[i - 1], paydays[i]) }
+    invariant books_after(paydays[..at], opening, tables) == books
+    invariant every i in 0..at {
+      is_last_statement(statements[i], paydays[..i + 1], opening, tables)
+    }
+
     invariant are_accounts_for(books.accounts, orders)
     invariant every account in books.accounts { has_totals(account, paydays[..at], statements) }
 
@@ -85,6 +121,7 @@ pub fn decide_run(paydays: [Payday], orders: [DatedOrder], tables: Tables) -> Ru
       fail RunRefusal.of_paycheck(at + 1, payday.period_end, e)
     }
 
+    prove paydays[..at + 1][..at] == paydays[..at]
     proof totals_after_push(books, next, paydays[..at], payday, statements, DatedStatement {
       period_end: payday.period_end,
       statement,
@@ -111,6 +148,13 @@ fn Books.work_through(self, payday: Payday, tables: Tables) -> (Statement, Books
   claim never panics
   claim terminates
   claim if succeeds and @last is some(before) { follows(before, payday) }
+
+  // So all that's proved of `decide` holds on each paycheck of a run.
+  claim if succeeds {
+    decide(payday.pay, orders_in_force(@accounts_on(payday.period_end), payday.period_end), tables)
+      == result.0
+  }
+
   claim if succeeds {
     result.1.last == payday and result.1.accounts.size == @accounts.size
   }
@@ -202,4 +246,20 @@ fn check_orders(orders: [DatedOrder], period: Period, tables: Tables) {
       fail Refusal.bad_order(order.id, :totals_too_large)
     }
   }
+}
+
+// However many paychecks are added at the end, the earlier statements stay as they were.
+pub proof fn later_paychecks_change_nothing(
+  paydays: [Payday],
+  longer: [Payday],
+  orders: [DatedOrder],
+  tables: Tables,
+) {
+  require paydays.is_prefix_of(longer)
+  claim if decide_run(paydays, orders, tables) returns before
+      and decide_run(longer, orders, tables) returns after {
+    every i in 0..paydays.size { before.statements[i] == after.statements[i] }
+  }
+
+  prove every i in 0..paydays.size { paydays[..i + 1] == longer[..i + 1] }
 }
