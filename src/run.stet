@@ -1,5 +1,5 @@
 // The library's entry for a run: `decide_run` works through the paychecks, and keeps the ledger.
-part proofs/run
+part proofs/run, proofs/lower_orders
 
 import time { Date }
 import ./account { Account, DatedOrder, LedgerLine, account_for, is_balanced, is_within_limits }
@@ -12,9 +12,11 @@ import ./rank { Award, cost, is_owed, paid, respects_every_reach }
 import ./refusal { Refusal, RunRefusal }
 import ./remittance { Remittance, are_for }
 import ./split { Sharing }
-import ./statement { Statement, check_ids, decide, demands_of }
+import ./statement { Statement, check_ids, decide, demands_of, total_due }
 import ./tables { Tables }
-import ./waterfall { awards_in, keeps_the_rules, taken_ahead }
+import ./waterfall {
+  awards_in, demands_in, keeps_the_rules, lower_ranks_change_nothing, taken_ahead,
+}
 
 pub data DatedStatement { period_end: Date, statement: Statement }
 
@@ -56,12 +58,17 @@ pub spec fn is_line_for(
     and line.opening_balance + line.current_due - line.paid == line.closing_balance
 }
 
+spec fn accepts(books: Books, payday: Payday, tables: Tables) -> Bool {
+  are_sound(books.accounts) and books.work_through(payday, tables) returns _
+}
+
 // Returns the books once these paychecks have been worked through, unless one is refused.
 spec fn books_after(paydays: [Payday], opening: Books, tables: Tables) -> Books? {
   if paydays.size == 0 { return opening }
   before = books_after(paydays[..paydays.size - 1], opening, tables) else return none
-  if not are_sound(before.accounts) { return none }
-  if before.work_through(paydays[paydays.size - 1], tables) returns step { step.1 } else { none }
+  payday = paydays[paydays.size - 1]
+  if not accepts(before, payday, tables) { return none }
+  if before.work_through(payday, tables) returns step { step.1 } else { none }
 }
 
 // The last paycheck's statement follows from it and those before it.
@@ -75,7 +82,7 @@ spec fn is_last_statement(
   payday = paydays.last() else return false
   before = books_after(paydays[..paydays.size - 1], opening, tables) else return false
   dated.period_end == payday.period_end
-    and are_sound(before.accounts)
+    and accepts(before, payday, tables)
     and before.work_through(payday, tables) returns step
     and step.0 == dated.statement
 }
@@ -149,6 +156,10 @@ fn Books.work_through(self, payday: Payday, tables: Tables) -> (Statement, Books
   claim terminates
   claim if succeeds and @last is some(before) { follows(before, payday) }
 
+  claim if succeeds {
+    are_posted(@accounts_on(payday.period_end), result.1.accounts, result.0.awards)
+  }
+
   // So all that's proved of `decide` holds on each paycheck of a run.
   claim if succeeds {
     decide(payday.pay, orders_in_force(@accounts_on(payday.period_end), payday.period_end), tables)
@@ -201,10 +212,7 @@ fn posted(accounts: [Account], statement: Statement) -> List<Account> {
     }
   }
 
-  claim if succeeds {
-    result.size == accounts.size
-      and every i in 0..accounts.size { is_posted(accounts[i], result[i], statement.awards) }
-  }
+  claim if succeeds { are_posted(accounts, result, statement.awards) }
 
   var places = Map<Text, Size>()
   for at, award in statement.awards {
@@ -262,4 +270,46 @@ pub proof fn later_paychecks_change_nothing(
   }
 
   prove every i in 0..paydays.size { paydays[..i + 1] == longer[..i + 1] }
+}
+
+// Wherever a new order is put in the list, and whatever its dates, each higher rank gets exactly
+// what it got before, from every paycheck.
+pub proof fn adding_a_lower_order_changes_no_paycheck(
+  paydays: [Payday],
+  orders: [DatedOrder],
+  more: [DatedOrder],
+  at: Int,
+  tables: Tables,
+  rank: Int,
+) {
+  require 0 <= at < more.size, orders == more.without(at), rank < more[at].order.rank
+  claim if decide_run(paydays, orders, tables) returns before
+      and decide_run(paydays, more, tables) returns after {
+    every i in 0..paydays.size {
+      awards_in(before.statements[i].statement.awards, rank)
+        == awards_in(after.statements[i].statement.awards, rank)
+    }
+  }
+
+  if decide_run(paydays, orders, tables) returns before
+      and decide_run(paydays, more, tables) returns after
+      and opening_books(orders) returns a
+      and opening_books(more) returns b {
+    prove agree(a.accounts, b.accounts, at, rank)
+    prove every i in 0..paydays.size {
+      awards_in(before.statements[i].statement.awards, rank)
+        == awards_in(after.statements[i].statement.awards, rank)
+    } by {
+      agree_on_last_statement(
+        before.statements[i],
+        after.statements[i],
+        paydays[..i + 1],
+        a,
+        b,
+        tables,
+        at,
+        rank,
+      )
+    }
+  }
 }

@@ -46,6 +46,14 @@ spec fn is_posted(before: Account, after: Account, awards: [Award]) -> Bool {
   }
 }
 
+spec fn are_posted(before: [Account], after: [Account], awards: [Award]) -> Bool {
+  awards.all_distinct(award => award.demand.order.id)
+    and after.size == before.size
+    and every i in 0..before.size {
+      after[i].terms == before[i].terms and is_posted(before[i], after[i], awards)
+    }
+}
+
 proof fn totals_after_push(
   before: Books,
   after: Books,
