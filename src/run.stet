@@ -8,9 +8,9 @@ import ./money { Money, fits }
 import ./order { Order, due }
 import ./pay { Pay, Period }
 import ./payday { Payday, follows }
-import ./rank { Award, cost, is_owed, paid, respects_every_reach }
+import ./rank { Award, cost, is_owed, paid }
 import ./refusal { Refusal, RunRefusal }
-import ./remittance { Remittance, are_for }
+import ./remittance { are_for }
 import ./split { Sharing }
 import ./statement { Statement, check_ids, decide, demands_of, total_due }
 import ./tables { Tables }
@@ -58,33 +58,11 @@ pub spec fn is_line_for(
     and line.opening_balance + line.current_due - line.paid == line.closing_balance
 }
 
-spec fn accepts(books: Books, payday: Payday, tables: Tables) -> Bool {
-  are_sound(books.accounts) and books.work_through(payday, tables) returns _
-}
-
-// Returns the books once these paychecks have been worked through, unless one is refused.
-spec fn books_after(paydays: [Payday], opening: Books, tables: Tables) -> Books? {
-  if paydays.size == 0 { return opening }
-  before = books_after(paydays[..paydays.size - 1], opening, tables) else return none
-  payday = paydays[paydays.size - 1]
-  if not accepts(before, payday, tables) { return none }
-  if before.work_through(payday, tables) returns step { step.1 } else { none }
-}
-
-// The last paycheck's statement follows from it and those before it.
-spec fn is_last_statement(
-  dated: DatedStatement,
-  paydays: [Payday],
-  opening: Books,
-  tables: Tables,
-) -> Bool {
-  opaque
-  payday = paydays.last() else return false
-  before = books_after(paydays[..paydays.size - 1], opening, tables) else return false
-  dated.period_end == payday.period_end
-    and accepts(before, payday, tables)
-    and before.work_through(payday, tables) returns step
-    and step.0 == dated.statement
+// The order has no mistake of its own.
+pub spec fn is_sound(terms: DatedOrder, period: Period, tables: Tables) -> Bool {
+  is_decidable(terms.order, unpaid_leave(period), tables)
+    and fits(due(terms.order))
+    and not (terms.starts is some(starts) and terms.ends is some(ends) and ends < starts)
 }
 
 // Fails with a RunRefusal if there's a mistake anywhere, even in an order that's never in force.
@@ -93,6 +71,11 @@ pub fn decide_run(paydays: [Payday], orders: [DatedOrder], tables: Tables) -> Ru
   claim terminates
   claim if succeeds {
     paydays.size > 0 and every i in 1..paydays.size { follows(paydays[i - 1], paydays[i]) }
+  }
+
+  claim if succeeds {
+    orders.all_distinct(terms => terms.order.id)
+      and every terms in orders { is_sound(terms, paydays[0].pay.period, tables) }
   }
 
   claim if succeeds {
@@ -128,13 +111,10 @@ pub fn decide_run(paydays: [Payday], orders: [DatedOrder], tables: Tables) -> Ru
       fail RunRefusal.of_paycheck(at + 1, payday.period_end, e)
     }
 
+    dated = DatedStatement { period_end: payday.period_end, statement }
     prove paydays[..at + 1][..at] == paydays[..at]
-    proof totals_after_push(books, next, paydays[..at], payday, statements, DatedStatement {
-      period_end: payday.period_end,
-      statement,
-    })
-
-    statements.push(DatedStatement { period_end: payday.period_end, statement })
+    proof totals_after_push(books, next, paydays[..at], payday, statements, dated)
+    statements.push(dated)
     books = next
   }
 
@@ -240,7 +220,9 @@ fn ledger_of(accounts: [Account]) -> List<LedgerLine> {
 
 // `decide` only sees the orders that are in force, so each is first tried alone, on unpaid leave.
 fn check_orders(orders: [DatedOrder], period: Period, tables: Tables) {
-  claim if succeeds { orders.all_distinct(terms => terms.order.id) }
+  claim succeeds
+    == (orders.all_distinct(terms => terms.order.id)
+      and every terms in orders { is_sound(terms, period, tables) })
 
   check_ids(orders.map(terms => terms.order))
   for terms in orders {
@@ -249,12 +231,14 @@ fn check_orders(orders: [DatedOrder], period: Period, tables: Tables) {
       fail Refusal.bad_order(order.id, :ends_before_starts)
     }
 
-    _ = demand_of(order, Pay { period, gross: 0, deductions: [] }, tables)
+    _ = demand_of(order, unpaid_leave(period), tables)
     if Money(order.current).checked_add(order.overdue()) is none {
       fail Refusal.bad_order(order.id, :totals_too_large)
     }
   }
 }
+
+fn unpaid_leave(period: Period) -> Pay { Pay { period, gross: 0, deductions: [] } }
 
 // However many paychecks are added at the end, the earlier statements stay as they were.
 pub proof fn later_paychecks_change_nothing(

@@ -2,6 +2,7 @@ import json
 import ./money { Amount }
 import ./order { Rank }
 import ./samples { an_order, date, weekly }
+import ./tables { Rule }
 import ./worksheet { worksheet_of }
 
 const tables_file: Str = embed "../examples/tables.json"
@@ -188,4 +189,56 @@ test "totals that are too large are refused" {
   expect run_of([january(8)], [support(1, huge, huge, 1)]) fails :of_run(
     :bad_order("CS", :totals_too_large)
   )
+}
+
+test "large amounts are accepted as long as each total fits" {
+  huge: Amount = 50_000_000_000_000_000
+  orders = [
+    DatedOrder { ..debt("A", 1, "creditor", huge), ends: date("2027-01-08") },
+    DatedOrder { ..debt("B", 1, "creditor", huge), starts: date("2027-01-09") },
+  ]
+
+  run = run_of([january(8, huge, 0), january(15, huge, 0)], orders)
+  expect run.ledger.map(line => line.paid) == [12_500_000_000_000_000, 12_500_000_000_000_000]
+}
+
+test "what one order is paid in a run may be too large to add up" {
+  huge: Amount = 90_000_000_000_000_000
+  orders = [support(1, 10_000_000_000_000_000, 80_000_000_000_000_000)]
+  expect run_of([january(8, huge), january(15, huge)], orders) fails :of_paycheck(
+    2,
+    _,
+    :bad_order("CS", :totals_too_large),
+  )
+}
+
+// Each formula has to grow with the pay, and no faster, or the steps wouldn't come to the whole.
+test "under any rule, a period's paychecks together protect what one of their sum would" (
+  rule: Rule,
+  period: Period,
+  wages: List<(u16, u16)>,
+) {
+  var tables = Tables { sharing: :equal, rules: Map() }
+  tables.rules["any"] = rule
+  terms = debt("A", 1, "any", 1000)
+  pays = wages.map(((net, tax)) => Pay {
+    ..weekly(Money.units(Int(net) * 7 + tax), Money.units(tax)),
+    period,
+  })
+
+  whole = Pay {
+    period,
+    gross: pays.sum(pay => pay.gross),
+    deductions: pays.flat_map(pay => pay.deductions),
+  }
+
+  at_once = demand_of(terms.order, whole, tables) catch _ { return }
+  if wages.is_empty() { return }
+
+  run = decide_run(pays.map(pay => Payday { period_end: date("2027-01-31"), pay }), [terms], tables)
+  demands = run.statements.map(dated => dated.statement.awards[0].demand)
+  expect demands.sum(demand => min(demand.protected, demand.disposable))
+    == min(at_once.protected, at_once.disposable)
+  expect demands[demands.size - 1].so_far == at_once.so_far
+  expect run.ledger[0].paid + run.ledger[0].fees <= (at_once.cap else whole.gross)
 }

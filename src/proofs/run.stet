@@ -18,6 +18,35 @@ spec fn has_totals(account: Account, paydays: [Payday], statements: [DatedStatem
     and account.fees == statements.sum(dated => fees_for(id, dated.statement))
 }
 
+spec fn accepts(books: Books, payday: Payday, tables: Tables) -> Bool {
+  are_sound(books.accounts) and books.work_through(payday, tables) returns _
+}
+
+// Returns the books once these paychecks have been worked through, unless one is refused.
+spec fn books_after(paydays: [Payday], opening: Books, tables: Tables) -> Books? {
+  if paydays.size == 0 { return opening }
+  before = books_after(paydays[..paydays.size - 1], opening, tables) else return none
+  payday = paydays[paydays.size - 1]
+  if not accepts(before, payday, tables) { return none }
+  if before.work_through(payday, tables) returns step { step.1 } else { none }
+}
+
+// The last paycheck's statement follows from it and those before it.
+spec fn is_last_statement(
+  dated: DatedStatement,
+  paydays: [Payday],
+  opening: Books,
+  tables: Tables,
+) -> Bool {
+  opaque
+  payday = paydays.last() else return false
+  before = books_after(paydays[..paydays.size - 1], opening, tables) else return false
+  dated.period_end == payday.period_end
+    and accepts(before, payday, tables)
+    and before.work_through(payday, tables) returns step
+    and step.0 == dated.statement
+}
+
 // One paycheck takes an account from `before` to `after`.
 spec fn is_step(
   before: Account,
