@@ -196,7 +196,6 @@ fn posted(accounts: [Account], statement: Statement) -> List<Account> {
 
   var places = Map<Text, Size>()
   for at, award in statement.awards {
-    invariant every i in 0..at { places.get(statement.awards[i].demand.order.id) == i }
     invariant every id, i in places { i < at and statement.awards[i].demand.order.id == id }
 
     places[award.demand.order.id] = at
@@ -252,8 +251,6 @@ pub proof fn later_paychecks_change_nothing(
       and decide_run(longer, orders, tables) returns after {
     every i in 0..paydays.size { before.statements[i] == after.statements[i] }
   }
-
-  prove every i in 0..paydays.size { paydays[..i + 1] == longer[..i + 1] }
 }
 
 // Wherever a new order is put in the list, and whatever its dates, each higher rank gets exactly
@@ -279,7 +276,6 @@ pub proof fn adding_a_lower_order_changes_no_paycheck(
       and decide_run(paydays, more, tables) returns after
       and opening_books(orders) returns a
       and opening_books(more) returns b {
-    prove agree(a.accounts, b.accounts, at, rank)
     prove every i in 0..paydays.size {
       awards_in(before.statements[i].statement.awards, rank)
         == awards_in(after.statements[i].statement.awards, rank)

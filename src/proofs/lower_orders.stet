@@ -104,16 +104,6 @@ proof fn same_awards_same_posting(
     of_b.all_distinct(award => award.demand.order.id)
   require awards_in(of_a, before.standing.rank) == awards_in(of_b, before.standing.rank)
   claim a == b
-
-  if of_a.find_where(award => award.demand.order.id == before.standing.id) is some(at) {
-    prove awards_in(of_a, before.standing.rank).has(of_a[at])
-    prove of_b.has(of_a[at])
-  }
-
-  if of_b.find_where(award => award.demand.order.id == before.standing.id) is some(at) {
-    prove awards_in(of_b, before.standing.rank).has(of_b[at])
-    prove of_a.has(of_b[at])
-  }
 }
 
 proof fn agree_on_opening(a: Books, b: Books, period_end: Date, at: Int, lowest: Int) {
@@ -249,8 +239,6 @@ proof fn agree_on_last_statement(
   require a.last == b.last, agree(a.accounts, b.accounts, at, lowest)
   require is_last_statement(of_a, paydays, a, tables), is_last_statement(of_b, paydays, b, tables)
   claim awards_in(of_a.statement.awards, lowest) == awards_in(of_b.statement.awards, lowest)
-
-  prove paydays.size > 0
 
   spec earlier = paydays[..paydays.size - 1]
   agree_after_all(earlier, a, b, tables, at, lowest)

@@ -146,7 +146,6 @@ proof fn stays_in_reach(awards: [Award], sharing: Sharing, award: Award) {
   if peers.find(award) is some(at) {
     prove paid(award) <= peers[..at + 1].sum(each => paid(each))
     prove paid(award) <= peers.sum(each => paid(each))
-    prove award.fee <= peers[..at + 1].sum(each => each.fee)
   }
 }
 
