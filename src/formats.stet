@@ -36,18 +36,22 @@ HistoryJson is Json
 
 // Reads a run if the input has `paychecks`, and otherwise a single paycheck.
 pub fn read_input(source: [u8]) -> Input {
+  :single(read_paycheck(source)) catch mistake { :run(read_history(source, mistake)) }
+}
+
+// `mistake` is why the input isn't a single paycheck, which is the answer if it isn't a run either.
+fn read_history(source: [u8], take mistake: json.Error) -> History {
   outline = json.decode<Outline>(source) catch e {
-    if e.path == "paychecks" { fail e }
-    return :single(read_paycheck(source))  // This fails too, and names the first mistake.
+    fail if e.path == "paychecks" { e } else { mistake }
   }
 
-  if outline.paychecks is none { return :single(read_paycheck(source)) }
+  if outline.paychecks is none { fail mistake }
   if outline.pay is not none {
     fail json.Error { path: "pay", reason: "can't be given together with paychecks" }
   }
 
   history = json.decode_strict<HistoryJson>(source)
-  :run(History {
+  History {
     paydays: history.paychecks.map(each => Payday {
       period_end: each.period_end,
       pay: each.pay.value,
@@ -57,7 +61,7 @@ pub fn read_input(source: [u8]) -> Input {
       starts: each.starts,
       ends: each.ends,
     }),
-  })
+  }
 }
 
 data StatementJson {
