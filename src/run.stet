@@ -140,6 +140,16 @@ fn Books.work_through(self, payday: Payday, tables: Tables) -> (Statement, Books
     are_posted(@accounts_on(payday.period_end), result.1.accounts, result.0.awards)
   }
 
+  // The statement has just the orders that are in force.
+  claim if succeeds {
+    is_permutation(
+      result.0.awards.map(award => award.demand.order),
+      @accounts_on(payday.period_end)
+        .filter(account => account.terms.is_in_force(payday.period_end))
+        .map(account => account.standing),
+    )
+  }
+
   // So all that's proved of `decide` holds on each paycheck of a run.
   claim if succeeds {
     decide(payday.pay, orders_in_force(@accounts_on(payday.period_end), payday.period_end), tables)
