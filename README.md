@@ -1,6 +1,6 @@
 # Orders against a paycheck
 
-Decides how much each support order, tax levy and creditor receives from one paycheck. You supply the pay, the deductions, the orders and your jurisdiction's tables. It returns the remittances, the take-home pay, and a worksheet for every order that went short.
+Decides how much each support order, tax levy and creditor receives from one paycheck. You supply the pay, the deductions, the orders and your jurisdiction's tables. It returns the remittances, the take-home pay, and a worksheet for every order that went short. Give it [a run of paychecks](#a-run-of-paychecks), and it also carries the balances from one to the next, and keeps a ledger.
 
 No law is built in, and the figures in examples/tables.json are only an illustration.
 
@@ -38,7 +38,7 @@ Add `--json` for [the same as JSON](examples/statement.json), and give `-` to re
 
 ## The library
 
-`decide` in src/statement.stet takes plain values and reads no files. It returns a `Statement`, or fails with a `Refusal`. `worksheet_of` in src/worksheet.stet explains a statement's shortfalls, src/report.stet writes both as text, and src/formats.stet has the JSON.
+`decide` in src/statement.stet takes plain values and reads no files. It returns a `Statement`, or fails with a `Refusal`. `decide_run` in src/run.stet takes a list of `Payday` and one of `DatedOrder`, and returns a `Run` of statements and a ledger, or fails with a `RunRefusal`. `worksheet_of` in src/worksheet.stet explains a statement's shortfalls, src/report.stet writes them as text, and src/formats.stet has the JSON.
 
 ```stet
 import ./order { Order }
@@ -76,7 +76,7 @@ The [paycheck](examples/paycheck.json) has `pay` and `orders`. The pay's `period
 | `rank` | 1 is the highest |
 | `rule` | The name of a rule in the tables |
 | `balance` | All that's overdue: arrears, unpaid tax or a judgment. It may be 0 |
-| `installment`, optional | The most of the balance that's due from one paycheck. Without it, all is due |
+| `installment`, optional | The most of the balance that's due in one pay period. Without it, all is due |
 | `current`, optional | Current support for this pay period |
 | `dependents`, optional | How many an exemption allows for |
 
@@ -97,15 +97,33 @@ The [tables](examples/tables.json) have `sharing`, which is `pro_rata` or `equal
 | `exemption` | `base`, and `per_dependent` for each dependent, from the pay period's row |
 | `brackets` | Each bracket's `percent` of the earnings from its `over` up to the next, from the pay period's row |
 
+## A run of paychecks
+
+    tmp/main examples/tables.json examples/run.json
+
+prints [each paycheck's statement under its date](examples/run.txt), and then the ledger:
+
+      Order  Payee                    Opening balance  Current due    Paid  Fees  Closing balance
+      CS     State Disbursement Unit         1,200.00       220.00  135.00  2.00         1,285.00
+      TX     Tax Office                      5,000.00         0.00  763.00  0.00         4,237.00
+
+With `--json` it prints `statements`, each as above plus `period_end`, and `ledger`, whose lines have `order_id`, `payee`, `opening_balance`, `current_due`, `paid`, `fees` and `closing_balance`.
+
+The [input](examples/run.json) has `paychecks` in place of `pay`. Each is a pay with a `period_end`, its period's last day, as YYYY-MM-DD. That repeats the one before, for another paycheck in the same period, or else ends the next period. Enter unpaid leave as a paycheck of 0. An order may have the dates `starts` and `ends`, and is in force for each period that ends between them, both included.
+
+- `balance` is the opening balance, and overdue payments lower it.
+- `current` and `installment` fall due once a period. Current support that's unpaid when the period closes joins the balance.
+- A rule applies to the period's pay so far. So a later paycheck protects only what the earlier ones left to protect, and has only what they left of a cap. The printed worksheet shows these steps. In the JSON, `disposable`, `protected`, `reach` and `cap` are that paycheck's own.
+
 ## What's proved, and what's tested
 
 Proved of `decide`, for all pay, orders and tables:
-- It accepts a paycheck exactly when the deductions fit in gross pay, the ids differ, each order has a known rule with figures for the pay period, only support orders have current support, and what's due and what's protected fit in 64 bits of cents. It always ends, and it never panics or overflows, given the memory.
+- It accepts a paycheck exactly when the deductions fit in gross pay, the ids differ, each order has a known rule with figures for the pay period, only support orders have current support, and what's due, what's protected and the period's pay fit in 64 bits of cents. It always ends, and it never panics or overflows, given the memory.
 - Withholdings, fees and take-home pay add up to net pay, to the cent, and none is negative.
 - Each payment and fee stays within its order's reach, together with all that was served before it. Among orders that share, the narrower reach counts as served first, so their total may pass it.
-- Taking a whole reach still leaves the disposable earnings that every formula in the rule protects, with nothing lost to rounding. Take-home pay can be less than that, by the deductions that the rule doesn't subtract.
+- Taking a whole reach still leaves the disposable earnings that every formula in the rule protects, with nothing lost to rounding. On a later paycheck in a period, that's for the period's pay so far, and counts what the earlier ones protected. Take-home pay can be less than that, by the deductions that the rule doesn't subtract.
 - Limits don't stack: everything that's taken fits within the reach of a single order that was paid.
-- Each formula and cap comes to just the amount described, and the most protective formula is the one applied.
+- Each formula and cap comes to just the amount described, and the most protective formula is the one applied. A later paycheck gets what the earlier ones left of each.
 - No order gets more than its current support, balance, installment or cap allows, and an order that gets nothing costs no fee. Any other fee is charged as far as there's room.
 - Adding a lower-ranked order leaves what each higher one receives exactly as it was. The paycheck is still accepted, unless the new order has a mistake of its own or makes the total due too large.
 - An order goes short only if its cap stops it, or its whole reach went to higher ranks and orders of its own rank. For current support, no overdue amount of its own rank counts toward that.
@@ -115,6 +133,15 @@ Proved of `decide`, for all pay, orders and tables:
   - Two with different reaches are treated alike too, unless the narrower reach, or one between the two, is used up.
 - How the orders are listed changes nothing that any of them receives, and no fee.
 
+Proved of `decide_run`, whenever it accepts a run:
+- Each statement is what `decide` gives for that paycheck, and the orders in force as they then stand. So all of the above holds on each paycheck.
+- Every order has one line in the ledger. Its opening balance plus current support due, less what was paid, is its closing balance, to the cent, and never negative. What was paid and the fees are the totals of its remittances, and current support fell due once for each period in which it was in force.
+- A period's later paychecks owe only what's still unpaid of its current support and installment. A new period adds the unpaid support to the balance, and has the usual installment.
+- Adding paychecks at the end changes no earlier statement, and adding a lower-ranked order changes nothing that a higher one receives from any paycheck. Both compare two runs that are accepted.
+- Its periods and dates are in sequence, and no order has a mistake, even one that's never in force.
+
+It's also proved that `decide_run` always ends, and never panics or overflows, given the memory.
+
 Proved of `worksheet_of`, whenever it returns: each order that went short has an entry, whose losses add up to what it's missing. Each cent is put down to the first limit that stops it, going by the figures of the order's pool.
 
 Only tested:
@@ -122,7 +149,10 @@ Only tested:
 - Which order gets an odd cent, and which formula is named when two protect the same.
 - That a pool's figures, which the worksheet quotes, are those of the orders that shared it.
 - That each pay period reads its own row of a table, and has the right number of weeks.
-- Which reason a refusal gives.
+- That a sound run is accepted, and that the ledger is sorted by rank and id.
+- That a run adds up what a period's earlier paychecks earned, protected and gave to an order, which a later paycheck's limits start from.
+- That how a run's orders are listed changes nothing in its ledger.
+- Which reason a refusal gives, and which paycheck or order it names.
 - Reading the JSON, writing the JSON and the report, and the command's exit codes. The statement's amounts are read back from both, on generated paychecks and tables.
 
-The tests include a clerk's calculation by hand and a model that deals out one cent at a time. The input's own limits, such as no negative amount, are checked at run time. So is the arithmetic of the worksheet and the report, where a `Statement` that didn't come from `decide` could cause a panic.
+The tests include a clerk's calculation by hand, of one paycheck and of a run, and a model that deals out one cent at a time. The input's own limits, such as no negative amount, are checked at run time. So is the arithmetic of the worksheet and the report, where a `Statement` that didn't come from `decide` could cause a panic.
