@@ -114,6 +114,7 @@ The [input](examples/run.json) has `paychecks` in place of `pay`. Each is a pay 
 - `balance` is the opening balance, and overdue payments lower it.
 - `current` and `installment` fall due once a period. Current support that's unpaid when the period closes joins the balance.
 - A rule applies to the period's pay so far. So a later paycheck protects only what the earlier ones left to protect, and has only what they left of a cap. The printed worksheet shows these steps. In the JSON, `disposable`, `protected`, `reach` and `cap` are that paycheck's own.
+- Only what's taken from a paycheck counts against its reach. So **two paychecks in one period can leave the employee less than one of their sum would.** With the example tables, from 200.00 and then 100.00, rank 2 support takes 120.00 and then a rank 1 creditor 75.00, which leaves 105.00. One paycheck of 300.00 would leave 120.00.
 
 ## What's proved, and what's tested
 
