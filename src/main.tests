@@ -20,6 +20,10 @@ fn refusal(right: Str, wrong: Str, example: Str = paycheck_file) -> Text {
   result.stderr.trim_prefix("garnish: -: ").trim()
 }
 
+fn tables_closing_out(amount: Str) -> Text {
+  tables_file.replace(`"fee": 5.00`, `"fee": 5.00, "close_out": ` + amount)
+}
+
 test "the example, from a file or from standard input" with scenarios {
   with_tool(() => {
     expect run_command("tables paycheck") == CommandResult { stdout: statement_file }
@@ -70,6 +74,19 @@ test "a mistake in the tables is named" with scenarios {
     result = run_command("bad paycheck")
     expect result.exit_code == 1 and result.stdout == ""
     expect result.stderr.starts_with("garnish: bad: ") and result.stderr.contains(message)
+  })
+}
+
+test "a close_out that's a bad amount is refused" with scenarios {
+  with_tool(() => {
+    (amount, message) =
+      each(("-1", "can't be negative"), ("0.005", "must have at most 2 digits after the point"))
+
+    write_file("bad", tables_closing_out(amount))
+    expect run_command("bad paycheck") == CommandResult {
+      exit_code: 1,
+      stderr: "garnish: bad: rules.creditor.close_out: {message}\n",
+    }
   })
 }
 

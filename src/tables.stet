@@ -26,6 +26,9 @@ pub data Rule {
 
   // What the employer may charge the employee for each remittance.
   fee: Amount = 0,
+
+  // If an overdue payment would leave no more than this of the balance, that remainder is due too.
+  close_out: Amount = 0,
 }
 
 pub type Cap = percent_of_disposable(Percent) | percent_of_gross(Percent)
