@@ -1,7 +1,7 @@
 // Works out the earnings that one order may reach, without regard to the other orders.
 import ./formula { Formula, meets, problem_with }
 import ./money { Amount, Money, Percent, fits, left_of, percent_of }
-import ./order { Order }
+import ./order { Order, most_due }
 import ./pay { Pay, Period }
 import ./refusal { OrderProblem, Refusal }
 import ./tables { Cap, Rule, Tables }
@@ -47,6 +47,8 @@ pub fn Demand.overdue_ask(self) -> Amount {
 
   @within_cap(@order.overdue(), @current_ask())
 }
+
+pub spec fn most_asked(demand: Demand) -> Money { most_due(demand.order, demand.rule.close_out) }
 
 pub spec fn disposable_under(rule: Rule, pay: Pay) -> Money {
   pay.gross - pay.deductions.filter(each => rule.subtract.has(each.kind)).sum(each => each.amount)

@@ -32,7 +32,7 @@ pub proof fn adding_a_lower_order_changes_nothing(
   if demands_of(orders, pay, tables) returns a and demands_of(more, pay, tables) returns b {
     prove a == b.without(at)
     removing_a_lower_demand(b, at, rank)
-    if fits(total_due(orders)) and fits(total_due(more)) {
+    if fits(total_due(orders, tables)) and fits(total_due(more, tables)) {
       lower_ranks_change_nothing(a, b, tables.sharing, rank)
     }
   }
@@ -47,7 +47,7 @@ pub proof fn adding_a_sound_order_is_never_refused(
   tables: Tables,
 ) {
   require 0 <= at < more.size, orders == more.without(at)
-  require is_decidable(more[at], pay, tables), fits(total_due(more))
+  require is_decidable(more[at], pay, tables), fits(total_due(more, tables))
   require every order in orders { order.id != more[at].id }
   claim if decide(pay, orders, tables) succeeds { decide(pay, more, tables) succeeds }
 }

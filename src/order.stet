@@ -1,6 +1,6 @@
 // An order to withhold wages, as it stands before this paycheck.
 import json { Json }
-import ./money { Amount, Money }
+import ./money { Amount, Money, left_of }
 
 pub type Name = Text where not it.is_blank(), "can't be blank"
 pub type Rank = Int where it >= 1
@@ -28,7 +28,7 @@ pub data Earlier {
   taken: Amount = 0,  // What went to this order and its fees.
 } where protected <= disposable <= gross and taken <= disposable - protected
 
-// Returns the part of the balance that's due from this paycheck.
+// Returns the part of the balance that's due from this paycheck, unless the order is closed out.
 pub fn Order.overdue(self) -> Amount {
   claim result <= @balance
   claim if @installment is some(installment) { result <= installment }
@@ -37,7 +37,21 @@ pub fn Order.overdue(self) -> Amount {
   min(@balance, @installment else @balance)
 }
 
-// Returns all that the order asks of one paycheck, before any cap.
-pub spec fn due(order: Order) -> Money {
-  order.current + min(order.balance, order.installment else order.balance)
+// Returns the part of the balance that's due, when the order would otherwise get `payment` of it.
+pub fn Order.overdue_given(self, payment: Amount, close_out: Amount) -> Amount {
+  if payment > 0 and left_of(@balance, payment) <= close_out { @balance } else { @overdue() }
+}
+
+// Returns the most of the balance that can be due from this paycheck, whatever the pay.
+pub fn Order.most_overdue(self, close_out: Amount) -> Amount {
+  claim @current + result == most_due(self, close_out)
+
+  @overdue_given(@overdue(), close_out)
+}
+
+// Returns all that the order can ask of one paycheck, before any cap.
+pub spec fn most_due(order: Order, close_out: Money) -> Money {
+  usual = min(order.balance, order.installment else order.balance)
+  order.current
+    + if usual > 0 and order.balance <= usual + close_out { order.balance } else { usual }
 }

@@ -2,9 +2,8 @@
 // employer's fees.
 part proofs/rank
 
-import ./demand { Demand }
+import ./demand { Demand, most_asked }
 import ./money { Amount, Money, fits, left_of }
-import ./order { due }
 import ./split { Sharing }
 import ./turn { Request, Share, is_fair_turn, serve_turn }
 
@@ -113,7 +112,7 @@ pub spec fn is_well_served(awards: [Award], taken: Money, sharing: Sharing) -> B
 // Returns an award for each demand, when `taken` has gone to higher ranks. They're sorted by reach
 // and then by id, so that the odd cents don't depend on how the orders were listed.
 pub fn serve_rank(demands: [Demand], taken: Amount, sharing: Sharing) -> List<Award> {
-  proved require fits(demands.sum(demand => due(demand.order)))
+  proved require fits(demands.sum(demand => most_asked(demand)))
   claim never panics
   claim terminates
   claim is_permutation(result.map(award => award.demand), demands)
@@ -124,7 +123,7 @@ pub fn serve_rank(demands: [Demand], taken: Amount, sharing: Sharing) -> List<Aw
 }
 
 fn serve_queue(queue: [Demand], taken: Amount, sharing: Sharing) -> List<Award> {
-  proved require fits(queue.sum(demand => due(demand.order)))
+  proved require fits(queue.sum(demand => most_asked(demand)))
   proved require every j in 0..queue.size {
     every i in 0..j { queue[i].reach <= queue[j].reach }
   }
@@ -229,7 +228,7 @@ fn fees_for(demands: [Demand], withheld: [Amount], taken: Amount) -> List<Amount
 // How a rank's demands are listed changes nothing, not even an odd cent.
 pub proof fn listing_changes_no_award(a: [Demand], b: [Demand], taken: Amount, sharing: Sharing) {
   require is_permutation(a, b), a.all_distinct(demand => demand.order.id)
-  require fits(a.sum(demand => due(demand.order))), fits(b.sum(demand => due(demand.order)))
+  require fits(a.sum(demand => most_asked(demand))), fits(b.sum(demand => most_asked(demand)))
   claim serve_rank(a, taken, sharing) == serve_rank(b, taken, sharing)
 
   prove a.sorted_by(demand => (demand.reach, demand.order.id[..]))

@@ -5,7 +5,7 @@ import time { Date }
 import ./account { Account, DatedOrder, LedgerLine, account_for, is_balanced, is_within_limits }
 import ./demand { Demand, demand_of, is_decidable }
 import ./money { Money, fits }
-import ./order { Order, due }
+import ./order { Order, most_due }
 import ./pay { Pay, Period }
 import ./payday { Payday, follows }
 import ./rank { Award, cost, is_owed, paid }
@@ -61,7 +61,7 @@ pub spec fn is_line_for(
 // The order has no mistake of its own.
 pub spec fn is_sound(terms: DatedOrder, period: Period, tables: Tables) -> Bool {
   is_decidable(terms.order, unpaid_leave(period), tables)
-    and fits(due(terms.order))
+    and fits(most_due(terms.order, tables.close_out_under(terms.order.rule)))
     and not (terms.starts is some(starts) and terms.ends is some(ends) and ends < starts)
 }
 
@@ -240,8 +240,8 @@ fn check_orders(orders: [DatedOrder], period: Period, tables: Tables) {
       fail Refusal.bad_order(order.id, :ends_before_starts)
     }
 
-    _ = demand_of(order, unpaid_leave(period), tables)
-    if Money(order.current).checked_add(order.overdue()) is none {
+    demand = demand_of(order, unpaid_leave(period), tables)
+    if Money(order.current).checked_add(order.most_overdue(demand.rule.close_out)) is none {
       fail Refusal.bad_order(order.id, :totals_too_large)
     }
   }

@@ -23,6 +23,11 @@ pub fn sample_tables(sharing: Sharing = :pro_rata) -> Tables {
   Tables { sharing, rules }
 }
 
+pub fn closing_out(take tables: Tables, close_out: Amount, rules: [Str]) -> Tables {
+  for rule in rules { tables.rules[rule].close_out = close_out }
+  tables
+}
+
 pub fn weekly(gross: Amount, tax: Amount = 0, health: Amount = 0) -> Pay {
   deductions = [Deduction { kind: :tax, amount: tax }, Deduction { kind: :health, amount: health }]
   Pay { period: :weekly, gross, deductions }

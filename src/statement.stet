@@ -1,7 +1,7 @@
 // The library's entry: `decide` divides one paycheck among its orders and the employee.
-import ./demand { Demand, demand_of, has_safe_reach, is_decidable }
+import ./demand { Demand, demand_of, has_safe_reach, is_decidable, most_asked }
 import ./money { Amount, Money, fits }
-import ./order { Order, due }
+import ./order { Order, most_due }
 import ./pay { Pay }
 import ./rank { Award, cost, fits_one_reach, is_owed, paid }
 import ./refusal { Refusal }
@@ -22,13 +22,15 @@ pub data Statement {
 pub fn Statement.withheld(self) -> Amount { @remittances.sum(each => each.amount) }
 pub fn Statement.fees(self) -> Amount { @remittances.sum(each => each.fee) }
 
-pub spec fn total_due(orders: [Order]) -> Money { orders.sum(order => due(order)) }
+pub spec fn total_due(orders: [Order], tables: Tables) -> Money {
+  orders.sum(order => most_due(order, tables.close_out_under(order.rule)))
+}
 
 // A paycheck is refused for these reasons, and for no others.
 pub spec fn is_acceptable(pay: Pay, orders: [Order], tables: Tables) -> Bool {
   pay.deductions.sum(each => each.amount) <= pay.gross
     and orders.all_distinct(order => order.id)
-    and fits(total_due(orders))
+    and fits(total_due(orders, tables))
     and every order in orders { is_decidable(order, pay, tables) }
 }
 
@@ -69,7 +71,7 @@ pub fn decide(pay: Pay, orders: [Order], tables: Tables) -> Statement {
 
   net_pay = pay.net() else fail Refusal.deductions_exceed_pay
   check_ids(orders)
-  check_total(orders)
+  check_total(orders, tables)
 
   awards = serve(demands_of(orders, pay, tables), tables.sharing)
   remittances = remit(awards)
@@ -92,7 +94,10 @@ pub fn demands_of(orders: [Order], pay: Pay, tables: Tables) -> List<Demand> {
     == every order in orders { pay.net() is not none and is_decidable(order, pay, tables) }
 
   claim if succeeds { result.size == orders.size }
-  claim if succeeds { result.sum(demand => due(demand.order)) == total_due(orders) }
+  claim if succeeds {
+    result.sum(demand => most_asked(demand)) == total_due(orders, tables)
+  }
+
   claim if succeeds {
     every i in 0..orders.size { result[i] == demand_of(orders[i], pay, tables) }
   }
@@ -117,12 +122,13 @@ pub fn check_ids(orders: [Order]) {
 }
 
 // Once this passes, no sum of what orders ask can overflow.
-fn check_total(orders: [Order]) {
-  claim succeeds == fits(total_due(orders))
+fn check_total(orders: [Order], tables: Tables) {
+  claim succeeds == fits(total_due(orders, tables))
 
   var total: Money = 0
   for order in orders {
+    overdue = order.most_overdue(tables.close_out_under(order.rule))
     total = total.checked_add(order.current) else fail Refusal.orders_too_large
-    total = total.checked_add(order.overdue()) else fail Refusal.orders_too_large
+    total = total.checked_add(overdue) else fail Refusal.orders_too_large
   }
 }

@@ -1,5 +1,5 @@
 import ./pay { Period }
-import ./samples { an_order, sample_tables, weekly }
+import ./samples { an_order, closing_out, sample_tables, weekly }
 
 // Net pay is 800.00, of which a creditor reaches 200.00, support 400.00 and a levy 500.00.
 fn decided(orders: [Order]) -> Statement { decide(weekly(1000, tax: 200), orders, sample_tables()) }
@@ -103,4 +103,15 @@ test "what's due may add up to the largest amount, and a balance that isn't due 
   expect decided([support, creditor]).withheld() == 198
   expect decided([support, Order { ..creditor, balance: most - 0.99 }]) fails :orders_too_large
   expect decided([support, Order { ..creditor, balance: most, installment: 9 }]).withheld() == 10
+}
+
+test "a remainder counts toward the total that's due" {
+  tables = closing_out(sample_tables(), 5, ["creditor"])
+  small = Order { ..an_order("A", 1, "creditor", balance: 53), installment: 50 }
+  large = an_order("B", 1, "creditor", balance: Money.units(Int.max_value()) - 53)
+  expect decide(weekly(800), [small, large], tables).withheld() == 200
+  expect decide(weekly(800), [Order { ..small, balance: 55.01 }, large], tables).withheld() == 200
+
+  too_much = [Order { ..small, balance: 53.01 }, large]
+  expect decide(weekly(800), too_much, tables) fails :orders_too_large
 }

@@ -9,6 +9,9 @@ pub data Tables { sharing: Sharing, rules: Map<Text, Rule> }
 
 Tables is Json
 
+// An unknown rule closes nothing out. It's for `demand_of` to refuse an order that has one.
+pub fn Tables.close_out_under(self, rule: Str) -> Amount { @rules.get(rule)?.close_out else 0 }
+
 pub type OrderKind = support | levy | creditor
 
 pub data Rule {

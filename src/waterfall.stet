@@ -1,9 +1,8 @@
 // Serves the ranks one after another, from the highest.
 part proofs/waterfall
 
-import ./demand { Demand }
+import ./demand { Demand, most_asked }
 import ./money { Amount, Money, fits }
-import ./order { due }
 import ./rank {
   Award, charges_each_fee, cost, fits_one_reach, is_owed, is_shared_fairly, is_short_only_by_need,
   listing_changes_no_award, paid, respects_every_reach, serve_rank,
@@ -42,13 +41,13 @@ pub spec fn is_outcome(demands: [Demand], taken: Money, sharing: Sharing, awards
   if demands.size == 0 { return awards.size == 0 }
   demands.size <= 1 << 48
     and 0 <= taken.units <= Int.max_value()
-    and fits(demands.sum(demand => due(demand.order)))
+    and fits(demands.sum(demand => most_asked(demand)))
     and serve_rank(demands, taken, sharing) returns _
     and serve_rank(demands, taken, sharing) == awards
 }
 
 pub fn serve(demands: [Demand], sharing: Sharing) -> List<Award> {
-  proved require fits(demands.sum(demand => due(demand.order)))
+  proved require fits(demands.sum(demand => most_asked(demand)))
   claim never panics
   claim is_permutation(result.map(award => award.demand), demands)
   claim every award in result { is_owed(award) }
@@ -96,7 +95,7 @@ pub fn serve(demands: [Demand], sharing: Sharing) -> List<Award> {
 // Two sets of demands that agree down to some rank get the same awards down to that rank, whatever
 // each has below it.
 pub proof fn lower_ranks_change_nothing(a: [Demand], b: [Demand], sharing: Sharing, lowest: Int) {
-  require fits(a.sum(demand => due(demand.order))), fits(b.sum(demand => due(demand.order)))
+  require fits(a.sum(demand => most_asked(demand))), fits(b.sum(demand => most_asked(demand)))
   require every rank: Int {
     if rank <= lowest { demands_in(a, rank) == demands_in(b, rank) }
   }
@@ -113,7 +112,7 @@ pub proof fn lower_ranks_change_nothing(a: [Demand], b: [Demand], sharing: Shari
 // How the demands are listed changes no rank's awards.
 pub proof fn listing_changes_no_rank(a: [Demand], b: [Demand], sharing: Sharing, rank: Int) {
   require is_permutation(a, b), a.all_distinct(demand => demand.order.id)
-  require fits(a.sum(demand => due(demand.order))), fits(b.sum(demand => due(demand.order)))
+  require fits(a.sum(demand => most_asked(demand))), fits(b.sum(demand => most_asked(demand)))
   claim if serve(a, sharing) returns of_a and serve(b, sharing) returns of_b {
     awards_in(of_a, rank) == awards_in(of_b, rank)
   }

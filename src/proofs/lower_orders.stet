@@ -86,7 +86,7 @@ proof fn same_orders_same_awards(pay: Pay, a: [Order], b: [Order], tables: Table
       same_orders_same_demands(x, y, rank)
     }
 
-    if fits(total_due(a)) and fits(total_due(b)) {
+    if fits(total_due(a, tables)) and fits(total_due(b, tables)) {
       lower_ranks_change_nothing(x, y, tables.sharing, lowest)
     }
   }

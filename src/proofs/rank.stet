@@ -23,12 +23,12 @@ proof fn widest_reach_holds_all(awards: [Award], taken: Money) {
 }
 
 proof fn asks_fit(queue: [Demand]) {
-  require fits(queue.sum(demand => due(demand.order)))
+  require fits(queue.sum(demand => most_asked(demand)))
   claim fits(queue.sum(demand => demand.current_ask()))
   claim fits(queue.sum(demand => demand.overdue_ask()))
 
   prove every demand in queue {
-    demand.current_ask() <= due(demand.order) and demand.overdue_ask() <= due(demand.order)
+    demand.current_ask() <= most_asked(demand) and demand.overdue_ask() <= most_asked(demand)
   }
 }
 
