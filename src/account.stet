@@ -103,10 +103,10 @@ pub fn Account.after(self, award: Award) -> Account {
       and result.fees == @fees + award.fee
   }
 
-  // A later paycheck in the period owes only what's still unpaid.
+  // A later paycheck in the period owes only what's still unpaid, of any remainder too.
   claim if succeeds {
     result.standing.current == @standing.current - award.current.amount
-      and result.standing.overdue() == @standing.overdue() - award.overdue.amount
+      and result.standing.overdue() == award.overdue_due() - award.overdue.amount
       and result.standing.balance == @standing.balance - award.overdue.amount
   }
 
@@ -120,11 +120,13 @@ pub fn Account.after(self, award: Award) -> Account {
     taken: @standing.earlier.taken + award.withheld() + award.fee,
   }
 
+  // A remainder that has fallen due enlarges this period's installment.
+  installment = @standing.installment.map(usual => max(usual, award.overdue_due()))
   standing = Order {
     ..@standing,
     current: @standing.current - award.current.amount,
     balance: @standing.balance - award.overdue.amount,
-    installment: @standing.installment.map(unpaid => Amount(unpaid - award.overdue.amount)),
+    installment: installment.map(unpaid => Amount(unpaid - award.overdue.amount)),
     earlier,
   }
 

@@ -42,11 +42,22 @@ pub fn Demand.current_ask(self) -> Amount {
   @within_cap(@order.current, 0)
 }
 
-pub fn Demand.overdue_ask(self) -> Amount {
-  claim result == @order.overdue() or (@cap is some(cap) and @current_ask() + result == cap)
+pub fn Demand.overdue_ask(self, due: Amount) -> Amount {
+  claim result == due or (@cap is some(cap) and @current_ask() + result == cap)
 
-  @within_cap(@order.overdue(), @current_ask())
+  @within_cap(due, @current_ask())
 }
+
+// Returns what the order asks toward its balance, unless it's closed out.
+pub fn Demand.usual_ask(self) -> Amount { @overdue_ask(@order.overdue()) }
+
+// These return what's due of the balance, and what's asked of it, once it's known that the order
+// would otherwise get `payment`.
+pub fn Demand.due_given(self, payment: Amount) -> Amount {
+  @order.overdue_given(payment, @rule.close_out)
+}
+
+pub fn Demand.ask_given(self, payment: Amount) -> Amount { @overdue_ask(@due_given(payment)) }
 
 pub spec fn most_asked(demand: Demand) -> Money { most_due(demand.order, demand.rule.close_out) }
 

@@ -36,10 +36,10 @@ test "no order reaches past net pay" {
 }
 
 test "a cap is rounded down, and current support uses it first" {
-  expect under("loan", weekly(1000.05, tax: 200)).overdue_ask() == 120
+  expect under("loan", weekly(1000.05, tax: 200)).usual_ask() == 120
   order = an_order("A", 1, "capped_support", current: 70, balance: 500)
   demand = demand_of(order, weekly(1000, tax: 200), sample_tables())
-  expect (demand.current_ask(), demand.overdue_ask()) == (70, 30)
+  expect (demand.current_ask(), demand.usual_ask()) == (70, 30)
 }
 
 test "an installment limits what's due, but never exceeds the balance" {

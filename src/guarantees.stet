@@ -108,9 +108,9 @@ pub spec fn is_even_handed(a: Award, b: Award, sharing: Sharing) -> Bool {
   )
     and is_not_favored(
       a.overdue.amount,
-      a.demand.overdue_ask(),
+      a.overdue_ask(),
       b.overdue.amount,
-      b.demand.overdue_ask(),
+      b.overdue_ask(),
       sharing,
     )
 }
@@ -147,7 +147,7 @@ pub spec fn splits_fairly(awards: [Award], pool: Money, sharing: Sharing) -> Boo
     and is_fair_split(
       overdue,
       pool - current.sum(),
-      awards.map(award => award.demand.overdue_ask()),
+      awards.map(award => award.overdue_ask()),
       sharing,
     )
 }

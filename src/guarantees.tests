@@ -129,7 +129,7 @@ test "a narrower reach never does better than a wider one of its rank" (
   orders = with_shared_ranks(drawn).map(order => Order { ..order, rank: 1 })
   awards = decide(wages.pay(), orders, sample_tables(sharing)).awards
   current = awards.map(award => (award.current.amount.units, award.demand.current_ask().units))
-  overdue = awards.map(award => (award.overdue.amount.units, award.demand.overdue_ask().units))
+  overdue = awards.map(award => (award.overdue.amount.units, award.overdue_ask().units))
   for turn in [current, overdue] {
     for at, (wide, wide_ask) in turn {
       for (narrow, narrow_ask) in turn[..at] {
@@ -167,7 +167,7 @@ test "the worksheet blames other orders only for money that they really received
       ask = if shortfall.part is :current {
         entry.demand.current_ask()
       } else {
-        entry.demand.overdue_ask()
+        entry.demand.overdue_ask(shortfall.due)
       }
 
       exact = ask.units * pool.available().units
@@ -188,7 +188,7 @@ test "a pool's figures are those of the orders that shared it" (
   for rank in 1..=3 {
     peers = awards.filter(award => award.demand.order.rank == rank)
     current = peers.map(award => (award.current, award.demand.current_ask(), award.demand.reach))
-    overdue = peers.map(award => (award.overdue, award.demand.overdue_ask(), award.demand.reach))
+    overdue = peers.map(award => (award.overdue, award.overdue_ask(), award.demand.reach))
     for turn in [current, overdue] {
       for group in turn.chunks_by(each => each.0.pool.reach) {
         pool = Pool {

@@ -8,7 +8,19 @@ import ./split { Sharing }
 import ./turn { Request, Share, is_fair_turn, serve_turn }
 
 // What one order receives, and what the employer keeps for sending it.
-pub data Award { demand: Demand, current: Share, overdue: Share, fee: Amount }
+pub data Award {
+  demand: Demand,
+  current: Share,
+  overdue: Share,
+  fee: Amount,
+
+  // The overdue payment that it would get if no order of its rank were closed out.
+  usual_overdue: Amount,
+}
+
+// These include a remainder that's being closed out.
+pub fn Award.overdue_due(self) -> Amount { @demand.due_given(@usual_overdue) }
+pub fn Award.overdue_ask(self) -> Amount { @demand.ask_given(@usual_overdue) }
 
 pub fn Award.withheld(self) -> Amount { @current.amount + @overdue.amount }
 
@@ -17,10 +29,20 @@ pub spec fn paid(award: Award) -> Money { award.current.amount + award.overdue.a
 
 pub spec fn cost(award: Award) -> Money { paid(award) + award.fee }
 
+// The usual payment would leave no more than the rule closes out.
+pub spec fn is_closing_out(award: Award) -> Bool {
+  award.usual_overdue > 0
+    and award.demand.order.balance <= award.usual_overdue + award.demand.rule.close_out
+}
+
 // This reads the order's own figures, and not the asks that the code derives from them.
 pub spec fn is_owed(award: Award) -> Bool {
   order = award.demand.order
-  if order.installment is some(installment) and award.overdue.amount > installment { return false }
+  if order.installment is some(installment) {
+    if award.usual_overdue > installment { return false }
+    if award.overdue.amount > installment and not is_closing_out(award) { return false }
+  }
+
   if award.demand.cap is some(cap) and cost(award) > cap { return false }
   award.current.amount <= order.current
     and award.overdue.amount <= order.balance
@@ -73,7 +95,7 @@ pub spec fn is_short_only_by_need(awards: [Award], taken: Money) -> Bool {
   every award in awards {
     (award.current.amount == award.demand.current_ask()
         or taken + awards.sum(each => each.current.amount) >= award.demand.reach)
-      and (award.overdue.amount == award.demand.overdue_ask()
+      and (award.overdue.amount == award.overdue_ask()
         or taken + awards.sum(each => paid(each)) >= award.demand.reach)
   }
 }
@@ -87,7 +109,7 @@ pub spec fn is_shared_fairly(awards: [Award], taken: Money, sharing: Sharing) ->
     sharing,
   )
     and is_fair_turn(
-      awards.map(award => Request { ask: award.demand.overdue_ask(), reach: award.demand.reach }),
+      awards.map(award => Request { ask: award.overdue_ask(), reach: award.demand.reach }),
       awards.map(award => award.overdue.amount),
       taken + awards.sum(award => award.current.amount),
       sharing,
@@ -141,11 +163,7 @@ fn serve_queue(queue: [Demand], taken: Amount, sharing: Sharing) -> List<Award> 
   )
 
   proof turn_fits(queue, current, taken)
-  overdue = serve_turn(
-    queue.map(demand => Request { ask: demand.overdue_ask(), reach: demand.reach }),
-    taken + current.sum(share => share.amount),
-    sharing,
-  )
+  (usual, overdue) = serve_overdue(queue, taken + current.sum(share => share.amount), sharing)
 
   proof turn_fits(queue, overdue, taken + current.sum(share => share.amount))
   prove fits(taken + current.sum(share => share.amount) + overdue.sum(share => share.amount))
@@ -153,7 +171,13 @@ fn serve_queue(queue: [Demand], taken: Amount, sharing: Sharing) -> List<Award> 
   prove withheld.sum() == current.sum(share => share.amount) + overdue.sum(share => share.amount)
   fees = fees_for(queue, withheld, taken + withheld.sum())
   awards = List.filled_by(queue.size, i => {
-    Award { demand: queue[i], current: current[i], overdue: overdue[i], fee: fees[i] }
+    Award {
+      demand: queue[i],
+      current: current[i],
+      overdue: overdue[i],
+      fee: fees[i],
+      usual_overdue: usual[i],
+    }
   })
 
   prove every n in 0..=awards.size {
@@ -182,12 +206,37 @@ fn serve_queue(queue: [Demand], taken: Amount, sharing: Sharing) -> List<Award> 
   prove awards.map(award => award.overdue.amount) == overdue.map(share => share.amount)
   prove awards.map(award => Request { ask: award.demand.current_ask(), reach: award.demand.reach })
     == queue.map(demand => Request { ask: demand.current_ask(), reach: demand.reach })
-  prove awards.map(award => Request { ask: award.demand.overdue_ask(), reach: award.demand.reach })
-    == queue.map(demand => Request { ask: demand.overdue_ask(), reach: demand.reach })
+  prove awards.map(award => Request { ask: award.overdue_ask(), reach: award.demand.reach })
+    == requests_given(queue, usual)
   prove is_shared_fairly(awards, taken, sharing)
   proof widest_reach_holds_all(awards, taken)
 
   awards
+}
+
+// Returns what each demand would get toward its balance with no closing out, and then its share.
+// A remainder is asked for like any overdue amount, so it's held to the same limits.
+fn serve_overdue(queue: [Demand], taken: Amount, sharing: Sharing) -> (List<Amount>, List<Share>) {
+  proved require fits(queue.sum(demand => most_asked(demand)))
+  proved require every j in 0..queue.size {
+    every i in 0..j { queue[i].reach <= queue[j].reach }
+  }
+
+  usual_requests = queue.map(demand => Request { ask: demand.usual_ask(), reach: demand.reach })
+  shares = serve_turn(usual_requests, taken, sharing)
+  usual = shares.map(share => share.amount)
+  requests = requests_given(queue, usual)
+  if requests == usual_requests { return (usual, shares) }
+  (usual, serve_turn(requests, taken, sharing))
+}
+
+fn requests_given(queue: [Demand], usual: [Amount]) -> List<Request> {
+  require usual.size == queue.size
+
+  List.filled_by(queue.size, i => Request {
+    ask: queue[i].ask_given(usual[i]),
+    reach: queue[i].reach,
+  })
 }
 
 spec fn fee_fits(fee: Money, demand: Demand, withheld: Amount, total: Money) -> Bool {

@@ -1,7 +1,7 @@
 import json
 import ./money { Amount }
 import ./order { Rank }
-import ./samples { an_order, date, weekly }
+import ./samples { an_order, date, plain, weekly }
 import ./tables { Rule }
 import ./worksheet { worksheet_of }
 
@@ -26,10 +26,6 @@ fn support(
   installment: Amount? = none,
 ) -> DatedOrder {
   DatedOrder { order: Order { ..an_order("CS", rank, "support", current, balance), installment } }
-}
-
-fn plain(amounts: [Amount]) -> Text {
-  amounts.map(amount => amount.text().without_trailing_zeros()).join(" ")
 }
 
 // Returns each statement's remittances: current support, overdue amount and fee.

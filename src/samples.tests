@@ -38,3 +38,7 @@ pub fn an_order(id: Str, rank: Rank, rule: Str, current: Amount = 0, balance: Am
 }
 
 pub fn date(text: Str) -> Date { Date.parse(text) else panic("that isn't a date") }
+
+pub fn plain(amounts: [Amount]) -> Text {
+  amounts.map(amount => amount.text().without_trailing_zeros()).join(" ")
+}

@@ -18,7 +18,7 @@ pub fn Shortfall.has(self, cause: Cause) -> Bool { @losses.any(loss => loss.caus
 
 pub spec fn missing(award: Award) -> Money {
   order = award.demand.order
-  left_of(order.current, award.current.amount) + left_of(order.overdue(), award.overdue.amount)
+  left_of(order.current, award.current.amount) + left_of(award.overdue_due(), award.overdue.amount)
 }
 
 pub spec fn explained(entry: Entry) -> Money {
@@ -59,7 +59,7 @@ pub spec fn gives_true_causes(entry: Entry, award: Award) -> Bool {
       :current =>
         is_traced(shortfall, demand.order.current, demand.current_ask(), award.current, demand)
       :overdue =>
-        is_traced(shortfall, demand.order.overdue(), demand.overdue_ask(), award.overdue, demand)
+        is_traced(shortfall, award.overdue_due(), award.overdue_ask(), award.overdue, demand)
     }
   }
 }
@@ -79,7 +79,7 @@ pub fn worksheet_of(statement: Statement) -> List<Entry> {
 
 fn is_short(award: Award) -> Bool {
   order = award.demand.order
-  award.current.amount < order.current or award.overdue.amount < order.overdue()
+  award.current.amount < order.current or award.overdue.amount < award.overdue_due()
 }
 
 fn entry_of(award: Award) -> Entry {
@@ -94,9 +94,9 @@ fn entry_of(award: Award) -> Entry {
     )
   }
 
-  if award.overdue.amount < demand.order.overdue() {
+  if award.overdue.amount < award.overdue_due() {
     shortfalls.push(
-      explain(:overdue, demand.order.overdue(), demand.overdue_ask(), award.overdue, demand)
+      explain(:overdue, award.overdue_due(), award.overdue_ask(), award.overdue, demand)
     )
   }
 

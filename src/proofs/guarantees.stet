@@ -26,7 +26,7 @@ proof fn peers_are_treated_alike(peers: [Award], taken: Money, sharing: Sharing,
   )
 
   same_reach_is_treated_alike(
-    peers.map(award => Request { ask: award.demand.overdue_ask(), reach: award.demand.reach }),
+    peers.map(award => Request { ask: award.overdue_ask(), reach: award.demand.reach }),
     peers.map(award => award.overdue.amount),
     taken + peers.sum(award => award.current.amount),
     sharing,

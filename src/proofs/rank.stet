@@ -25,10 +25,10 @@ proof fn widest_reach_holds_all(awards: [Award], taken: Money) {
 proof fn asks_fit(queue: [Demand]) {
   require fits(queue.sum(demand => most_asked(demand)))
   claim fits(queue.sum(demand => demand.current_ask()))
-  claim fits(queue.sum(demand => demand.overdue_ask()))
+  claim fits(queue.sum(demand => demand.usual_ask()))
 
   prove every demand in queue {
-    demand.current_ask() <= most_asked(demand) and demand.overdue_ask() <= most_asked(demand)
+    demand.current_ask() <= most_asked(demand) and demand.usual_ask() <= most_asked(demand)
   }
 }
 

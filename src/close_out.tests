@@ -1,0 +1,118 @@
+// Small last balances, under the example tables with a close_out of 5.00 on some rules.
+import json
+import ./money { Amount }
+import ./order { Order }
+import ./pay { Pay }
+import ./samples { an_order, closing_out, plain, weekly }
+import ./split { Sharing }
+import ./statement { Statement, decide }
+import ./tables { Tables }
+import ./worksheet { worksheet_of }
+
+const tables_file: Str = embed "../examples/tables.json"
+
+fn closing(rules: [Str]) -> Tables {
+  closing_out(json.decode_strict<Tables>(tables_file) catch _ { never }, 5, rules)
+}
+
+// By default, a creditor reaches 200.00 and support 480.00.
+fn decided(
+  orders: [Order],
+  pay: Pay = weekly(1000, tax: 200),
+  sharing: Sharing = :pro_rata,
+) -> Statement {
+  decide(pay, orders, Tables { ..closing(["creditor", "support"]), sharing })
+}
+
+fn debt(balance: Amount, installment: Amount? = 50) -> Order {
+  Order { ..an_order("CV", 1, "creditor", balance: balance), installment }
+}
+
+fn support(balance: Amount, installment: Amount = 25) -> Order {
+  Order { ..an_order("CS", 1, "support", 110, balance), installment }
+}
+
+// Returns each remittance's current support, overdue amount, fee and balance left.
+fn sent(statement: Statement) -> Text {
+  statement.remittances
+    .map(
+      each => "{each.order_id} {plain([each.current, each.overdue, each.fee, each.balance_left])}"
+    )
+    .join(", ")
+}
+
+// Returns what was due for each shortfall, and its losses.
+fn short(statement: Statement) -> List<Text> {
+  worksheet_of(statement).flat_map(entry => entry.shortfalls.map(shortfall => {
+    losses = shortfall.losses.map(loss => "{loss.cause.name} {plain([loss.amount])}")
+    "{entry.demand.order.id} {plain([shortfall.due])}: {losses.join(", ")}"
+  }))
+}
+
+test "the last 3.00 goes with the installment" {
+  statement = decided([debt(53)])
+  expect sent(statement) == "CV 0 53 5 0" and statement.take_home == 742 and short(statement) == []
+
+  without = decide(weekly(1000, tax: 200), [debt(53)], closing([]))
+  expect sent(without) == "CV 0 50 5 3" and without.take_home == 745
+}
+
+test "a remainder may be as much as close_out, and no more" {
+  expect sent(decided([debt(55)])) == "CV 0 55 5 0"
+  expect sent(decided([debt(55.01)])) == "CV 0 50 5 5.01" and short(decided([debt(55.01)])) == []
+  expect sent(decided([debt(48)])) == "CV 0 48 5 0"
+}
+
+test "a lower rank sees a remainder as taken" {
+  statement = decided([support(29), Order { ..debt(500, none), rank: 2 }])
+  expect sent(statement) == "CS 110 29 2 0, CV 0 59 0 441" and statement.take_home == 600
+}
+
+test "suspended arrears aren't closed out" {
+  statement = decided([support(4, installment: 0)])
+  expect sent(statement) == "CS 110 0 2 4" and statement.take_home == 688 and short(statement) == []
+}
+
+test "each order is closed out by its own rule" {
+  statement = decided([debt(52), Order { ..debt(52), id: "SL", rule: "student_loan" }])
+  expect sent(statement) == "CV 0 52 5 0, SL 0 50 0 2" and statement.take_home == 693
+}
+
+test "a levy is closed out too" {
+  levy = Order { ..debt(53), id: "TX", rule: "levy_single" }
+  expect sent(decide(weekly(800), [levy], closing(["levy_single"]))) == "TX 0 53 0 0"
+}
+
+test "a remainder never cuts into protected earnings" {
+  statement = decided([debt(53)], weekly(268.50))
+  expect sent(statement) == "CV 0 51 0 2" and short(statement) == ["CV 53: protected_earnings 2"]
+
+  at_reach = decided([debt(203, each(none, 200, 201))])
+  expect sent(at_reach) == "CV 0 200 0 3" and short(at_reach) == ["CV 203: protected_earnings 3"]
+}
+
+test "a remainder never passes the cap" {
+  loan = Order { ..debt(123, 119), id: "SL", rule: "student_loan" }
+  statement = decide(weekly(800), [loan], closing(["student_loan"]))
+  expect sent(statement) == "SL 0 120 0 3" and short(statement) == ["SL 123: cap 3"]
+}
+
+test "a remainder comes after its rank's current support, and before the fee" {
+  statement = decided([debt(53), Order { ..support(0), current: 149 }])
+  expect sent(statement) == "CV 0 51 0 2, CS 149 0 2 0"
+  expect sent(decided([debt(198, 195)])) == "CV 0 198 2 0"
+}
+
+test "a remainder shares a shortage like any overdue amount" {
+  orders = [debt(53), Order { ..debt(500, 150), id: "X" }]
+  expect sent(decided(orders)) == "CV 0 52.22 0 0.78, X 0 147.78 0 352.22"
+  expect short(decided(orders)) == ["CV 53: shared 0.78", "X 150: shared 2.22"]
+  expect sent(decided(orders, sharing: :equal)) == "CV 0 53 0 0, X 0 147 0 353"
+}
+
+test "no remainder is due when the payment would leave more than close_out, or is nothing" {
+  statement = decided([debt(53), Order { ..debt(500), id: "X" }], weekly(277.50))
+  expect sent(statement) == "CV 0 30 0 23, X 0 30 0 470"
+  expect short(statement) == ["CV 50: shared 20", "X 50: shared 20"]
+  expect short(decided([debt(4, 1)], weekly(200))) == ["CV 1: protected_earnings 1"]
+}
