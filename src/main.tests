@@ -77,6 +77,23 @@ test "a mistake in the tables is named" with scenarios {
   })
 }
 
+test "a close_out in the tables finishes an order" with scenarios {
+  with_tool(() => {
+    write_file("closing", tables_closing_out("5.00"))
+    input = paycheck_file.replace("500.00", `53, "installment": 50`)
+    printed = run_command("closing -", input: input).stdout
+    expect printed.ends_with(
+      "53.00     0.00    53.00          0.00  5.00\n\nNo order went short.\n"
+    )
+
+    document = json.parse(run_command("--json closing -", input: input).stdout)
+    expect document.at("remittances")
+      .item(1)
+      .json()
+      .ends_with(`"amount":53.00,"current":0.00,"overdue":53.00,"balance_left":0.00,"fee":5.00}`)
+  })
+}
+
 test "a close_out that's a bad amount is refused" with scenarios {
   with_tool(() => {
     (amount, message) =

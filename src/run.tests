@@ -1,14 +1,15 @@
 import json
 import ./money { Amount }
 import ./order { Rank }
-import ./samples { an_order, date, plain, weekly }
+import ./samples { an_order, closing_out, date, plain, weekly }
 import ./tables { Rule }
 import ./worksheet { worksheet_of }
 
 const tables_file: Str = embed "../examples/tables.json"
 
-fn run_of(paydays: [Payday], orders: [DatedOrder]) -> Run {
-  decide_run(paydays, orders, json.decode_strict<Tables>(tables_file) catch _ { never })
+fn run_of(paydays: [Payday], orders: [DatedOrder], close_out: Amount = 0) -> Run {
+  tables = json.decode_strict<Tables>(tables_file) catch _ { never }
+  decide_run(paydays, orders, closing_out(tables, close_out, ["creditor", "support"]))
 }
 
 fn january(day: Int, gross: Amount = 1000, tax: Amount = 200) -> Payday {
@@ -110,6 +111,50 @@ test "orders start and end" {
   expect run.sent() == ["CV 0 400 0", "CS 300 0 2, CV 0 98 0", "CS 300 0 2"]
   expect run.statements.map(each => each.statement.awards.size) == [1, 2, 1]
   expect run.lines() == ["CS 0 600 600 4 0", "CV 5000 0 498 0 4502"]
+}
+
+fn paying_50(balance: Amount) -> DatedOrder {
+  DatedOrder { order: Order { ..an_order("CV", 1, "creditor", balance: balance), installment: 50 } }
+}
+
+test "closing out ends a run a week sooner" {
+  run = run_of([january(8), january(15), january(22)], [paying_50(103)], close_out: 5)
+  expect run.sent() == ["CV 0 50 5", "CV 0 53 5", ""]
+  expect run.statements.map(each => each.statement.take_home) == [745, 742, 800]
+  expect run.lines() == ["CV 103 0 103 10 0"]
+}
+
+test "a second paycheck closes out the arrears, and current support goes on" {
+  paydays = [january(8, 125, 25), january(8, 500, 100), january(15)]
+  run = run_of(paydays, [support(1, 110, 28, 25)], close_out: 5)
+  expect run.sent() == ["CS 60 0 0", "CS 50 28 2", "CS 110 0 2"]
+  expect run.lines() == ["CS 28 220 248 4 0"]
+}
+
+test "a remainder that didn't fit is due from the period's next paycheck" {
+  (gross, first, second) = each(
+    (Amount(266.50), "CV 0 49 0", "CV 0 4 5"),
+    (Amount(267.50), "CV 0 50 0", "CV 0 3 5"),
+    (Amount(268.50), "CV 0 51 0", "CV 0 2 5"),
+  )
+
+  run = run_of([january(8, gross, 0), january(8), january(8)], [paying_50(53)], close_out: 5)
+  expect run.sent() == [first, second, ""] and run.lines() == ["CV 53 0 53 5 0"]
+}
+
+test "more paychecks in a period close out no more" {
+  paydays = [january(8), january(8), january(8)]
+  expect run_of(paydays, [paying_50(55.01)], close_out: 5).sent() == ["CV 0 50 5", "", ""]
+  expect run_of(paydays, [support(1, 110, 4, 0)], close_out: 5).sent() == ["CS 110 0 2", "", ""]
+}
+
+test "a remainder can make an order too large, even if it's never in force" {
+  most: Amount = Money.units(Int.max_value())
+  orders = [DatedOrder { ..support(1, 1, most, most - 1), starts: date("2030-01-01") }]
+  expect run_of([january(8)], orders).sent() == [""]
+  expect run_of([january(8)], orders, close_out: 5) fails :of_run(
+    :bad_order("CS", :totals_too_large)
+  )
 }
 
 test "the ledger has every order, by rank and then id, even one that's never in force" {
