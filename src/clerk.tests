@@ -5,7 +5,7 @@ import ./money { Amount, Money }
 import ./order { Order }
 import ./payday { Payday }
 import ./run { Run, decide_run }
-import ./samples { an_order, date, sample_tables, weekly }
+import ./samples { an_order, date, own_rules, weekly }
 import ./split { Sharing }
 
 type RuleName = support | support_60 | capped_support | levy | creditor | loan
@@ -23,6 +23,7 @@ data Drawn {
   current: Cents,
   balance: Cents,
   installment: Cents?,
+  close_out: Cents?,
   dependents: Few,
   first_week: Few?,
   more_weeks: Few?,
@@ -61,7 +62,8 @@ fn AnyRun.with_shared_ranks(self) -> List<DatedOrder> {
 }
 
 fn AnyRun.decided(self, paydays: [Payday], orders: [DatedOrder]) -> Run {
-  decide_run(paydays, orders, sample_tables(@sharing))
+  rules = @drawn().map(order => (order.rule.name, Int(order.close_out else 0)))
+  decide_run(paydays, orders, own_rules(rules, @sharing))
 }
 
 fn Drawn.support(self) -> Int {
@@ -72,7 +74,7 @@ fn Drawn.last_week(self) -> Int? { @more_weeks.map(more => (@first_week else 0) 
 
 fn Drawn.terms(self, id: Int, rank: Int) -> DatedOrder {
   order = Order {
-    ..an_order("{id}", rank, @rule.name, dollars(@support()), dollars(@balance)),
+    ..an_order("{id}", rank, "{id}", dollars(@support()), dollars(@balance)),
     installment: @installment.map(cents => dollars(cents)),
     dependents: @dependents,
   }
@@ -126,13 +128,18 @@ test "a run of different ranks comes to what a clerk would work out by hand" (dr
       }
 
       var got = Tally {}
-      overdue_this_week = min(balance, order.installment else balance)
+      var overdue_this_week = min(balance, order.installment else balance)
       for n, wages in paychecks {
         reach =
           min(wages.net, order.unprotected(paychecks[..n + 1]) - order.unprotected(paychecks[..n]))
         cap = order.cap(paychecks[..n + 1]) - got.current - got.overdue - got.fees
         room = max(0, min(reach - taken[at], cap))
         current = min(order.support() - got.current, room)
+        usual = min(overdue_this_week - got.overdue, room - current)
+        if usual > 0 and balance - got.overdue - usual <= (order.close_out else 0) {
+          overdue_this_week = balance
+        }
+
         overdue = min(overdue_this_week - got.overdue, room - current)
         if current + overdue > 0 {
           fee = min(usual_fee(order.rule), room - current - overdue)
@@ -210,4 +217,16 @@ test "lower ranks change nothing for higher ones, anywhere in a run" (drawn: Any
 test "how a run's orders are listed changes nothing" (drawn: AnyRun) {
   orders = drawn.with_shared_ranks()
   expect drawn.decided(drawn.paydays(), orders.reversed()) == drawn.decided(drawn.paydays(), orders)
+}
+
+test "a period's overdue payments pass the installment by no more than close_out" (drawn: AnyRun) {
+  run = drawn.decided(drawn.paydays(), drawn.with_shared_ranks())
+  for period in run.statements.chunks_by(dated => dated.period_end) {
+    remittances = period.flat_map(dated => dated.statement.remittances)
+    for id, order in drawn.drawn() {
+      installment = order.installment else continue
+      paid = remittances.filter(each => each.order_id == "{id}").sum(each => each.overdue.units)
+      expect paid <= if installment == 0 { 0 } else { installment + (order.close_out else 0) }
+    }
+  }
 }

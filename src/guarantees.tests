@@ -1,6 +1,6 @@
 import random
 import ./money { Amount }
-import ./samples { an_order, sample_tables, weekly }
+import ./samples { an_order, own_rules, weekly }
 import ./split { Sharing }
 import ./tables { Rule }
 import ./turn { Pool }
@@ -16,6 +16,7 @@ data Drawn {
   current: Cents,
   balance: Cents,
   installment: Cents?,
+  close_out: Cents?,
   dependents: Few,
 }
 
@@ -32,10 +33,14 @@ fn Drawn.support(self) -> Int {
 
 fn Drawn.order(self, id: Int, rank: Int) -> Order {
   Order {
-    ..an_order("{id}", rank, @rule.name, dollars(@support()), dollars(@balance)),
+    ..an_order("{id}", rank, "{id}", dollars(@support()), dollars(@balance)),
     installment: @installment.map(cents => dollars(cents)),
     dependents: @dependents,
   }
+}
+
+fn tables_for(drawn: [Drawn], sharing: Sharing) -> Tables {
+  own_rules(drawn.map(order => (order.rule.name, Int(order.close_out else 0))), sharing)
 }
 
 // These are the sample tables, worked by hand in cents. The first is the limit for all orders
@@ -74,7 +79,12 @@ test "orders of different ranks get what a clerk would work out by hand" (
     (together, alone) = order.limits(wages)
     room = max(0, min(together - taken, alone))
     current = min(order.support(), room)
-    overdue = min(min(order.balance, order.installment else order.balance), room - current)
+    var overdue = min(min(order.balance, order.installment else order.balance), room - current)
+    remainder = order.balance - overdue
+    if overdue > 0 and remainder <= (order.close_out else 0) {
+      overdue += min(remainder, room - current - overdue)
+    }
+
     if current + overdue == 0 { continue }
 
     fee = min(usual_fee(order.rule), room - current - overdue)
@@ -83,7 +93,7 @@ test "orders of different ranks get what a clerk would work out by hand" (
   }
 
   orders = List.filled_by(drawn.size, id => drawn[id].order(id, rank: id + 1)).reversed()
-  statement = decide(wages.pay(), orders, sample_tables())
+  statement = decide(wages.pay(), orders, tables_for(drawn, :pro_rata))
   expect statement.take_home.units == wages.net + wages.bonus - taken
   expect expected == statement.remittances.map(
     each => (each.order_id, each.current.units, each.overdue.units, each.fee.units)
@@ -103,8 +113,8 @@ test "how the orders are listed changes nothing" (
   orders = with_shared_ranks(drawn)
   var shuffled = copy orders, rng = random.new(seed)
   rng.shuffle(edit shuffled)
-  expect decide(wages.pay(), shuffled, sample_tables(sharing))
-    == decide(wages.pay(), orders, sample_tables(sharing))
+  expect decide(wages.pay(), shuffled, tables_for(drawn, sharing))
+    == decide(wages.pay(), orders, tables_for(drawn, sharing))
 }
 
 test "arrears never cost the current support of their own rank a cent" (
@@ -114,10 +124,43 @@ test "arrears never cost the current support of their own rank a cent" (
 ) {
   orders = with_shared_ranks(drawn).map(order => Order { ..order, rank: 1 })
   paid_up = orders.map(order => Order { ..order, balance: 0 })
-  with_arrears = decide(wages.pay(), orders, sample_tables(sharing))
-  without = decide(wages.pay(), paid_up, sample_tables(sharing))
+  with_arrears = decide(wages.pay(), orders, tables_for(drawn, sharing))
+  without = decide(wages.pay(), paid_up, tables_for(drawn, sharing))
   expect with_arrears.awards.map(award => award.current)
     == without.awards.map(award => award.current)
+}
+
+test "an order is closed out just when tables with no close_out would leave it that little" (
+  wages: Wages,
+  drawn: List<Drawn>,
+  sharing: Sharing,
+) {
+  orders = with_shared_ranks(drawn).map(order => Order { ..order, rank: 1 })
+  without = tables_for(drawn.map(order => Drawn { ..order, close_out: none }), sharing)
+  before = decide(wages.pay(), orders, without).awards
+  for at, award in decide(wages.pay(), orders, tables_for(drawn, sharing)).awards {
+    order = award.demand.order
+    usual = before[at].overdue.amount
+    is_small = usual > 0 and order.balance - usual <= award.demand.rule.close_out
+    expect award.current == before[at].current and award.usual_overdue == usual
+    expect award.overdue_due() == if is_small { order.balance } else { order.overdue() }
+  }
+}
+
+test "a payment leaves a small balance only if the order's cap or reach is used up" (
+  wages: Wages,
+  drawn: List<Drawn>,
+  sharing: Sharing,
+) {
+  orders = with_shared_ranks(drawn).map(order => Order { ..order, rank: 1 })
+  statement = decide(wages.pay(), orders, tables_for(drawn, sharing))
+  for award in statement.awards {
+    demand = award.demand
+    left = demand.order.balance - award.overdue.amount
+    if award.overdue.amount > 0 and 0 < left <= demand.rule.close_out {
+      expect award.withheld() == demand.cap or statement.withheld() >= demand.reach
+    }
+  }
 }
 
 // The claims say when a wider reach may do better. This is the other half of fairness.
@@ -127,7 +170,7 @@ test "a narrower reach never does better than a wider one of its rank" (
   sharing: Sharing,
 ) {
   orders = with_shared_ranks(drawn).map(order => Order { ..order, rank: 1 })
-  awards = decide(wages.pay(), orders, sample_tables(sharing)).awards
+  awards = decide(wages.pay(), orders, tables_for(drawn, sharing)).awards
   current = awards.map(award => (award.current.amount.units, award.demand.current_ask().units))
   overdue = awards.map(award => (award.overdue.amount.units, award.overdue_ask().units))
   for turn in [current, overdue] {
@@ -150,7 +193,7 @@ test "the worksheet blames other orders only for money that they really received
   drawn: List<Drawn>,
   sharing: Sharing,
 ) {
-  statement = decide(wages.pay(), with_shared_ranks(drawn), sample_tables(sharing))
+  statement = decide(wages.pay(), with_shared_ranks(drawn), tables_for(drawn, sharing))
   for entry in worksheet_of(statement) {
     rank = entry.demand.order.rank
     ahead = statement.awards
@@ -183,7 +226,7 @@ test "a pool's figures are those of the orders that shared it" (
   drawn: List<Drawn>,
   sharing: Sharing,
 ) {
-  awards = decide(wages.pay(), with_shared_ranks(drawn), sample_tables(sharing)).awards
+  awards = decide(wages.pay(), with_shared_ranks(drawn), tables_for(drawn, sharing)).awards
   var gone: Money = 0
   for rank in 1..=3 {
     peers = awards.filter(award => award.demand.order.rank == rank)

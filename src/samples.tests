@@ -1,7 +1,7 @@
 // Tables, pay and orders that several modules' tests use.
 import time { Date }
 import ./formula { ByPeriod, Exemption, Formula, MinimumWage }
-import ./money { Amount }
+import ./money { Amount, Money }
 import ./order { Order, Rank }
 import ./pay { Deduction, Pay }
 import ./split { Sharing }
@@ -25,6 +25,18 @@ pub fn sample_tables(sharing: Sharing = :pro_rata) -> Tables {
 
 pub fn closing_out(take tables: Tables, close_out: Amount, rules: [Str]) -> Tables {
   for rule in rules { tables.rules[rule].close_out = close_out }
+  tables
+}
+
+// Returns tables in which each order has a rule to itself, named by its place in the list. Each
+// pair is a sample rule's name, and its close_out in cents.
+pub fn own_rules(rules: [(Str, Int)], sharing: Sharing) -> Tables {
+  samples = sample_tables()
+  var tables = Tables { sharing, rules: Map() }
+  for at, (name, cents) in rules {
+    tables.rules["{at}"] = Rule { ..samples.rules[name], close_out: Money.units(cents) }
+  }
+
   tables
 }
 
