@@ -62,6 +62,31 @@ for sharing in ["pro_rata", "equal"]:
     check("a reach each", sharing, lambda i: 1, lambda i: i, lambda i: 20 + i)
 
 
+def check_close_out(title, rank_of):
+    rule = {"kind": "creditor", "subtract": [], "protect": [], "fee": 1, "close_out": 5}
+    tables = {"sharing": "pro_rata", "rules": {"creditor": rule}}
+    orders = [
+        {"id": str(i), "payee": "P", "rule": "creditor", "rank": rank_of(i),
+         "balance": 48 + i % 10, "installment": 50}
+        for i in range(COUNT)
+    ]
+    paycheck = {"pay": {"period": "weekly", "gross": 60 * COUNT, "deductions": []}, "orders": orders}
+
+    start = time.monotonic()
+    statement = json.loads(run(tables, paycheck, "--json"), parse_float=Decimal)
+    print(f"{title}: {time.monotonic() - start:.2f} s")
+
+    # There's enough for all, so each balance of up to 55.00 is finished.
+    assert statement["worksheet"] == []
+    assert {each["order_id"]: each["amount"] for each in statement["remittances"]} == {
+        order["id"]: order["balance"] if order["balance"] <= 55 else 50 for order in orders
+    }
+
+
+check_close_out("closing out, one rank", lambda i: 1)
+check_close_out("closing out, a rank each", lambda i: i + 1)
+
+
 def check_run(title, weeks, each_week, order_count):
     rule = {"kind": "support", "subtract": ["tax"], "protect": [{"percent": 50}], "fee": 1}
     tables = {"sharing": "pro_rata", "rules": {"support": rule}}
