@@ -222,11 +222,17 @@ fn serve_overdue(queue: [Demand], taken: Amount, sharing: Sharing) -> (List<Amou
     every i in 0..j { queue[i].reach <= queue[j].reach }
   }
 
+  claim never panics
+  claim result.0.size == queue.size
+  claim every i in 0..queue.size { result.0[i] <= queue[i].usual_ask() }
+
+  proof asks_fit(queue)
   usual_requests = queue.map(demand => Request { ask: demand.usual_ask(), reach: demand.reach })
   shares = serve_turn(usual_requests, taken, sharing)
   usual = shares.map(share => share.amount)
   requests = requests_given(queue, usual)
   if requests == usual_requests { return (usual, shares) }
+  proof remainders_fit(queue, usual, requests)
   (usual, serve_turn(requests, taken, sharing))
 }
 

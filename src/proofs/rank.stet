@@ -32,6 +32,18 @@ proof fn asks_fit(queue: [Demand]) {
   }
 }
 
+proof fn remainders_fit(queue: [Demand], usual: [Amount], requests: [Request]) {
+  require fits(queue.sum(demand => most_asked(demand)))
+  require usual.size == queue.size, requests.size == queue.size
+  require every i in 0..queue.size {
+    usual[i] <= queue[i].usual_ask() and requests[i].ask == queue[i].ask_given(usual[i])
+  }
+
+  claim fits(requests.sum(request => request.ask))
+
+  prove every i in 0..queue.size { requests[i].ask <= most_asked(queue[i]) }
+}
+
 // What has left the paycheck stays within the widest reach, or where it was.
 proof fn turn_fits(queue: [Demand], shares: [Share], taken: Money) {
   require shares.size == queue.size, fits(taken), every demand in queue { fits(demand.reach) }
