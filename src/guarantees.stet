@@ -1,11 +1,14 @@
 // What the employee and the payees can count on, stated of `decide` from their side.
 part proofs/guarantees
 
-import ./demand { Demand, is_decidable }
+import ./demand { Demand, is_decidable, most_asked }
 import ./money { Amount, Money, fits }
 import ./order { Order }
 import ./pay { Pay }
-import ./rank { Award, is_shared_fairly, paid, respects_every_reach }
+import ./rank {
+  Award, has_usual_payments, is_owed, is_short_only_by_need, is_shared_fairly, paid,
+  respects_every_reach,
+}
 import ./split { Sharing, is_fair_split, is_not_favored }
 import ./statement { decide, demands_of, is_acceptable, total_due }
 import ./tables { Tables }
@@ -73,6 +76,44 @@ pub proof fn limits_never_stack(pay: Pay, orders: [Order], tables: Tables, floor
 // Returns the protected earnings, less the deductions that come out of them.
 pub spec fn leaves(demand: Demand, net_pay: Money) -> Money {
   demand.protected - (demand.disposable - net_pay)
+}
+
+// Closing out never overpays a debt, or takes more than `close_out` beyond the installment. It
+// doesn't restart a suspended order, and a rule with no `close_out` has just its installment due.
+pub proof fn closing_out_takes_little(pay: Pay, orders: [Order], tables: Tables, award: Award) {
+  spec order = award.demand.order
+  claim if decide(pay, orders, tables) returns statement and statement.awards.has(award) {
+    usual = min(order.balance, order.installment else order.balance)
+    award.overdue.amount <= award.overdue_due() <= order.balance
+      and usual <= award.overdue_due() <= usual + tables.close_out_under(order.rule)
+      and (usual > 0 or award.overdue_due() == 0)
+  }
+}
+
+// An order that's within `close_out` of its last installment is finished, unless its cap stops it,
+// if its reach has room to spare for the higher ranks and all that its own could ask.
+pub proof fn a_small_balance_is_finished(pay: Pay, orders: [Order], tables: Tables, award: Award) {
+  spec order = award.demand.order
+
+  require order.installment is some(installment)
+    and installment > 0
+    and order.balance <= installment + tables.close_out_under(order.rule)
+  require award.demand.cap != paid(award)
+
+  claim if decide(pay, orders, tables) returns statement and statement.awards.has(award) {
+    asked = awards_in(statement.awards, order.rank).sum(each => most_asked(each.demand))
+    if taken_ahead(statement.awards, order.rank) + asked < award.demand.reach {
+      award.overdue.amount == order.balance
+    }
+  }
+
+  if decide(pay, orders, tables) returns statement and statement.awards.has(award) {
+    spec peers = awards_in(statement.awards, order.rank)
+    spec taken = taken_ahead(statement.awards, order.rank)
+    prove keeps_the_rules(statement.awards, order.rank, tables.sharing)
+    prove award.demand.rule.close_out == tables.close_out_under(order.rule)
+    if peers.find(award) is some(at) { room_for_all(peers, taken, tables.sharing, at) }
+  }
 }
 
 // Of two orders with the same rank and reach, neither is favored, whatever other orders there are.

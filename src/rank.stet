@@ -18,9 +18,18 @@ pub data Award {
   usual_overdue: Amount,
 }
 
-// These include a remainder that's being closed out.
-pub fn Award.overdue_due(self) -> Amount { @demand.due_given(@usual_overdue) }
-pub fn Award.overdue_ask(self) -> Amount { @demand.ask_given(@usual_overdue) }
+// Returns the part of the balance that's due, with any remainder that's being closed out.
+pub fn Award.overdue_due(self) -> Amount {
+  claim result == if is_closing_out(self) { @demand.order.balance } else { @demand.order.overdue() }
+
+  @demand.due_given(@usual_overdue)
+}
+
+pub fn Award.overdue_ask(self) -> Amount {
+  claim result == @demand.overdue_ask(@overdue_due())
+
+  @demand.ask_given(@usual_overdue)
+}
 
 pub fn Award.withheld(self) -> Amount { @current.amount + @overdue.amount }
 
@@ -116,6 +125,35 @@ pub spec fn is_shared_fairly(awards: [Award], taken: Money, sharing: Sharing) ->
     )
 }
 
+// The amounts are what the demands get toward their balances when none asks for a remainder: fair
+// shares, each within its reach, and short only if that's used up.
+pub spec fn are_usual(
+  amounts: [Amount],
+  demands: [Demand],
+  taken: Money,
+  sharing: Sharing,
+) -> Bool {
+  opaque
+  requests = demands.map(demand => Request { ask: demand.usual_ask(), reach: demand.reach })
+  amounts.size == demands.size
+    and is_fair_turn(requests, amounts, taken, sharing)
+    and every i in 0..demands.size {
+      amounts[i] <= demands[i].usual_ask()
+        and amounts[..i + 1].sum() <= max(demands[i].reach - taken, 0)
+        and (amounts[i] == demands[i].usual_ask() or taken + amounts.sum() >= demands[i].reach)
+    }
+}
+
+// Closing out is judged on payments that follow the rules, after the rank's current support.
+pub spec fn has_usual_payments(awards: [Award], taken: Money, sharing: Sharing) -> Bool {
+  are_usual(
+    awards.map(award => award.usual_overdue),
+    awards.map(award => award.demand),
+    taken + awards.sum(award => award.current.amount),
+    sharing,
+  )
+}
+
 // All of the payments and fees together fit within the reach of one order that was paid.
 pub spec fn fits_one_reach(awards: [Award], taken: Money) -> Bool {
   total = awards.sum(award => cost(award))
@@ -127,6 +165,7 @@ pub spec fn is_well_served(awards: [Award], taken: Money, sharing: Sharing) -> B
     and respects_every_reach(awards, taken)
     and is_short_only_by_need(awards, taken)
     and is_shared_fairly(awards, taken, sharing)
+    and has_usual_payments(awards, taken, sharing)
     and charges_each_fee(awards, taken)
     and fits_one_reach(awards, taken)
 }
@@ -209,6 +248,9 @@ fn serve_queue(queue: [Demand], taken: Amount, sharing: Sharing) -> List<Award> 
   prove awards.map(award => Request { ask: award.overdue_ask(), reach: award.demand.reach })
     == requests_given(queue, usual)
   prove is_shared_fairly(awards, taken, sharing)
+  prove awards.map(award => award.usual_overdue) == usual
+  prove awards.map(award => award.demand) == queue
+  prove has_usual_payments(awards, taken, sharing)
   proof widest_reach_holds_all(awards, taken)
 
   awards
@@ -225,6 +267,7 @@ fn serve_overdue(queue: [Demand], taken: Amount, sharing: Sharing) -> (List<Amou
   claim never panics
   claim result.0.size == queue.size
   claim every i in 0..queue.size { result.0[i] <= queue[i].usual_ask() }
+  claim are_usual(result.0, queue, taken, sharing)
 
   proof asks_fit(queue)
   usual_requests = queue.map(demand => Request { ask: demand.usual_ask(), reach: demand.reach })

@@ -4,8 +4,8 @@ part proofs/waterfall
 import ./demand { Demand, most_asked }
 import ./money { Amount, Money, fits }
 import ./rank {
-  Award, charges_each_fee, cost, fits_one_reach, is_owed, is_shared_fairly, is_short_only_by_need,
-  listing_changes_no_award, paid, respects_every_reach, serve_rank,
+  Award, charges_each_fee, cost, fits_one_reach, has_usual_payments, is_owed, is_shared_fairly,
+  is_short_only_by_need, listing_changes_no_award, paid, respects_every_reach, serve_rank,
 }
 import ./split { Sharing }
 
@@ -20,6 +20,7 @@ pub spec fn keeps_the_rules(awards: [Award], rank: Int, sharing: Sharing) -> Boo
   respects_every_reach(awards_in(awards, rank), taken_ahead(awards, rank))
     and is_short_only_by_need(awards_in(awards, rank), taken_ahead(awards, rank))
     and is_shared_fairly(awards_in(awards, rank), taken_ahead(awards, rank), sharing)
+    and has_usual_payments(awards_in(awards, rank), taken_ahead(awards, rank), sharing)
     and charges_each_fee(awards_in(awards, rank), taken_ahead(awards, rank))
 }
 

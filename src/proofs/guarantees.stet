@@ -73,3 +73,17 @@ proof fn shuffled_with_their_orders(a: [Demand], b: [Demand]) {
     }
   }
 }
+
+proof fn room_for_all(peers: [Award], taken: Money, sharing: Sharing, at: Int) {
+  require 0 <= at < peers.size, every award in peers { is_owed(award) }
+  require has_usual_payments(peers, taken, sharing), is_short_only_by_need(peers, taken)
+  claim if taken + peers.sum(each => most_asked(each.demand)) < peers[at].demand.reach {
+    peers[at].current.amount == peers[at].demand.current_ask()
+      and peers[at].usual_overdue == peers[at].demand.usual_ask()
+      and peers[at].overdue.amount == peers[at].overdue_ask()
+  }
+
+  spec asked = peers.sum(each => most_asked(each.demand))
+  prove peers.sum(each => each.current.amount) <= peers.sum(each => paid(each)) <= asked
+  prove peers.sum(each => each.current.amount) + peers.sum(each => each.usual_overdue) <= asked
+}
