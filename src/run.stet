@@ -1,10 +1,10 @@
 // The library's entry for a run: `decide_run` works through the paychecks, and keeps the ledger.
-part proofs/run, proofs/lower_orders
+part proofs/run, proofs/lower_orders, proofs/close_out
 
 import time { Date }
 import ./account { Account, DatedOrder, LedgerLine, account_for, is_balanced, is_within_limits }
 import ./demand { Demand, demand_of, is_decidable }
-import ./money { Money, fits }
+import ./money { Amount, Money, fits }
 import ./order { Order, most_due }
 import ./pay { Pay, Period }
 import ./payday { Payday, follows }
@@ -27,6 +27,10 @@ pub data Run {
 
 pub spec fn sent_to(id: Text, statement: Statement) -> Money {
   statement.remittances.sum(each => if each.order_id == id { each.amount } else { 0 })
+}
+
+pub spec fn overdue_sent_to(id: Text, statement: Statement) -> Money {
+  statement.remittances.sum(each => if each.order_id == id { each.overdue } else { 0 })
 }
 
 pub spec fn fees_for(id: Text, statement: Statement) -> Money {
@@ -301,5 +305,31 @@ pub proof fn adding_a_lower_order_changes_no_paycheck(
         rank,
       )
     }
+  }
+}
+
+// However many paychecks a period has, an order's overdue payments from them pass its installment
+// by no more than its rule's `close_out`.
+pub proof fn a_period_closes_out_once(
+  paydays: [Payday],
+  orders: [DatedOrder],
+  tables: Tables,
+  at: Int,
+  installment: Amount,
+  from: Int,
+  to: Int,
+) {
+  require 0 <= at < orders.size, orders[at].order.installment == installment
+  require 0 <= from <= to <= paydays.size
+  require every i in from..to { paydays[i].period_end == paydays[from].period_end }
+
+  spec order = orders[at].order
+  claim if decide_run(paydays, orders, tables) returns run {
+    run.statements[from..to].sum(dated => overdue_sent_to(order.id, dated.statement))
+      <= installment + tables.close_out_under(order.rule)
+  }
+
+  if decide_run(paydays, orders, tables) returns run and opening_books(orders) returns opening {
+    allowance_after_all(paydays, run.statements, opening, tables, at, installment, from, to)
   }
 }
