@@ -34,7 +34,7 @@ The first seven hold on each paycheck, alone or in a run.
 - Arrears may be paid while current support of the same rank goes short, but only from pay that the short order may not take.
 - In the worksheet, what "was taken before its turn" includes the order's own current support, and what narrower reaches of its rank shared apart from it.
 - Current support uses an order's cap first, then what's overdue, and then the fee.
-- Whether an order is closed out is judged once, on the overdue payment that it would get if none of its rank were. If so, its whole balance is due, and the rank's overdue amounts are shared afresh. If not, only its installment is due.
+- Whether an order is closed out is judged once, on the overdue payment that it would get if none of its rank were. If so, its whole balance is due, and the rank's overdue amounts are shared afresh, which can move an odd cent between the others. If not, only its installment is due.
 - A remainder comes before its rank's fees, so it can leave less room for one.
 - A remittance's balance left doesn't include current support that's unpaid in its own period. A waived fee is forgotten.
 - A rule with no formulas protects nothing. If two protect the same, the report names the first.

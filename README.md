@@ -63,6 +63,7 @@ test "a creditor gets a quarter of disposable earnings" {
 2. Ranks are served from 1 up. All that's been taken already counts against an order's reach.
 3. Within a rank, current support comes first, then overdue amounts, and then the employer's fees.
 4. Orders of one rank share a shortage pro rata or equally. If that would take some past their own reach, they share what they can reach, and the others share the rest.
+5. If an order's overdue payment would leave no more than its rule's `close_out`, that *remainder* is due too, as part of the same payment and with the one fee. So with a `close_out` of 5.00, a debt of 53.00 with an installment of 50.00 is finished in one go. An order that would get nothing toward its balance isn't closed out. Like any overdue amount, a remainder stops at the order's reach, cap and share, and then the worksheet says why.
 
 [NOTES.md](NOTES.md) has the open questions and the finer rules.
 
@@ -89,6 +90,7 @@ The [tables](examples/tables.json) have `sharing`, which is `pro_rata` or `equal
 | `protect` | Formulas. The one that protects the most applies |
 | `cap`, optional | `percent_of_disposable` or `percent_of_gross`: the most for one order and its fee, whatever the others take |
 | `fee`, optional | What the employer charges the employee for a remittance |
+| `close_out`, optional | The largest remainder of a balance that's withheld along with an overdue payment. Without it, 0 |
 
 | Formula | It protects |
 |-|-|
@@ -119,13 +121,15 @@ The [input](examples/run.json) has `paychecks` in place of `pay`. Each is a pay 
 ## What's proved, and what's tested
 
 Proved of `decide`, for all pay, orders and tables:
-- It accepts a paycheck exactly when the deductions fit in gross pay, the ids differ, each order has a known rule with figures for the pay period, only support orders have current support, and what's due, what's protected and the period's pay fit in 64 bits of cents. It always ends, and it never panics or overflows, given the memory.
+- It accepts a paycheck exactly when the deductions fit in gross pay, the ids differ, each order has a known rule with figures for the pay period, only support orders have current support, and what's due, what's protected and the period's pay fit in 64 bits of cents. What's due counts each remainder that a whole installment would close out. It always ends, and it never panics or overflows, given the memory.
 - Withholdings, fees and take-home pay add up to net pay, to the cent, and none is negative.
 - Each payment and fee stays within its order's reach, together with all that was served before it. Among orders that share, the narrower reach counts as served first, so their total may pass it.
 - Taking a whole reach still leaves the disposable earnings that every formula in the rule protects, with nothing lost to rounding. On a later paycheck in a period, that's for the period's pay so far, and counts what the earlier ones protected. Take-home pay can be less than that, by the deductions that the rule doesn't subtract.
 - Limits don't stack: everything that's taken fits within the reach of a single order that was paid.
 - Each formula and cap comes to just the amount described, and the most protective formula is the one applied. A later paycheck gets what the earlier ones left of each.
-- No order gets more than its current support, balance, installment or cap allows, and an order that gets nothing costs no fee. Any other fee is charged as far as there's room.
+- No order gets more than its current support, balance or cap allows, or more than its installment unless it's being closed out. An order that gets nothing costs no fee. Any other fee is charged as far as there's room.
+- A remainder is due just when the order's usual overdue payment, which is a fair share with no remainders in its rank, is more than nothing and would leave at most `close_out`. That adds at most `close_out` to what's due, and nothing if the installment is 0 or the rule has no `close_out`.
+- An order that's within `close_out` of its last installment is finished, unless that's 0 or its cap stops it, if its reach has room to spare for the higher ranks and all that its own could ask.
 - Adding a lower-ranked order leaves what each higher one receives exactly as it was. The paycheck is still accepted, unless the new order has a mistake of its own or makes the total due too large.
 - An order goes short only if its cap stops it, or its whole reach went to higher ranks and orders of its own rank. For current support, no overdue amount of its own rank counts toward that.
 - Orders of one rank share a shortage as the tables say, first for current support and then for what's overdue:
@@ -137,7 +141,8 @@ Proved of `decide`, for all pay, orders and tables:
 Proved of `decide_run`, whenever it accepts a run:
 - Each statement is what `decide` gives for that paycheck, and the orders in force as they then stand. So all of the above holds on each paycheck.
 - Every order has one line in the ledger. Its opening balance plus current support due, less what was paid, is its closing balance, to the cent, and never negative. What was paid and the fees are the totals of its remittances, and current support fell due once for each period in which it was in force.
-- A period's later paychecks owe only what's still unpaid of its current support and installment. A new period adds the unpaid support to the balance, and has the usual installment.
+- A period's later paychecks owe only what's still unpaid of its current support, its installment and any remainder. A new period adds the unpaid support to the balance, and has the usual installment.
+- However many paychecks a period has, an order's overdue payments from them pass its installment by no more than `close_out`.
 - Adding paychecks at the end changes no earlier statement, and adding a lower-ranked order changes nothing that a higher one receives from any paycheck. Both compare two runs that are accepted.
 - Its periods and dates are in sequence, and no order has a mistake, even one that's never in force.
 
@@ -147,6 +152,9 @@ Proved of `worksheet_of`, whenever it returns: each order that went short has an
 
 Only tested:
 - That an order with a narrower reach doesn't do better than a wider one of its rank, when a reach is used up. Pro rata, the test allows a cent for each order, as [NOTES.md](NOTES.md) explains.
+- That the usual overdue payment is, to the odd cent, what the order would get if its rank's rules had no `close_out`.
+- That when money is short, a payment leaves a balance within `close_out` only if the order's cap or reach is used up.
+- That tables with no `close_out` give the same reports and JSON as before there was one.
 - Which order gets an odd cent, and which formula is named when two protect the same.
 - That a pool's figures, which the worksheet quotes, are those of the orders that shared it.
 - That each pay period reads its own row of a table, and has the right number of weeks.
