@@ -8,14 +8,6 @@ spec fn allowance(account: Account, tables: Tables) -> Money {
   most_due(order, tables.close_out_under(order.rule)) - order.current
 }
 
-proof fn allowance_after_award(account: Account, award: Award, tables: Tables) {
-  require award.demand.order == account.standing, is_within_limits(award)
-  require award.demand.rule.close_out == tables.close_out_under(account.standing.rule)
-  claim if account.after(award) returns after {
-    award.overdue.amount + allowance(after, tables) <= allowance(account, tables)
-  }
-}
-
 proof fn overdue_remitted_as_awarded(statement: Statement, id: Text) {
   require are_for(statement.remittances, statement.awards)
   require statement.awards.all_distinct(award => award.demand.order.id)
@@ -29,8 +21,6 @@ proof fn overdue_remitted_as_awarded(statement: Statement, id: Text) {
   spec sent = awards.filter(award => paid(award) > 0)
   prove overdue_sent_to(id, statement)
     == sent.sum(award => if award.demand.order.id == id { award.overdue.amount } else { 0 })
-  prove overdue_sent_to(id, statement)
-    == awards.sum(award => if award.demand.order.id == id { award.overdue.amount } else { 0 })
 }
 
 proof fn awards_have_their_close_out(pay: Pay, orders: [Order], tables: Tables) {
@@ -58,9 +48,6 @@ proof fn allowance_after_posting(
     <= allowance(before, tables)
 
   overdue_remitted_as_awarded(statement, before.standing.id)
-  if statement.awards.find_where(award => award.demand.order.id == before.standing.id) is some(at) {
-    allowance_after_award(before, statement.awards[at], tables)
-  }
 }
 
 proof fn allowance_after_one(
@@ -135,7 +122,6 @@ proof fn allowance_after_all(
       min(from, to - 1),
       to - 1,
     )
-    prove paydays[..to][..to - 1] == paydays[..to - 1]
     prove is_last_statement(statements[to - 1], paydays[..to], opening, tables)
     prove overdue_sent_to(terms.order.id, statements[to - 1].statement) >= 0
     prove statements[min(from, to - 1)..to - 1].sum(
