@@ -121,17 +121,22 @@ The [input](examples/run.json) has `paychecks` in place of `pay`. Each is a pay 
 ## What's proved, and what's tested
 
 Proved of `decide`, for all pay, orders and tables:
-- It accepts a paycheck exactly when the deductions fit in gross pay, the ids differ, each order has a known rule with figures for the pay period, only support orders have current support, and what's due, what's protected and the period's pay fit in 64 bits of cents. What's due counts each remainder that a whole installment would close out. It always ends, and it never panics or overflows, given the memory.
+- It always ends, and it never panics or overflows, given the memory.
+- It accepts a paycheck exactly when:
+  - the deductions fit in gross pay, and the ids differ,
+  - each order has a known rule with figures for the pay period, and only support orders have current support, and
+  - what's due (with any remainder), what's protected and the period's pay each fit in 64 bits of cents.
 - Withholdings, fees and take-home pay add up to net pay, to the cent, and none is negative.
 - Each payment and fee stays within its order's reach, together with all that was served before it. Among orders that share, the narrower reach counts as served first, so their total may pass it.
-- Taking a whole reach still leaves the disposable earnings that every formula in the rule protects, with nothing lost to rounding. On a later paycheck in a period, that's for the period's pay so far, and counts what the earlier ones protected. Take-home pay can be less than that, by the deductions that the rule doesn't subtract.
-- Limits don't stack: everything that's taken fits within the reach of a single order that was paid.
-- Each formula and cap comes to just the amount described, and the most protective formula is the one applied. A later paycheck gets what the earlier ones left of each.
+- An order's reach never includes earnings that a formula in its rule protects, even by rounding. Take-home pay can still be less than what's protected, since deductions that the rule doesn't subtract come out of it, and another order may reach further.
+- Limits don't stack: everything that's taken from one paycheck fits within the reach of a single order that was paid.
+- Each formula and cap comes to just the amount described, and the most protective formula is the one applied.
 - No order gets more than its current support, balance or cap allows, or more than its installment unless it's being closed out. An order that gets nothing costs no fee. Any other fee is charged as far as there's room.
-- A remainder is due just when the order's usual overdue payment, which is a fair share with no remainders in its rank, is more than nothing and would leave at most `close_out`. That adds at most `close_out` to what's due, and nothing if the installment is 0 or the rule has no `close_out`.
-- An order that's within `close_out` of its last installment is finished, unless that's 0 or its cap stops it, if its reach has room to spare for the higher ranks and all that its own could ask.
+- A remainder is due just when the order's *usual payment* toward its balance is more than nothing, and would leave at most `close_out`. The usual payment is its fair share when no order of its rank asks for a remainder.
+- Closing out adds at most `close_out` to what's due. It adds nothing if the installment is 0, or the rule has no `close_out`.
+- When there's money to spare, an order whose installment would leave at most `close_out` is paid off, unless the installment is 0 or its cap stops it. There's money to spare if its reach is more than what the higher ranks took, plus all that its own rank could ask.
 - Adding a lower-ranked order leaves what each higher one receives exactly as it was. The paycheck is still accepted, unless the new order has a mistake of its own or makes the total due too large.
-- An order goes short only if its cap stops it, or its whole reach went to higher ranks and orders of its own rank. For current support, no overdue amount of its own rank counts toward that.
+- An order goes short only if its cap stops it, or its whole reach went to higher ranks, their fees and orders of its own rank. For current support, no overdue amount of its own rank counts toward that.
 - Orders of one rank share a shortage as the tables say, first for current support and then for what's overdue:
   - If they all have one reach, each pro rata share is less than a cent from exact. In equal sharing, no order gets over a cent more than one that goes short.
   - Any two with the same reach are treated alike, whatever the others reach. Pro rata, they get the same part of their asks, to within a cent each.
@@ -139,9 +144,11 @@ Proved of `decide`, for all pay, orders and tables:
 - How the orders are listed changes nothing that any of them receives, and no fee.
 
 Proved of `decide_run`, whenever it accepts a run:
-- Each statement is what `decide` gives for that paycheck, and the orders in force as they then stand. So all of the above holds on each paycheck.
+- Each statement is what `decide` gives for that paycheck, and the orders in force as they then stand. So all of the above holds on each paycheck by itself. It needn't hold of a period's total: [two paychecks can leave the employee less](#a-run-of-paychecks) than one of their sum would.
 - Every order has one line in the ledger. Its opening balance plus current support due, less what was paid, is its closing balance, to the cent, and never negative. What was paid and the fees are the totals of its remittances, and current support fell due once for each period in which it was in force.
-- A period's later paychecks owe only what's still unpaid of its current support, its installment and any remainder. A new period adds the unpaid support to the balance, and has the usual installment.
+- A period's later paychecks owe only what's still unpaid of its current support, its installment and any remainder.
+- A later paycheck's protected earnings and cap are those of the period's pay so far, less what the earlier paychecks protected or took of the cap. Keeping those running totals is only tested.
+- A new period adds the unpaid support to the balance. That each order then starts afresh, with its usual installment and the running totals at 0, is only tested.
 - However many paychecks a period has, an order's overdue payments from them pass its installment by no more than `close_out`.
 - Adding paychecks at the end changes no earlier statement, and adding a lower-ranked order changes nothing that a higher one receives from any paycheck. Both compare two runs that are accepted.
 - Its periods and dates are in sequence, and no order has a mistake, even one that's never in force.
@@ -150,16 +157,15 @@ It's also proved that `decide_run` always ends, and never panics or overflows, g
 
 Proved of `worksheet_of`, whenever it returns: each order that went short has an entry, whose losses add up to what it's missing. Each cent is put down to the first limit that stops it, going by the figures of the order's pool.
 
-Only tested:
+Also only tested:
 - That an order with a narrower reach doesn't do better than a wider one of its rank, when a reach is used up. Pro rata, the test allows a cent for each order, as [NOTES.md](NOTES.md) explains.
-- That the usual overdue payment is, to the odd cent, what the order would get if its rank's rules had no `close_out`.
+- That the usual payment is, to the odd cent, what the order would get if its rank's rules had no `close_out`.
 - That when money is short, a payment leaves a balance within `close_out` only if the order's cap or reach is used up.
 - That tables with no `close_out` give the same reports and JSON as before there was one.
 - Which order gets an odd cent, and which formula is named when two protect the same.
 - That a pool's figures, which the worksheet quotes, are those of the orders that shared it.
 - That each pay period reads its own row of a table, and has the right number of weeks.
 - That a sound run is accepted, and that the ledger is sorted by rank and id.
-- That a run adds up what a period's earlier paychecks earned, protected and gave to an order, which a later paycheck's limits start from.
 - That how a run's orders are listed changes nothing in its ledger.
 - Which reason a refusal gives, and which paycheck or order it names.
 - Reading the JSON, writing the JSON and the report, and the command's exit codes. The statement's amounts are read back from both, on generated paychecks and tables.
