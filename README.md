@@ -148,7 +148,7 @@ Proved of `decide_run`, whenever it accepts a run:
 - Every order has one line in the ledger. Its opening balance plus current support due, less what was paid, is its closing balance, to the cent, and never negative. What was paid and the fees are the totals of its remittances, and current support fell due once for each period in which it was in force.
 - A period's later paychecks owe only what's still unpaid of its current support, its installment and any remainder.
 - A later paycheck's protected earnings and cap are those of the period's pay so far, less what the earlier paychecks protected or took of the cap. Keeping those running totals is only tested.
-- A new period adds the unpaid support to the balance. That each order then starts afresh, with its usual installment and the running totals at 0, is only tested.
+- Support that's unpaid when its period closes is still owed. Opening the next period is only tested: that support joins the balance, the usual installment is due again, and the running totals go back to 0.
 - However many paychecks a period has, an order's overdue payments from them pass its installment by no more than `close_out`.
 - Adding paychecks at the end changes no earlier statement, and adding a lower-ranked order changes nothing that a higher one receives from any paycheck. Both compare two runs that are accepted.
 - Its periods and dates are in sequence, and no order has a mistake, even one that's never in force.
