@@ -22,3 +22,23 @@ Already settled by the owner, and seen as described: two paychecks in a period c
 
 ### What's called proved
 README.md called it proved of `decide_run` that a new period has the usual installment. That's claimed of one account's step, but no claim says that a run takes that step unchanged. In a scratch copy, `stet prove` still passed when the run gave an installment of 0 in each new period to any order that had been paid (the tests caught it), and when it carried a period's pay so far into the next. The program as committed does both rightly.
+
+## 2027-01-07, at 2881a4a: no bug found
+
+A second look at the same code, where the review above didn't look. Tried:
+- The printed worksheet, reworked line by line as a clerk would, on 20,000 random runs. That's about 119,000 worksheets, with 24,000 for a later paycheck and 15,000 shared shortages. All added up, and each share agreed with the pool that's quoted for it.
+- The same runs with one thing changed. Adding a paid-off order changed no remittance, and adding an empty paycheck to a period changed no ledger. Starting afresh from a ledger's closing balances gave the same later statements. No order got over `close_out` more in the first period than it did with no `close_out` in the tables. The dates crossed a year's end, a leap day and February 2100.
+- About 100 slips in editing a paycheck, a run or the tables, such as lost commas, two formulas in one object, a name repeated by an escape, a field in the wrong place and the files swapped. Each was read as written, or refused with a reason.
+- Names with line separators, direction marks, quotes and braces, odd file names, and wrong command lines.
+- The library, from a scratch caller: README.md's example, a stale `earlier` given to a run, and the report and JSON of generated values.
+- Size: 10,000 ranks, and one rank of 2,000 orders with steeply differing reaches and debts, each took under 0.3 s.
+
+### For the owner to decide
+These also follow the project's own rules, and are numbered on from the six above. Unless it says otherwise, they use the example tables and weekly pay, with no deductions.
+
+7. **Closing out arrears can take another order's current support.** Give `support` a `close_out` of 5.00, with gross pay of 250.00. CS1, rank 1, has current 50, balance 29 and installment 25. CS2, rank 2, has current 73. With no `close_out`, nobody is short. With it, CS2 gets 69.00, so it falls 4.00 behind for CS1 to finish early. The ticket says that lower ranks see a remainder as taken, but its case has only a creditor behind. Should a remainder wait when it would cost current support?
+8. **The order in which a period's paychecks are listed changes what's taken.** Rank 1 has current support of 300, and a rank 2 creditor is owed 5,000. Wages are 1,000.00 with 200.00 of tax, and a bonus is 500.00 with 100.00. With the wages first, the creditor gets 100.00 and the employee 798.00. With the bonus first, they get 138.00 and 760.00. As one paycheck, they get nothing and 898.00. This comes of the settled rule on two paychecks, but README.md doesn't say that their order matters. Should it tell the clerk which to list first?
+9. **An order can be passed over without a word.** In a monthly run for January 31 and February 28, a levy of 900.00 that starts on February 1 and ends on February 26 is never in force. Support of 500.00 that ends on February 27 has nothing due for February. That month's statement says "There's nothing to remit" and "No order went short", and only the ledger's figures show it. Should the report name the orders that it left out?
+10. **"Balance left" can be 0.00 when support is still owed.** With gross pay of 125.00 and 25.00 of tax, current support of 110 with a balance of 0 gets 60.00, and the remittance's balance left is 0.00. The worksheet does show 50.00 short. But a single paycheck has no ledger, so a clerk who copies that column to the next payday loses the 50.00. Should the remittance show unpaid support too?
+11. **The worksheet never mentions closing out.** Give `creditor` a `close_out` of 5.00, with gross pay of 267.50. A debt of 53.00 gets its whole installment of 50.00, and the worksheet says "53.00 due, 50.00 paid, 3.00 short". Nothing says why more than the installment was due. The ticket keeps the report's form. May it have a line for the remainder?
+12. **A percentage written as a fraction is accepted.** With `{"percent": 0.75}` in place of 75 in `creditor`, and gross pay of 1,000.00 with 200.00 of tax, a creditor owed 5,000.00 takes 582.50 in place of 200.00. The worksheet names only the minimum wage formula, which then protects the most, so the slip isn't printed. Should the worksheet show each formula's amount?
