@@ -72,6 +72,30 @@ test "a cap, and net pay that runs out, have their own lines" {
       """)
 }
 
+test "with no pay, protected earnings aren't blamed" {
+  expect report_of([an_order("CS", 1, "support_60", 110, 25)], weekly(0)).ends_with("""
+      Current support: 110.00 due, 0.00 paid, 110.00 short
+        110.00  is beyond the disposable earnings
+      Overdue: 25.00 due, 0.00 paid, 25.00 short
+        25.00  is beyond the disposable earnings
+
+    """)
+}
+
+test "a debt that's larger than the pay is beyond it, before any is put down to protection" {
+  expect report_of([an_order("CV", 1, "creditor", 0, 5000)]).ends_with("""
+      Overdue: 5,000.00 due, 200.00 paid, 4,800.00 short
+        4,200.00  is beyond the disposable earnings
+          600.00  would cut into the protected earnings
+
+    """)
+  expect report_of([an_order("CV", 1, "creditor", 0, 500)]).ends_with("""
+      Overdue: 500.00 due, 200.00 paid, 300.00 short
+        300.00  would cut into the protected earnings
+
+    """)
+}
+
 test "a later paycheck's worksheet shows how its limits come from the period's" {
   earlier = Earlier { gross: 1000, disposable: 800, protected: 600, taken: 50 }
   loan = Order { ..an_order("L", 1, "loan", 0, 500), earlier }
