@@ -74,6 +74,14 @@ pub fn worksheet_of(statement: Statement) -> List<Entry> {
 
   claim every i in 0..short.size { gives_true_causes(result[i], short[i]) }
 
+  // Protected earnings are never blamed for more than is protected of this paycheck.
+  claim every entry in result {
+    every shortfall in entry.shortfalls {
+      lost_to(shortfall, :protected_earnings)
+        <= min(entry.demand.protected, entry.demand.disposable)
+    }
+  }
+
   statement.awards.filter(award => is_short(award)).map(award => entry_of(award))
 }
 
