@@ -17,6 +17,7 @@ The first seven hold on each paycheck, alone or in a run.
 9. Adding a paycheck at the end of a run never changes an earlier statement.
 10. Closing out never takes more than the order's balance, and adds at most `close_out` to its payments in a pay period.
 11. Under a rule with no `close_out`, nothing beyond the installment is ever due.
+12. No shortfall blames protected earnings for more than is protected of that paycheck.
 
 ## Other rules
 - Rank beats current support: a rank 1 order's arrears come before a rank 2 order's current support. Where the law puts all current support ahead of all arrears, give the support orders one rank.

@@ -67,6 +67,19 @@ test "a creditor gets a quarter of disposable earnings" {
 
 [NOTES.md](NOTES.md) has the open questions and the finer rules.
 
+## The worksheet
+
+Each cent that an order didn't get is put down to the first of these that stops it.
+
+| The JSON's `cause` | The amount |
+|-|-|
+| `cap` | is over the order's cap |
+| `earnings` | is beyond this paycheck's disposable earnings |
+| `protected_earnings` | would cut into the protected earnings |
+| `net_pay` | isn't in the paycheck, after the other deductions |
+| `served_earlier` | didn't fit, since money was taken before its turn |
+| `shared` | was lost in sharing with orders of its rank |
+
 ## The input
 
 The [paycheck](examples/paycheck.json) has `pay` and `orders`. The pay's `period` is `weekly`, `biweekly`, `semimonthly` or `monthly`. A deduction's `kind` is `tax`, `required` (by law), `health`, `retirement`, `union_dues` or `other`.
@@ -155,7 +168,7 @@ Proved of `decide_run`, whenever it accepts a run:
 
 It's also proved that `decide_run` always ends, and never panics or overflows, given the memory.
 
-Proved of `worksheet_of`, whenever it returns: each order that went short has an entry, whose losses add up to what it's missing. Each cent is put down to the first limit that stops it, going by the figures of the order's pool.
+Proved of `worksheet_of`, whenever it returns: each order that went short has an entry, whose losses add up to what it's missing. Each cent is put down to the first limit that stops it, going by the figures of the order's pool. No shortfall blames protected earnings for more than is protected of that paycheck.
 
 Also only tested:
 - That an order with a narrower reach doesn't do better than a wider one of its rank, when a reach is used up. Pro rata, the test allows a cent for each order, as [NOTES.md](NOTES.md) explains.

@@ -21,7 +21,8 @@ Worksheet for TX (levy, rank 2), to Tax Office
   Protected: the exemption with 0 dependents   -300.00
   Within reach                                  500.00
   Overdue: 5,000.00 due, 363.00 paid, 4,637.00 short
-    4,500.00  would cut into the protected earnings
+    4,200.00  is beyond the disposable earnings
+      300.00  would cut into the protected earnings
       137.00  didn't fit, since 137.00 was taken before its turn
 
 Paycheck 2, for the period ending 2027-01-08
@@ -52,7 +53,7 @@ Worksheet for TX (levy, rank 2), to Tax Office
     Protected by earlier paychecks               -300.00
     Left to protect                                 0.00
   Overdue: 4,637.00 due, 400.00 paid, 4,237.00 short
-    4,237.00  would cut into the protected earnings
+    4,237.00  is beyond the disposable earnings
 
 Paycheck 3, for the period ending 2027-01-15
 ============================================
@@ -73,9 +74,9 @@ Worksheet for CS (support, rank 1), to State Disbursement Unit
   Protected: nothing   0.00
   Within reach         0.00
   Current support: 110.00 due, 0.00 paid, 110.00 short
-    110.00  would cut into the protected earnings
+    110.00  is beyond the disposable earnings
   Overdue: 25.00 due, 0.00 paid, 25.00 short
-    25.00  would cut into the protected earnings
+    25.00  is beyond the disposable earnings
 
 Ledger
 ======

@@ -46,7 +46,7 @@ const paycheck_json = `
     "orders": [
       {"id": "A", "payee": "P", "rank": 1, "rule": "support", "current": 450, "balance": 0},
       {"id": "B", "payee": "Q", "rank": 1, "rule": "support", "current": 300, "balance": 0},
-      {"id": "L", "payee": "R", "rank": 2, "rule": "levy", "balance": 1900, "dependents": 2}]}
+      {"id": "L", "payee": "R", "rank": 2, "rule": "levy", "balance": 2050, "dependents": 2}]}
   `
 
 const worksheet_json = `
@@ -60,11 +60,12 @@ const worksheet_json = `
        "losses": [{"cause": "shared", "amount": 50.00}],
        "pool": {"reach": 500.00, "taken": 0.00, "asked": 700.00, "orders": 2}}]},
     {"order_id": "L", "disposable": 2000.00, "protected": 200.00, "reach": 1600.00,
-     "shortfalls": [{"part": "overdue", "due": 1900.00, "paid": 1100.00,
-       "losses": [{"cause": "protected_earnings", "amount": 100.00},
+     "shortfalls": [{"part": "overdue", "due": 2050.00, "paid": 1100.00,
+       "losses": [{"cause": "earnings", "amount": 50.00},
+                  {"cause": "protected_earnings", "amount": 200.00},
                   {"cause": "net_pay", "amount": 200.00},
                   {"cause": "served_earlier", "amount": 500.00}],
-       "pool": {"reach": 1600.00, "taken": 500.00, "asked": 1900.00, "orders": 1}}]}
+       "pool": {"reach": 1600.00, "taken": 500.00, "asked": 2050.00, "orders": 1}}]}
   ]
   `
 

@@ -201,6 +201,7 @@ fn reason(cause: Cause, shortfall: Shortfall, sharing: Sharing) -> Text {
   pool = shortfall.pool
   match cause {
     :cap => "is over the order's cap"
+    :earnings => "is beyond the disposable earnings"
     :protected_earnings => "would cut into the protected earnings"
     :net_pay => "isn't in the paycheck, after the other deductions"
     :served_earlier => "didn't fit, since {shown(pool.taken)} was taken before its turn"

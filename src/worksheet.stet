@@ -8,7 +8,7 @@ import ./turn { Pool, Share }
 pub type Part = current | overdue
 
 // These are in the order in which they apply, and a cent is put down to the first that stops it.
-pub type Cause = cap | protected_earnings | net_pay | served_earlier | shared
+pub type Cause = cap | earnings | protected_earnings | net_pay | served_earlier | shared
 
 pub data Loss { cause: Cause, amount: Amount }
 pub data Shortfall { part: Part, due: Amount, paid: Amount, losses: List<Loss>, pool: Pool }
@@ -39,13 +39,15 @@ pub spec fn is_traced(
   demand: Demand,
 ) -> Bool {
   past_cap = due - lost_to(shortfall, :cap)
-  past_protection = past_cap - lost_to(shortfall, :protected_earnings)
+  past_earnings = past_cap - lost_to(shortfall, :earnings)
+  past_protection = past_earnings - lost_to(shortfall, :protected_earnings)
   past_net_pay = past_protection - lost_to(shortfall, :net_pay)
   past_earlier = past_net_pay - lost_to(shortfall, :served_earlier)
   shortfall.due == due
     and shortfall.paid == share.amount
     and shortfall.pool == share.pool
     and past_cap == ask
+    and past_earnings == min(ask, demand.disposable)
     and past_protection == min(ask, max(demand.disposable - demand.protected, 0))
     and past_net_pay == min(past_protection, demand.reach)
     and past_earlier == min(past_net_pay, max(demand.reach - share.pool.taken, 0))
@@ -116,12 +118,14 @@ fn explain(part: Part, due: Amount, ask: Amount, share: Share, demand: Demand) -
   claim result.losses.sum(loss => loss.amount) == due - share.amount
   claim result.part == part and is_traced(result, due, ask, share, demand)
 
-  unprotected = min(ask, left_of(demand.disposable, demand.protected))
+  earned = min(ask, demand.disposable)
+  unprotected = min(earned, left_of(demand.disposable, demand.protected))
   in_reach = min(unprotected, demand.reach)
   left = min(in_reach, left_of(demand.reach, share.pool.taken))
   losses: List<Loss> = [
     Loss { cause: :cap, amount: due - ask },
-    Loss { cause: :protected_earnings, amount: ask - unprotected },
+    Loss { cause: :earnings, amount: ask - earned },
+    Loss { cause: :protected_earnings, amount: earned - unprotected },
     Loss { cause: :net_pay, amount: unprotected - in_reach },
     Loss { cause: :served_earlier, amount: in_reach - left },
     Loss { cause: :shared, amount: left - share.amount },

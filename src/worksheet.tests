@@ -22,11 +22,17 @@ test "an order that gets all that's due has no entry, whatever its balance" {
 
 test "one order can go short for several reasons" {
   orders = [an_order("S", 1, "support", 150), an_order("C", 2, "creditor", balance: 1000)]
-  expect reasons(orders) == ["C overdue: protected_earnings 800.00, served_earlier 152.00"]
+  expect reasons(orders)
+    == ["C overdue: earnings 200.00, protected_earnings 600.00, served_earlier 152.00"]
 }
 
 test "a cap is told apart from protected earnings" {
   expect reasons([an_order("L", 1, "loan", balance: 1000)]) == ["L overdue: cap 880.00"]
+}
+
+test "what's over the cap isn't put down to the earnings too" {
+  expect reasons([an_order("S", 1, "capped_support", 150)], weekly(1000, tax: 940))
+    == ["S current: cap 50.00, earnings 40.00, protected_earnings 30.00"]
 }
 
 test "running out of net pay is told apart from protected earnings" {
