@@ -58,6 +58,47 @@ test "a shared shortage shows the figures that the share comes from" {
   expect report_of(orders, sharing: :equal).contains("and split 400.00 equally")
 }
 
+test "what equals with less reach took isn't said to have gone before the order's turn" {
+  orders = [an_order("CS", 1, "support_60", 0, 300), an_order("CV", 1, "creditor", 0, 300)]
+  expect report_of(orders).ends_with("""
+      Overdue: 300.00 due, 280.00 paid, 20.00 short
+        20.00  didn't fit, since 200.00 was taken by orders of its rank that reach less
+
+    """)
+  expect report_of(orders + [an_order("CS2", 1, "support_60", 0, 300)]).ends_with("""
+        140.00  was lost in sharing: 2 orders asked for 600.00, and split 280.00 pro rata
+                (their widest reach of 480.00, less 200.00 taken by orders of their rank that reach less)
+
+    """)
+}
+
+test "money of both sorts has both figures" {
+  printed = report_of([
+    an_order("H", 1, "support_60", 100),
+    an_order("CS", 2, "support_60", 0, 300),
+    an_order("CS2", 2, "support_60", 0, 300),
+    an_order("CV", 2, "creditor", 0, 300),
+  ])
+
+  expect printed.contains("""
+      Overdue: 300.00 due, 98.00 paid, 202.00 short
+        100.00  would cut into the protected earnings
+        102.00  didn't fit, since 102.00 was taken before its turn
+
+    Worksheet for CS (support, rank 2), to Payee CS
+      Gross pay                              1,000.00
+      Deduction: tax                          -200.00
+      Disposable earnings                      800.00
+      Protected: 40% of disposable earnings   -320.00
+      Within reach                             480.00
+      Overdue: 300.00 due, 140.00 paid, 160.00 short
+         20.00  didn't fit, since 102.00 was taken before its turn, and 98.00 by orders of its rank that reach less
+        140.00  was lost in sharing: 2 orders asked for 600.00, and split 280.00 pro rata
+                (their widest reach of 480.00, less 102.00 taken earlier, and 98.00 by orders of their rank that reach less)
+
+    """)
+}
+
 test "a cap, and net pay that runs out, have their own lines" {
   expect report_of([an_order("L", 1, "loan", 0, 500)], weekly(1000, tax: 200, health: 700))
     .ends_with("""
