@@ -1,5 +1,6 @@
 import random
 import ./money { Amount }
+import ./report { report }
 import ./samples { an_order, own_rules, weekly }
 import ./split { Sharing }
 import ./tables { Rule }
@@ -216,6 +217,45 @@ test "the worksheet blames other orders only for money that they really received
       exact = ask.units * pool.available().units
       if sharing is :pro_rata {
         expect (shortfall.paid.units * pool.asked.units - exact).abs() < pool.asked.units
+      }
+    }
+  }
+}
+
+// Returns the amount that a line of the report puts just before any of these words, or else 0.
+fn quoted(line: Str, phrases: [Str]) -> Money {
+  phrase = phrases.first_where(each => line.contains(each)) else return 0
+  word = line.cut_text(phrase).0.words().last() else never
+  Money.units(word.replace(",", "").replace(".", "").to_int() else panic("that isn't an amount"))
+}
+
+test "the report says truly what went before an order's turn, and what went to its equals" (
+  wages: Wages,
+  drawn: List<Drawn>,
+  sharing: Sharing,
+) {
+  statement = decide(wages.pay(), with_shared_ranks(drawn), tables_for(drawn, sharing))
+  sections = report(statement).split_text("\n\n").list()
+  for at, entry in worksheet_of(statement) {
+    rank = entry.demand.order.rank
+    peers = statement.awards.filter(award => award.demand.order.rank == rank)
+    for shortfall in entry.shortfalls {
+      is_overdue = shortfall.part is :overdue
+      before = statement.awards
+          .filter(award => award.demand.order.rank < rank)
+          .sum(award => award.withheld() + award.fee)
+        + peers.sum(award => if is_overdue { award.current.amount } else { 0 })
+      to_equals = peers
+        .filter(award => award.demand.reach < entry.demand.reach)
+        .map(award => if is_overdue { award.overdue } else { award.current })
+        .filter(share => share.pool != shortfall.pool)
+        .sum(share => share.amount)
+
+      (of_current, of_overdue) = sections[2 + at].cut_text("  Overdue: ")
+      lines = (if is_overdue { of_overdue else never } else { of_current }).lines()
+      for line in lines.filter(each => each.contains(", since ") or each.contains(", less ")) {
+        expect quoted(line, [" was taken before its turn", " taken earlier"]) == before
+        expect quoted(line, [" was taken by orders", " taken by orders", " by orders"]) == to_equals
       }
     }
   }
