@@ -33,7 +33,7 @@ The first seven hold on each paycheck, alone or in a run.
 - A tie for an odd cent goes to the narrower reach, and then to the id that sorts first. The fees of one rank are charged in that order too.
 - Within a rank, support arrears, levies and creditors' debts all share as overdue amounts.
 - Arrears may be paid while current support of the same rank goes short, but only from pay that the short order may not take.
-- In the worksheet, what "was taken before its turn" includes the order's own current support, and what narrower reaches of its rank shared apart from it.
+- In the worksheet, what "was taken before its turn" is what went to higher ranks and their fees, and for an overdue amount, to its rank's current support, its own included. What narrower reaches of its rank shared apart from it is named separately, but the JSON's `taken` is the two together.
 - Current support uses an order's cap first, then what's overdue, and then the fee.
 - Whether an order is closed out is judged once, on the overdue payment that it would get if none of its rank were. If so, its whole balance is due, and the rank's overdue amounts are shared afresh, which can move an odd cent between the others. If not, only its installment is due.
 - A remainder comes before its rank's fees, so it can leave less room for one.

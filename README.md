@@ -77,7 +77,7 @@ Each cent that an order didn't get is put down to the first of these that stops 
 | `earnings` | is beyond this paycheck's disposable earnings |
 | `protected_earnings` | would cut into the protected earnings |
 | `net_pay` | isn't in the paycheck, after the other deductions |
-| `served_earlier` | didn't fit, since money was taken before its turn |
+| `served_earlier` | didn't fit, since money was taken before its turn, or by orders of its rank that reach less. The printed worksheet says how much of each |
 | `shared` | was lost in sharing with orders of its rank |
 
 ## The input
@@ -176,7 +176,7 @@ Also only tested:
 - That when money is short, a payment leaves a balance within `close_out` only if the order's cap or reach is used up.
 - That tables with no `close_out` give the same reports and JSON as before there was one.
 - Which order gets an odd cent, and which formula is named when two protect the same.
-- That a pool's figures, which the worksheet quotes, are those of the orders that shared it.
+- That a pool's figures, which the worksheet quotes, are those of the orders that shared it, and that the report tells what went before an order's turn from what went to its equals.
 - That each pay period reads its own row of a table, and has the right number of weeks.
 - That a sound run is accepted, and that the ledger is sorted by rank and id.
 - That how a run's orders are listed changes nothing in its ledger.

@@ -1,6 +1,7 @@
 import ./drawn { AnyPaycheck }
 import ./money { Money }
 import ./statement { decide }
+import ./turn { Pool }
 
 fn money(node: json.Node, name: Str) -> Money { node.at(name).decode<Money>() }
 
@@ -26,7 +27,10 @@ test "every figure in the JSON is the statement's own" (paycheck: AnyPaycheck) {
     expect money(written, "reach") == entry.demand.reach
     cap = if written.at("cap").has_value() { money(written, "cap") } else { none }
     expect cap == entry.demand.cap
-    expect read_back.worksheet[at].shortfalls == entry.shortfalls
+
+    // The JSON has one figure for all that was taken.
+    expect read_back.worksheet[at].shortfalls
+      == entry.shortfalls.map(each => Shortfall { ..each, pool: Pool { ..each.pool, narrower: 0 } })
   }
 }
 

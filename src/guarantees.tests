@@ -273,12 +273,14 @@ test "a pool's figures are those of the orders that shared it" (
     current = peers.map(award => (award.current, award.demand.current_ask(), award.demand.reach))
     overdue = peers.map(award => (award.overdue, award.overdue_ask(), award.demand.reach))
     for turn in [current, overdue] {
+      before_turn = gone
       for group in turn.chunks_by(each => each.0.pool.reach) {
         pool = Pool {
           reach: group.map(each => each.2).max() else 0,
           taken: gone,
           asked: group.sum(each => each.1),
           orders: group.count(each => each.1 > 0),
+          narrower: gone - before_turn,
         }
 
         received = group.sum(each => each.0.amount)

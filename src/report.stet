@@ -12,6 +12,7 @@ import ./run { Run }
 import ./split { Sharing }
 import ./statement { Statement }
 import ./tables { Cap }
+import ./turn { Pool }
 import ./worksheet { Cause, Entry, Shortfall, worksheet_of }
 
 type Row = List<Text>
@@ -188,13 +189,20 @@ fn loss_rows(shortfall: Shortfall, sharing: Sharing) -> List<Row> {
 
   if shortfall.has(:shared) {
     pool = shortfall.pool
-    rows.push([
-      "",
-      "(their widest reach of {shown(pool.reach)}, less {shown(pool.taken)} taken earlier)",
-    ])
+    gone = taken_text(pool, verb: "taken", when: "earlier", whose: "their")
+    rows.push(["", "(their widest reach of {shown(pool.reach)}, less {gone})"])
   }
 
   rows
+}
+
+// Says what was gone before the pool was shared, and tells earlier turns from equals in this one.
+fn taken_text(pool: Pool, verb: Str, when: Str, whose: Str) -> Text {
+  earlier = "{shown(pool.taken_before_turn())} {verb} {when}"
+  by_equals = "by orders of {whose} rank that reach less"
+  if pool.narrower == 0 { return earlier }
+  if pool.taken_before_turn() == 0 { return "{shown(pool.narrower)} {verb} {by_equals}" }
+  "{earlier}, and {shown(pool.narrower)} {by_equals}"
 }
 
 fn reason(cause: Cause, shortfall: Shortfall, sharing: Sharing) -> Text {
@@ -204,7 +212,10 @@ fn reason(cause: Cause, shortfall: Shortfall, sharing: Sharing) -> Text {
     :earnings => "is beyond the disposable earnings"
     :protected_earnings => "would cut into the protected earnings"
     :net_pay => "isn't in the paycheck, after the other deductions"
-    :served_earlier => "didn't fit, since {shown(pool.taken)} was taken before its turn"
+    :served_earlier => {
+      gone = taken_text(pool, verb: "was taken", when: "before its turn", whose: "its")
+      "didn't fit, since {gone}"
+    }
     :shared => {
       how = match sharing {
         :pro_rata => "pro rata"

@@ -65,7 +65,9 @@ test "what equals with less reach took isn't said to have gone before the order'
         20.00  didn't fit, since 200.00 was taken by orders of its rank that reach less
 
     """)
-  expect report_of(orders + [an_order("CS2", 1, "support_60", 0, 300)]).ends_with("""
+
+  others = [an_order("CS2", 1, "support_60", 0, 300), an_order("CV2", 1, "creditor", 0, 300)]
+  expect report_of(orders[..] + others).ends_with("""
         140.00  was lost in sharing: 2 orders asked for 600.00, and split 280.00 pro rata
                 (their widest reach of 480.00, less 200.00 taken by orders of their rank that reach less)
 
@@ -215,14 +217,16 @@ fn figures(section: Str, label: Str) -> List<Money> {
 
 fn figures_for_losses(shortfall: Shortfall) -> List<List<Money>> {
   pool = shortfall.pool
+  parts: List<Money> = [pool.taken - pool.narrower, pool.narrower]
+  taken: List<Money> = if pool.taken == 0 { [0] } else { parts.filter(part => part > 0) }
   var lines = List<List<Money>>()
   for loss in shortfall.losses {
     match loss.cause {
       :cap | :earnings | :protected_earnings | :net_pay => lines.push([loss.amount])
-      :served_earlier => lines.push([loss.amount, pool.taken])
+      :served_earlier => lines.push([Money(loss.amount)] + taken)
       :shared => {
         lines.push([loss.amount, pool.asked, pool.reach - pool.taken])
-        lines.push([pool.reach, pool.taken])
+        lines.push([Money(pool.reach)] + taken)
       }
     }
   }

@@ -2,6 +2,7 @@
 // rank, but that may each reach a different part of the pay.
 part proofs/turn
 
+import json { Json }
 import ./money { Amount, Money, fits, left_of }
 import ./split { Sharing, is_fair_split, is_not_favored, split }
 
@@ -14,8 +15,15 @@ pub data Pool {
   taken: Amount,  // What earlier turns and this turn's narrower pools had taken, with any fees.
   asked: Amount,  // What they asked for together.
   orders: Size,   // How many of them asked for anything.
-}
 
+  // The part of `taken` that went to this turn's narrower pools.
+  narrower: Amount = 0,
+} where narrower <= taken
+
+// Only the printed worksheet tells the two parts of `taken` apart.
+Pool is Json { skip narrower }
+
+pub fn Pool.taken_before_turn(self) -> Amount { @taken - @narrower }
 pub fn Pool.available(self) -> Amount { left_of(@reach, @taken) }
 
 pub data Share { amount: Amount, pool: Pool }
@@ -96,6 +104,7 @@ pub fn serve_turn(requests: [Request], taken: Amount, sharing: Sharing) -> List<
   }
 
   claim is_fair_turn(requests, result.map(share => share.amount), taken, sharing)
+  claim every share in result { share.pool.taken_before_turn() == taken }
 
   var shares = List<Share>(), gone = taken
   while shares.size < requests.size {
@@ -116,7 +125,7 @@ pub fn serve_turn(requests: [Request], taken: Amount, sharing: Sharing) -> List<
     amounts = serve_narrowest(waiting, gone, sharing)
     spec before = shares.map(share => share.amount)
     proof fair_after_append(requests, before, amounts, taken, sharing)
-    pool = pool_of(waiting[..amounts.size], gone)
+    pool = pool_of(waiting[..amounts.size], gone, narrower: gone - taken)
     shares.append(amounts.map(amount => Share { amount, pool }))
     gone += amounts.sum()
     prove shares.map(share => share.amount) == before + amounts
@@ -125,8 +134,8 @@ pub fn serve_turn(requests: [Request], taken: Amount, sharing: Sharing) -> List<
   shares
 }
 
-fn pool_of(group: [Request], taken: Amount) -> Pool {
-  require group.size > 0
+fn pool_of(group: [Request], taken: Amount, narrower: Amount) -> Pool {
+  require group.size > 0, narrower <= taken
   proved require fits(group.sum(request => request.ask))
 
   Pool {
@@ -134,6 +143,7 @@ fn pool_of(group: [Request], taken: Amount) -> Pool {
     taken,
     asked: group.sum(request => request.ask),
     orders: group.count(request => request.ask > 0),
+    narrower,
   }
 }
 

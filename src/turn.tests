@@ -35,7 +35,7 @@ test "a pool says who shared what" {
 
   shares = serve_turn(requests, 20, :pro_rata)
   expect shares[0].pool == Pool { reach: 100, taken: 20, asked: 400, orders: 2 }
-  expect shares[3].pool == Pool { reach: 600, taken: 100, asked: 900, orders: 1 }
+  expect shares[3].pool == Pool { reach: 600, taken: 100, asked: 900, orders: 1, narrower: 80 }
 }
 
 type Dollars = Int where 0 <= it <= 12
