@@ -101,6 +101,27 @@ test "money of both sorts has both figures" {
     """)
 }
 
+test "an order with no reach left takes no part in the others' split" {
+  printed = report_of([
+    an_order("CS", 1, "support_60", 477.96),
+    an_order("A", 2, "support_60", 0, 6000),
+    an_order("B", 2, "support_60", 0, 820),
+    an_order("C", 2, "creditor", 0, 150),
+  ])
+
+  expect printed.contains("""
+      CS     Payee CS  477.96   477.96     0.00          0.00  2.00
+      A      Payee A     0.04     0.00     0.04      5,999.96  0.00
+
+    Worksheet for C (
+    """)
+  expect printed.ends_with("""
+          0.04  was lost in sharing: 2 orders asked for 6,820.00, and split 0.04 pro rata
+                (their widest reach of 480.00, less 479.96 taken earlier)
+
+    """)
+}
+
 test "a cap, and net pay that runs out, have their own lines" {
   expect report_of([an_order("L", 1, "loan", 0, 500)], weekly(1000, tax: 200, health: 700))
     .ends_with("""
