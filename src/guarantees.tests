@@ -131,6 +131,31 @@ test "arrears never cost the current support of their own rank a cent" (
     == without.awards.map(award => award.current)
 }
 
+// Rounding matters most when there's little to share, so the first order's support leaves just a
+// few cents of its reach. It has a higher rank than the others, or an earlier turn in theirs.
+test "an order with no reach left changes nothing that any other receives" (
+  drawn: List<Drawn>,
+  sharing: Sharing,
+) {
+  pay = weekly(1000, tax: 200)
+  others = with_shared_ranks(drawn.first_items(6)).map(order => Order { ..order, rank: 2 })
+  var tables = tables_for(drawn, sharing)
+  tables.rules["first"] = Rule { kind: :support, subtract: [:tax], protect: [:percent(40)] }
+  for rank in 1..=2 {
+    for cents_left in 0..10 {
+      first = an_order("first", rank, "first", dollars(48_000 - cents_left))
+      orders =
+        [first] + others.map(order => if rank == 1 { order } else { Order { ..order, current: 0 } })
+      statement = decide(pay, orders, tables)
+      for award in statement.awards {
+        if award.demand.reach > first.current or award.demand.order == first { continue }
+        without = decide(pay, orders.filter(order => order != award.demand.order), tables)
+        expect statement.remittances == without.remittances
+      }
+    }
+  }
+}
+
 test "an order is closed out just when tables with no close_out would leave it that little" (
   wages: Wages,
   drawn: List<Drawn>,

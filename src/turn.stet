@@ -104,6 +104,12 @@ pub fn serve_turn(requests: [Request], taken: Amount, sharing: Sharing) -> List<
   }
 
   claim is_fair_turn(requests, result.map(share => share.amount), taken, sharing)
+
+  // A request with no reach left is never counted among those that ask for a pool's money.
+  claim every i in 0..requests.size {
+    if requests[i].ask > 0 and requests[i].reach <= taken { result[i].pool.available() == 0 }
+  }
+
   claim every share in result { share.pool.taken_before_turn() == taken }
 
   var shares = List<Share>(), gone = taken
