@@ -18,10 +18,12 @@ The first seven hold on each paycheck, alone or in a run.
 10. Closing out never takes more than the order's balance, and adds at most `close_out` to its payments in a pay period.
 11. Under a rule with no `close_out`, nothing beyond the installment is ever due.
 12. No shortfall blames protected earnings for more than is protected of that paycheck.
+13. Adding an order whose reach the higher ranks have used up changes nothing that any other receives from that paycheck.
 
 ## Other rules
 - Rank beats current support: a rank 1 order's arrears come before a rank 2 order's current support. Where the law puts all current support ahead of all arrears, give the support orders one rank.
 - Orders of equal rank keep their own formulas. One that protects more takes only from the part of the pay that it may reach, and one that protects less may go on into the rest. So the rank's total can exceed the narrower reach, but never the wider.
+- An order with no reach left when its turn comes takes no part in the others' split, and isn't counted among those that asked. That holds too if its own rank's current support used up the reach.
 - Whether a narrower reach is passed is judged on shares that are already rounded. So odd cents may move between reaches, up to about one for each order, even toward the narrower.
 - Fees follow their rank: they come after all of its orders, and count against the reach of each lower rank. A fee that doesn't fit in its order's reach and cap is cut or waived.
 - No deduction is ever cut to make room for an order. One that a rule doesn't subtract comes out of the protected earnings, so take-home pay can be less than what's protected, and even nothing.

@@ -172,6 +172,7 @@ Proved of `worksheet_of`, whenever it returns: each order that went short has an
 
 Also only tested:
 - That an order with a narrower reach doesn't do better than a wider one of its rank, when a reach is used up. Pro rata, the test allows a cent for each order, as [NOTES.md](NOTES.md) explains.
+- That adding an order whose reach the higher ranks have used up changes nothing that any other receives from that paycheck. What's proved is that it's in no pool that has money to share.
 - That the usual payment is, to the odd cent, what the order would get if its rank's rules had no `close_out`.
 - That when money is short, a payment leaves a balance within `close_out` only if the order's cap or reach is used up.
 - That tables with no `close_out` give the same reports and JSON as before there was one.

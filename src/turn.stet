@@ -84,8 +84,8 @@ pub spec fn is_fair_turn(
 
 // Returns a share for each request, when `taken` has gone to earlier turns.
 //
-// The requests all share the widest reach if they can. If that would take some past their own
-// reach, those share what they can reach first, and the others share the rest.
+// The requests that have any reach left all share the widest if they can. If that would take some
+// past their own reach, those share what they can reach first, and the others share the rest.
 pub fn serve_turn(requests: [Request], taken: Amount, sharing: Sharing) -> List<Share> {
   proved require is_narrowest_first(requests), fits(requests.sum(request => request.ask))
   claim never panics
@@ -156,7 +156,7 @@ fn pool_of(group: [Request], taken: Amount, narrower: Amount) -> Pool {
 // Returns the amounts for as many of the first requests as can share one pool.
 fn serve_narrowest(requests: [Request], taken: Amount, sharing: Sharing) -> List<Amount> {
   require requests.size > 0
-  proved require fits(requests.sum(request => request.ask))
+  proved require is_narrowest_first(requests), fits(requests.sum(request => request.ask))
   claim never panics
   claim 0 < result.size <= requests.size
   claim every i in 0..result.size { result[i] <= requests[i].ask }
@@ -170,12 +170,16 @@ fn serve_narrowest(requests: [Request], taken: Amount, sharing: Sharing) -> List
 
   claim is_one_pool(requests[..result.size], result, taken, sharing)
   claim result.size == requests.size or is_used_up(requests, result, taken, result.size - 1)
+  claim requests[0].reach > taken or requests[result.size - 1].reach <= taken
 
-  var size = requests.size
+  // Those with no reach left are set apart, since even a share of nothing can move an odd cent.
+  spent = requests.find_where(request => request.reach > taken) else requests.size
+  var size = if spent > 0 { spent } else { requests.size }
   loop {
     invariant size == requests.size
       or (requests[size - 1].reach < requests[size].reach
-        and requests[..size].sum(request => request.ask) > left_of(requests[size - 1].reach, taken))
+        and requests[..size].sum(request => request.ask)
+          >= left_of(requests[size - 1].reach, taken))
 
     group = requests[..size]
     asks = group.map(request => request.ask)

@@ -25,6 +25,10 @@ test "a request whose reach is used up gets nothing" {
   expect amounts([(400, 250), (400, 600)], 300, each(Sharing.all)) == [0, 300]
 }
 
+test "a request whose reach is used up moves no odd cent" {
+  expect amounts([(0.01, 200), (0.02, 480), (0.19, 480)], 479.95, :pro_rata) == [0, 0, 0.05]
+}
+
 test "a pool says who shared what" {
   requests = [
     Request { ask: 300, reach: 100 },
