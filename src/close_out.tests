@@ -3,6 +3,7 @@ import json
 import ./money { Amount }
 import ./order { Order }
 import ./pay { Pay }
+import ./report { report }
 import ./samples { an_order, closing_out, plain, weekly }
 import ./split { Sharing }
 import ./statement { Statement, decide }
@@ -103,11 +104,41 @@ test "a remainder comes after its rank's current support, and before the fee" {
   expect sent(decided([debt(198, 195)])) == "CV 0 198 2 0"
 }
 
-test "a remainder shares a shortage like any overdue amount" {
-  orders = [debt(53), Order { ..debt(500, 150), id: "X" }]
-  expect sent(decided(orders)) == "CV 0 52.22 0 0.78, X 0 147.78 0 352.22"
-  expect short(decided(orders)) == ["CV 53: shared 0.78", "X 150: shared 2.22"]
-  expect sent(decided(orders, sharing: :equal)) == "CV 0 53 0 0, X 0 147 0 353"
+fn other_debt(balance: Amount, installment: Amount? = none) -> Order {
+  Order { ..debt(balance, installment), id: "X" }
+}
+
+test "a remainder waits for its equal's usual payment" {
+  sharing = each(Sharing.all)
+  statement = decided([debt(53), other_debt(150)], sharing: sharing)
+  expect sent(statement) == "CV 0 50 0 3, X 0 150 0 0" and statement.take_home == 600
+  expect short(statement) == ["CV 53: remainder 3"]
+  expect report(statement).ends_with("""
+      Overdue: 53.00 due, 50.00 paid, 3.00 short
+        3.00  is a remainder, and didn't fit after its rank's usual payments
+
+    """)
+
+  expect sent(decided([debt(53), other_debt(149)], sharing: sharing)) == "CV 0 51 0 2, X 0 149 0 0"
+
+  both_fit = decided([debt(53), other_debt(147)], sharing: sharing)
+  expect sent(both_fit) == "CV 0 53 0 0, X 0 147 0 0" and short(both_fit) == []
+}
+
+test "remainders share what the usual payments leave" {
+  orders = [debt(53), other_debt(149, 148)]
+  expect sent(decided(orders)) == "CV 0 51.5 0 1.5, X 0 148.5 0 0.5"
+  expect short(decided(orders)) == ["CV 53: remainder 1.5", "X 149: remainder 0.5"]
+  expect sent(decided(orders, sharing: :equal)) == "CV 0 51 0 2, X 0 149 0 0"
+}
+
+test "a remainder takes only what an equal that reaches further can spare" {
+  roomy = decided([debt(53), an_order("CS", 1, "support", balance: 300)])
+  expect sent(roomy) == "CV 0 53 0 0, CS 0 300 2 0" and roomy.take_home == 445
+
+  tight = decided([debt(53), an_order("CS", 1, "support", balance: 430)])
+  expect sent(tight) == "CV 0 50 0 3, CS 0 430 0 0" and tight.take_home == 320
+  expect short(tight) == ["CV 53: remainder 3"]
 }
 
 test "no remainder is due when the payment would leave more than close_out, or is nothing" {

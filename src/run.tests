@@ -142,6 +142,18 @@ test "a remainder that didn't fit is due from the period's next paycheck" {
   expect run.sent() == [first, second, ""] and run.lines() == ["CV 53 0 53 5 0"]
 }
 
+test "a remainder that's carried to a later paycheck counts as usual there" {
+  other = DatedOrder { order: Order { ..an_order("X", 1, "creditor", 0, 900), installment: 150 } }
+  paydays = [january(8, 995, 199), january(8, 8, 0)]
+  run = run_of(paydays, [paying_50(53), other], close_out: 5)
+
+  // The usual payments are 0.25 and 0.75 short. The 3.00 then shares 2.00 with both of those.
+  expect run.sent() == ["CV 0 49.75 0, X 0 149.25 0", "CV 0 1.63 0, X 0 0.37 0"]
+  expect worksheet_of(run.statements[1].statement)[0].shortfalls[0].losses
+      .map(loss => loss.cause.name)
+    == ["protected_earnings", "shared"]
+}
+
 test "more paychecks in a period close out no more" {
   paydays = [january(8), january(8), january(8)]
   expect run_of(paydays, [paying_50(55.01)], close_out: 5).sent() == ["CV 0 50 5", "", ""]
