@@ -90,6 +90,22 @@ pub proof fn closing_out_takes_little(pay: Pay, orders: [Order], tables: Tables,
   }
 }
 
+// Whichever orders of its rank are closed out, an order gets what it would if none were, or more.
+pub proof fn a_remainder_lowers_no_usual_payment(
+  pay: Pay,
+  orders: [Order],
+  tables: Tables,
+  award: Award,
+) {
+  claim if decide(pay, orders, tables) returns statement and statement.awards.has(award) {
+    award.overdue.amount >= award.usual_overdue
+  }
+
+  if decide(pay, orders, tables) returns statement {
+    prove keeps_the_rules(statement.awards, award.demand.order.rank, tables.sharing)
+  }
+}
+
 // An order that's within `close_out` of its last installment is finished, unless its cap stops it,
 // if its reach has room to spare for the higher ranks and all that its own could ask.
 pub proof fn a_small_balance_is_finished(pay: Pay, orders: [Order], tables: Tables, award: Award) {

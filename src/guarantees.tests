@@ -173,6 +173,19 @@ test "an order is closed out just when tables with no close_out would leave it t
   }
 }
 
+test "no order gets less than it would if its rank had no close_out" (
+  wages: Wages,
+  drawn: List<Drawn>,
+  sharing: Sharing,
+) {
+  orders = with_shared_ranks(drawn).map(order => Order { ..order, rank: 1 })
+  without = tables_for(drawn.map(order => Drawn { ..order, close_out: none }), sharing)
+  before = decide(wages.pay(), orders, without).awards
+  for at, award in decide(wages.pay(), orders, tables_for(drawn, sharing)).awards {
+    expect award.withheld() >= before[at].withheld()
+  }
+}
+
 test "a payment leaves a small balance only if the order's cap or reach is used up" (
   wages: Wages,
   drawn: List<Drawn>,

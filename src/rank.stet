@@ -144,7 +144,8 @@ pub spec fn are_usual(
     }
 }
 
-// Closing out is judged on payments that follow the rules, after the rank's current support.
+// Closing out is judged on payments that follow the rules, after the rank's current support. No
+// order gets less than that.
 pub spec fn has_usual_payments(awards: [Award], taken: Money, sharing: Sharing) -> Bool {
   are_usual(
     awards.map(award => award.usual_overdue),
@@ -152,6 +153,7 @@ pub spec fn has_usual_payments(awards: [Award], taken: Money, sharing: Sharing) 
     taken + awards.sum(award => award.current.amount),
     sharing,
   )
+    and every award in awards { award.overdue.amount >= award.usual_overdue }
 }
 
 // All of the payments and fees together fit within the reach of one order that was paid.
