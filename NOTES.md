@@ -2,7 +2,6 @@
 
 ## Open questions
 - **What should happen to a remainder that doesn't fit?** The ticket says to withhold it, but rule 2 and the order's cap come first. Here it's due, as much as fits is taken (rule 7), and the worksheet explains the rest. With a `close_out` of 5.00, a balance of 53.00, an installment of 50.00 and a reach of 51.00, the order gets 51.00 and is 2.00 short. A balance of 203.00 with no installment and a reach of 200.00 still leaves 3.00.
-- **May a remainder cost another order of its rank anything?** Here it may, since it counts as due and a shortage is shared (rule 6). If that order shares a reach of 200.00 with one that asks for 150.00, they get 52.22 and 147.78 pro rata, so it isn't finished, or 53.00 and 147.00 in equal sharing.
 
 ## Rules that must always hold
 The first seven hold on each paycheck, alone or in a run.
@@ -11,7 +10,7 @@ The first seven hold on each paycheck, alone or in a run.
 3. No order collects more than is owed on this paycheck, which includes a remainder that's being closed out.
 4. Adding a lower-ranked order changes nothing that a higher one receives, anywhere in a run.
 5. Within a rank, current support is served before any overdue amount.
-6. Orders of equal rank share a shortage fairly, whichever is listed first.
+6. Orders of equal rank share a shortage fairly, whichever is listed first. Their remainders share apart, after their usual payments.
 7. An order goes short only when there's nothing more that it may take, and the worksheet says why.
 8. For every order in a run, opening balance plus current support due, less what was paid, is the closing balance, to the cent, and never negative.
 9. Adding a paycheck at the end of a run never changes an earlier statement.
@@ -19,6 +18,7 @@ The first seven hold on each paycheck, alone or in a run.
 11. Under a rule with no `close_out`, nothing beyond the installment is ever due.
 12. No shortfall blames protected earnings for more than is protected of that paycheck.
 13. Adding an order whose reach the higher ranks have used up changes nothing that any other receives from that paycheck.
+14. A remainder that falls due on a paycheck never lowers the usual payment of another order of its rank.
 
 ## Other rules
 - Rank beats current support: a rank 1 order's arrears come before a rank 2 order's current support. Where the law puts all current support ahead of all arrears, give the support orders one rank.
@@ -30,14 +30,16 @@ The first seven hold on each paycheck, alone or in a run.
 - Ids are compared exactly, so two that differ only in case or spaces are two orders.
 - Protected earnings are rounded up to a cent, and a cap is rounded down. Brackets are added up and rounded once. A minimum wage floor is rounded first, and then the part of the rest.
 - A year has 52 weeks, so 30 hours a week is 65 in a semimonthly period and 130 in a monthly one.
-- Pro rata goes by what each order asks of this paycheck, after its installment, any remainder and its cap. The odd cents go to the largest remainders.
+- Pro rata goes by what each order asks of this paycheck, after its installment and its cap. Among remainders, it goes by what each asks beyond that. The odd cents go to the largest fractions.
 - In equal sharing, what a small order doesn't need goes to the others.
 - A tie for an odd cent goes to the narrower reach, and then to the id that sorts first. The fees of one rank are charged in that order too.
 - Within a rank, support arrears, levies and creditors' debts all share as overdue amounts.
 - Arrears may be paid while current support of the same rank goes short, but only from pay that the short order may not take.
 - In the worksheet, what "was taken before its turn" is what went to higher ranks and their fees, and for an overdue amount, to its rank's current support, its own included. What narrower reaches of its rank shared apart from it is named separately, but the JSON's `taken` is the two together.
 - Current support uses an order's cap first, then what's overdue, and then the fee.
-- Whether an order is closed out is judged once, on the overdue payment that it would get if none of its rank were. If so, its whole balance is due, and the rank's overdue amounts are shared afresh, which can move an odd cent between the others. If not, only its installment is due.
+- Whether an order is closed out is judged once, on the overdue payment that it would get if none of its rank were. If so, its whole balance is due. If not, only its installment is due.
+- A remainder counts against every wider reach of its rank, so it can go short with room in its own, if an equal's usual payment has filled a wider one.
+- An overdue shortfall's pool, in the report and the JSON, is that of the usual payments. What it says was asked leaves out any remainder that fell due on this paycheck.
 - A remainder comes before its rank's fees, so it can leave less room for one.
 - A remittance's balance left doesn't include current support that's unpaid in its own period. A waived fee is forgotten.
 - A rule with no formulas protects nothing. If two protect the same, the report names the first.
@@ -48,7 +50,7 @@ In a run:
 - All paychecks have one `period`. Each `period_end` repeats the one before, or is the next: 7 or 14 days later, or any day of the next half month or month. Another day of the same half month or month is refused.
 - An order is in force for each period whose `period_end` is from its `starts` to its `ends`, both included. In any other, nothing falls due, nothing is collected of its balance, and the statement leaves it out.
 - `current` and `installment` fall due once a period, and its later paychecks owe what's still unpaid of them. A missed installment doesn't enlarge the next.
-- A remainder that fell due but didn't fit is still due from the period's later paychecks. A new period starts from the usual installment.
+- A remainder that fell due but didn't fit is still due from the period's later paychecks, and counts as usual there. A new period starts from the usual installment.
 - Overdue payments lower the balance. Current support that's unpaid when its period closes joins it, and the run's end closes the last period.
 - A later paycheck in a period protects what the rule protects of the period's pay so far, less what the earlier ones protected, which is at most their disposable earnings.
 - Only what's taken from a paycheck counts against its reach, so two paychecks in a period can leave the employee less than one of their sum would.

@@ -61,9 +61,10 @@ test "a creditor gets a quarter of disposable earnings" {
 
 1. An order's rule gives its *disposable earnings*, and the part of them that's *protected*. The rest, up to net pay, is the order's *reach*.
 2. Ranks are served from 1 up. All that's been taken already counts against an order's reach.
-3. Within a rank, current support comes first, then overdue amounts, and then the employer's fees.
+3. Within a rank, current support comes first, then overdue amounts, then any remainders, and then the employer's fees.
 4. Orders of one rank share a shortage pro rata or equally. If that would take some past their own reach, they share what they can reach, and the others share the rest.
-5. If an order's overdue payment would leave no more than its rule's `close_out`, that *remainder* is due too, as part of the same payment and with the one fee. So with a `close_out` of 5.00, a debt of 53.00 with an installment of 50.00 is finished in one go. An order that would get nothing toward its balance isn't closed out. Like any overdue amount, a remainder stops at the order's reach, cap and share, and then the worksheet says why.
+5. If an order's *usual payment* toward its balance would leave no more than its rule's `close_out`, that *remainder* is due too, as part of the same payment and with the one fee. So with a `close_out` of 5.00, a debt of 53.00 with an installment of 50.00 is finished in one go. An order that would get nothing toward its balance isn't closed out.
+6. A remainder takes only what lowers none of its rank's usual payments, and stops at the order's reach and cap. Remainders that compete share as the tables say. The worksheet explains any that doesn't fit.
 
 [NOTES.md](NOTES.md) has the open questions and the finer rules.
 
@@ -78,6 +79,7 @@ Each cent that an order didn't get is put down to the first of these that stops 
 | `protected_earnings` | would cut into the protected earnings |
 | `net_pay` | isn't in the paycheck, after the other deductions |
 | `served_earlier` | didn't fit, since money was taken before its turn, or by orders of its rank that reach less. The printed worksheet says how much of each |
+| `remainder` | is beyond the installment, and only its rank's overdue payments keep it out |
 | `shared` | was lost in sharing with orders of its rank |
 
 ## The input
@@ -145,12 +147,13 @@ Proved of `decide`, for all pay, orders and tables:
 - Limits don't stack: everything that's taken from one paycheck fits within the reach of a single order that was paid.
 - Each formula and cap comes to just the amount described, and the most protective formula is the one applied.
 - No order gets more than its current support, balance or cap allows, or more than its installment unless it's being closed out. An order that gets nothing costs no fee. Any other fee is charged as far as there's room.
-- A remainder is due just when the order's *usual payment* toward its balance is more than nothing, and would leave at most `close_out`. The usual payment is its fair share when no order of its rank asks for a remainder.
+- A remainder is due just when the order's usual payment toward its balance is more than nothing, and would leave at most `close_out`. The usual payment is its fair share when no order of its rank asks for a remainder.
+- No order gets less than its usual payment, whichever orders of its rank are closed out.
 - Closing out adds at most `close_out` to what's due. It adds nothing if the installment is 0, or the rule has no `close_out`.
 - When there's money to spare, an order whose installment would leave at most `close_out` is paid off, unless the installment is 0 or its cap stops it. There's money to spare if its reach is more than what the higher ranks took, plus all that its own rank could ask.
 - Adding a lower-ranked order leaves what each higher one receives exactly as it was. The paycheck is still accepted, unless the new order has a mistake of its own or makes the total due too large.
 - An order goes short only if its cap stops it, or its whole reach went to higher ranks, their fees and orders of its own rank. For current support, no overdue amount of its own rank counts toward that.
-- Orders of one rank share a shortage as the tables say, first for current support and then for what's overdue:
+- Orders of one rank share a shortage as the tables say, first for current support, then for their usual payments, and then for their remainders:
   - If they all have one reach, each pro rata share is less than a cent from exact. In equal sharing, no order gets over a cent more than one that goes short.
   - Any two with the same reach are treated alike, whatever the others reach. Pro rata, they get the same part of their asks, to within a cent each.
   - Two with different reaches are treated alike too, unless the narrower reach, or one between the two, is used up.
@@ -174,7 +177,7 @@ Also only tested:
 - That an order with a narrower reach doesn't do better than a wider one of its rank, when a reach is used up. Pro rata, the test allows a cent for each order, as [NOTES.md](NOTES.md) explains.
 - That adding an order whose reach the higher ranks have used up changes nothing that any other receives from that paycheck. What's proved is that it's in no pool that has money to share.
 - That the usual payment is, to the odd cent, what the order would get if its rank's rules had no `close_out`.
-- That when money is short, a payment leaves a balance within `close_out` only if the order's cap or reach is used up.
+- That when money is short, a payment leaves a balance within `close_out` only if the order's cap or reach is used up, and that a remainder takes every cent that its own reach and its rank's wider ones can spare.
 - That tables with no `close_out` give the same reports and JSON as before there was one.
 - Which order gets an odd cent, and which formula is named when two protect the same.
 - That a pool's figures, which the worksheet quotes, are those of the orders that shared it, and that the report tells what went before an order's turn from what went to its equals.

@@ -141,6 +141,26 @@ test "a remainder takes only what an equal that reaches further can spare" {
   expect short(tight) == ["CV 53: remainder 3"]
 }
 
+test "only the cents beyond the installment are called a remainder" {
+  statement = decided([debt(53), other_debt(150)], weekly(996, tax: 200))
+  expect sent(statement) == "CV 0 49.75 0 3.25, X 0 149.25 0 0.75"
+  expect short(statement) == ["CV 53: remainder 3, shared 0.25", "X 150: shared 0.75"]
+  expect report(statement).contains("2 orders asked for 200.00, and split 199.00 pro rata")
+}
+
+test "a remainder that current support keeps out isn't put down to the usual payments" {
+  current = Order { ..support(0), current: 148 }
+  expect short(decided([debt(53), other_debt(1), current]))
+    == ["CV 53: served_earlier 1, remainder 1"]
+}
+
+test "a remainder that an equal with less reach keeps out is still called one" {
+  arrears = Order { ..support(283, 279), current: 0 }
+  statement = decided([arrears, other_debt(900)])
+  expect sent(statement) == "X 0 200 0 700, CS 0 280 0 3"
+  expect short(statement)[1] == "CS 283: remainder 3"
+}
+
 test "no remainder is due when the payment would leave more than close_out, or is nothing" {
   statement = decided([debt(53), Order { ..debt(500), id: "X" }], weekly(277.50))
   expect sent(statement) == "CV 0 30 0 23, X 0 30 0 470"

@@ -59,6 +59,9 @@ pub fn Demand.due_given(self, payment: Amount) -> Amount {
 
 pub fn Demand.ask_given(self, payment: Amount) -> Amount { @overdue_ask(@due_given(payment)) }
 
+// Returns the part of that ask which is beyond the usual one.
+pub fn Demand.remainder_ask(self, payment: Amount) -> Amount { @ask_given(payment) - @usual_ask() }
+
 pub spec fn most_asked(demand: Demand) -> Money { most_due(demand.order, demand.rule.close_out) }
 
 pub spec fn disposable_under(rule: Rule, pay: Pay) -> Money {

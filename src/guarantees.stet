@@ -6,12 +6,13 @@ import ./money { Amount, Money, fits }
 import ./order { Order }
 import ./pay { Pay }
 import ./rank {
-  Award, has_usual_payments, is_owed, is_short_only_by_need, is_shared_fairly, paid,
-  respects_every_reach,
+  Award, are_usual, has_usual_payments, is_owed, is_short_only_by_need, is_shared_fairly, paid,
+  remainder_ask, remainder_paid, respects_every_reach,
 }
 import ./split { Sharing, is_fair_split, is_not_favored }
 import ./statement { decide, demands_of, is_acceptable, total_due }
 import ./tables { Tables }
+import ./top_up { is_fair_top_up }
 import ./turn { Request, is_fair_turn, is_used_up }
 import ./waterfall {
   awards_in, demands_in, keeps_the_rules, listing_changes_no_rank, lower_ranks_change_nothing,
@@ -164,16 +165,24 @@ pub spec fn is_even_handed(a: Award, b: Award, sharing: Sharing) -> Bool {
     sharing,
   )
     and is_not_favored(
-      a.overdue.amount,
-      a.overdue_ask(),
-      b.overdue.amount,
-      b.overdue_ask(),
+      a.usual_overdue,
+      a.demand.usual_ask(),
+      b.usual_overdue,
+      b.demand.usual_ask(),
+      sharing,
+    )
+    and is_not_favored(
+      remainder_paid(a),
+      remainder_ask(a),
+      remainder_paid(b),
+      remainder_ask(b),
       sharing,
     )
 }
 
 // If the orders of a rank have one reach, their current support is a fair split of all that the
-// higher ranks left of it, and their overdue amounts are a fair split of the rest.
+// higher ranks left of it. Their usual payments are a fair split of the rest, and their remainders
+// of what those leave.
 pub proof fn one_reach_is_split_fairly(
   pay: Pay,
   orders: [Order],
@@ -199,12 +208,18 @@ pub proof fn one_reach_is_split_fairly(
 
 pub spec fn splits_fairly(awards: [Award], pool: Money, sharing: Sharing) -> Bool {
   current = awards.map(award => award.current.amount)
-  overdue = awards.map(award => award.overdue.amount)
+  usual = awards.map(award => award.usual_overdue)
   is_fair_split(current, pool, awards.map(award => award.demand.current_ask()), sharing)
     and is_fair_split(
-      overdue,
+      usual,
       pool - current.sum(),
-      awards.map(award => award.overdue_ask()),
+      awards.map(award => award.demand.usual_ask()),
+      sharing,
+    )
+    and is_fair_split(
+      awards.map(award => remainder_paid(award)),
+      pool - current.sum() - usual.sum(),
+      awards.map(award => remainder_ask(award)),
       sharing,
     )
 }

@@ -4,7 +4,7 @@ import ./report { report }
 import ./samples { an_order, own_rules, weekly }
 import ./split { Sharing }
 import ./tables { Rule }
-import ./turn { Pool }
+import ./turn { Pool, Share }
 import ./worksheet { worksheet_of }
 
 type RuleName = support | support_60 | capped_support | levy | creditor | loan
@@ -202,6 +202,23 @@ test "a payment leaves a small balance only if the order's cap or reach is used 
   }
 }
 
+test "a remainder goes short only if another cent would pass its own reach or a wider one" (
+  wages: Wages,
+  drawn: List<Drawn>,
+  sharing: Sharing,
+) {
+  orders = with_shared_ranks(drawn).map(order => Order { ..order, rank: 1 })
+  awards = decide(wages.pay(), orders, tables_for(drawn, sharing)).awards
+  current = awards.sum(award => award.current.amount)
+  for award in awards.filter(each => each.overdue.amount < each.overdue_ask()) {
+    reaches = awards.map(each => each.demand.reach).filter(reach => reach >= award.demand.reach)
+    expect reaches.any(reach => {
+      within = awards.filter(each => each.demand.reach <= reach)
+      current + within.sum(each => each.overdue.amount) >= reach
+    })
+  }
+}
+
 // The claims say when a wider reach may do better. This is the other half of fairness.
 test "a narrower reach never does better than a wider one of its rank" (
   wages: Wages,
@@ -211,8 +228,13 @@ test "a narrower reach never does better than a wider one of its rank" (
   orders = with_shared_ranks(drawn).map(order => Order { ..order, rank: 1 })
   awards = decide(wages.pay(), orders, tables_for(drawn, sharing)).awards
   current = awards.map(award => (award.current.amount.units, award.demand.current_ask().units))
-  overdue = awards.map(award => (award.overdue.amount.units, award.overdue_ask().units))
-  for turn in [current, overdue] {
+  usual = awards.map(award => (award.usual_overdue.units, award.demand.usual_ask().units))
+  remainders = awards.map(award => {
+    ask = award.overdue_ask() - award.demand.usual_ask()
+    ((award.overdue.amount - award.usual_overdue).units, ask.units)
+  })
+
+  for turn in [current, usual, remainders] {
     for at, (wide, wide_ask) in turn {
       for (narrow, narrow_ask) in turn[..at] {
         if wide == wide_ask or narrow == 0 { continue }
@@ -249,7 +271,7 @@ test "the worksheet blames other orders only for money that they really received
       ask = if shortfall.part is :current {
         entry.demand.current_ask()
       } else {
-        entry.demand.overdue_ask(shortfall.due)
+        entry.demand.usual_ask()
       }
 
       exact = ask.units * pool.available().units
@@ -309,8 +331,12 @@ test "a pool's figures are those of the orders that shared it" (
   for rank in 1..=3 {
     peers = awards.filter(award => award.demand.order.rank == rank)
     current = peers.map(award => (award.current, award.demand.current_ask(), award.demand.reach))
-    overdue = peers.map(award => (award.overdue, award.overdue_ask(), award.demand.reach))
-    for turn in [current, overdue] {
+    usual = peers.map(award => {
+      share = Share { ..award.overdue, amount: award.usual_overdue }
+      (share, award.demand.usual_ask(), award.demand.reach)
+    })
+
+    for turn in [current, usual] {
       before_turn = gone
       for group in turn.chunks_by(each => each.0.pool.reach) {
         pool = Pool {
@@ -328,7 +354,7 @@ test "a pool's figures are those of the orders that shared it" (
       }
     }
 
-    gone += peers.sum(award => award.fee)
+    gone += peers.sum(award => award.overdue.amount - award.usual_overdue + award.fee)
   }
 }
 

@@ -1,17 +1,18 @@
-// Serves the orders of one rank: all of their current support, then what's overdue, and then the
-// employer's fees.
+// Serves the orders of one rank: all of their current support, then what's overdue, then any
+// remainders, and then the employer's fees.
 part proofs/rank
 
 import ./demand { Demand, most_asked }
 import ./money { Amount, Money, fits, left_of }
 import ./split { Sharing }
+import ./top_up { is_fair_top_up, top_up }
 import ./turn { Request, Share, is_fair_turn, serve_turn }
 
 // What one order receives, and what the employer keeps for sending it.
 pub data Award {
   demand: Demand,
   current: Share,
-  overdue: Share,
+  overdue: Share,  // Its amount includes any remainder, and its pool is that of the usual payment.
   fee: Amount,
 
   // The overdue payment that it would get if no order of its rank were closed out.
@@ -37,6 +38,15 @@ pub fn Award.withheld(self) -> Amount { @current.amount + @overdue.amount }
 pub spec fn paid(award: Award) -> Money { award.current.amount + award.overdue.amount }
 
 pub spec fn cost(award: Award) -> Money { paid(award) + award.fee }
+
+// These return what the order asks and gets beyond its usual payment.
+pub spec fn remainder_ask(award: Award) -> Amount {
+  award.demand.remainder_ask(award.usual_overdue)
+}
+
+pub spec fn remainder_paid(award: Award) -> Amount {
+  left_of(award.overdue.amount, award.usual_overdue)
+}
 
 // The usual payment would leave no more than the rule closes out.
 pub spec fn is_closing_out(award: Award) -> Bool {
@@ -109,7 +119,8 @@ pub spec fn is_short_only_by_need(awards: [Award], taken: Money) -> Bool {
   }
 }
 
-// Current support shares what the higher ranks left, and overdue amounts share what that leaves.
+// Current support shares what the higher ranks left, and remainders share what that and the usual
+// payments leave.
 pub spec fn is_shared_fairly(awards: [Award], taken: Money, sharing: Sharing) -> Bool {
   is_fair_turn(
     awards.map(award => Request { ask: award.demand.current_ask(), reach: award.demand.reach }),
@@ -117,9 +128,10 @@ pub spec fn is_shared_fairly(awards: [Award], taken: Money, sharing: Sharing) ->
     taken,
     sharing,
   )
-    and is_fair_turn(
-      awards.map(award => Request { ask: award.overdue_ask(), reach: award.demand.reach }),
-      awards.map(award => award.overdue.amount),
+    and is_fair_top_up(
+      awards.map(award => Request { ask: remainder_ask(award), reach: award.demand.reach }),
+      awards.map(award => award.usual_overdue),
+      awards.map(award => remainder_paid(award)),
       taken + awards.sum(award => award.current.amount),
       sharing,
     )
@@ -152,8 +164,7 @@ pub spec fn has_usual_payments(awards: [Award], taken: Money, sharing: Sharing) 
     awards.map(award => award.demand),
     taken + awards.sum(award => award.current.amount),
     sharing,
-  )
-    and every award in awards { award.overdue.amount >= award.usual_overdue }
+  ) and every award in awards { award.overdue.amount >= award.usual_overdue }
 }
 
 // All of the payments and fees together fit within the reach of one order that was paid.
@@ -244,13 +255,14 @@ fn serve_queue(queue: [Demand], taken: Amount, sharing: Sharing) -> List<Award> 
   prove respects_every_reach(awards, taken)
   prove charges_each_fee(awards, taken)
   prove awards.map(award => award.current.amount) == current.map(share => share.amount)
-  prove awards.map(award => award.overdue.amount) == overdue.map(share => share.amount)
   prove awards.map(award => Request { ask: award.demand.current_ask(), reach: award.demand.reach })
     == queue.map(demand => Request { ask: demand.current_ask(), reach: demand.reach })
-  prove awards.map(award => Request { ask: award.overdue_ask(), reach: award.demand.reach })
-    == requests_given(queue, usual)
-  prove is_shared_fairly(awards, taken, sharing)
+  prove awards.map(award => Request { ask: remainder_ask(award), reach: award.demand.reach })
+    == remainder_requests(queue, usual)
   prove awards.map(award => award.usual_overdue) == usual
+  prove awards.map(award => remainder_paid(award))
+    == List.filled_by(queue.size, i => left_of(overdue[i].amount, usual[i]))
+  prove is_shared_fairly(awards, taken, sharing)
   prove awards.map(award => award.demand) == queue
   prove has_usual_payments(awards, taken, sharing)
   proof widest_reach_holds_all(awards, taken)
@@ -259,7 +271,7 @@ fn serve_queue(queue: [Demand], taken: Amount, sharing: Sharing) -> List<Award> 
 }
 
 // Returns what each demand would get toward its balance with no closing out, and then its share.
-// A remainder is asked for like any overdue amount, so it's held to the same limits.
+// That adds as much of any remainder as fits beside those usual payments.
 fn serve_overdue(queue: [Demand], taken: Amount, sharing: Sharing) -> (List<Amount>, List<Share>) {
   proved require fits(queue.sum(demand => most_asked(demand)))
   proved require every j in 0..queue.size {
@@ -267,25 +279,54 @@ fn serve_overdue(queue: [Demand], taken: Amount, sharing: Sharing) -> (List<Amou
   }
 
   claim never panics
-  claim result.0.size == queue.size
+  claim terminates
+  claim result.0.size == queue.size and result.1.size == queue.size
   claim every i in 0..queue.size { result.0[i] <= queue[i].usual_ask() }
   claim are_usual(result.0, queue, taken, sharing)
+  claim every i in 0..queue.size {
+    result.0[i] <= result.1[i].amount <= queue[i].ask_given(result.0[i])
+  }
+
+  claim every i in 0..queue.size {
+    result.1[..i + 1].sum(share => share.amount) <= left_of(queue[i].reach, taken)
+  }
+
+  claim every i in 0..queue.size {
+    result.1[i].amount == queue[i].ask_given(result.0[i])
+      or taken + result.1.sum(share => share.amount) >= queue[i].reach
+  }
+
+  claim is_fair_top_up(
+    remainder_requests(queue, result.0),
+    result.0,
+    List.filled_by(queue.size, i => left_of(result.1[i].amount, result.0[i])),
+    taken,
+    sharing,
+  )
 
   proof asks_fit(queue)
   usual_requests = queue.map(demand => Request { ask: demand.usual_ask(), reach: demand.reach })
   shares = serve_turn(usual_requests, taken, sharing)
   usual = shares.map(share => share.amount)
-  requests = requests_given(queue, usual)
-  if requests == usual_requests { return (usual, shares) }
+  requests = remainder_requests(queue, usual)
   proof remainders_fit(queue, usual, requests)
-  (usual, serve_turn(requests, taken, sharing))
+  extras = top_up(requests, usual, taken, sharing)
+  overdue = List.filled_by(queue.size, i => Share { ..shares[i], amount: usual[i] + extras[i] })
+
+  prove every n in 0..=queue.size {
+    overdue[..n].sum(share => share.amount) == usual[..n].sum() + extras[..n].sum()
+  }
+
+  prove overdue.sum(share => share.amount) == usual.sum() + extras.sum()
+  prove List.filled_by(queue.size, i => left_of(overdue[i].amount, usual[i])) == extras
+  (usual, overdue)
 }
 
-fn requests_given(queue: [Demand], usual: [Amount]) -> List<Request> {
+fn remainder_requests(queue: [Demand], usual: [Amount]) -> List<Request> {
   require usual.size == queue.size
 
   List.filled_by(queue.size, i => Request {
-    ask: queue[i].ask_given(usual[i]),
+    ask: queue[i].remainder_ask(usual[i]),
     reach: queue[i].reach,
   })
 }

@@ -216,6 +216,7 @@ fn reason(cause: Cause, shortfall: Shortfall, sharing: Sharing) -> Text {
       gone = taken_text(pool, verb: "was taken", when: "before its turn", whose: "its")
       "didn't fit, since {gone}"
     }
+    :remainder => "is a remainder, and didn't fit after its rank's usual payments"
     :shared => {
       how = match sharing {
         :pro_rata => "pro rata"

@@ -8,7 +8,7 @@ import ./turn { Pool, Share }
 pub type Part = current | overdue
 
 // These are in the order in which they apply, and a cent is put down to the first that stops it.
-pub type Cause = cap | earnings | protected_earnings | net_pay | served_earlier | shared
+pub type Cause = cap | earnings | protected_earnings | net_pay | served_earlier | remainder | shared
 
 pub data Loss { cause: Cause, amount: Amount }
 pub data Shortfall { part: Part, due: Amount, paid: Amount, losses: List<Loss>, pool: Pool }
@@ -30,7 +30,8 @@ pub spec fn lost_to(shortfall: Shortfall, cause: Cause) -> Money {
 }
 
 // Without the causes so far, an order would have had the least of its ask and their limits. So each
-// cause is blamed for just the cents that it's the first to stop.
+// cause is blamed for just the cents that it's the first to stop. Those beyond the installment are
+// put down to being a remainder if they would have fitted as the turn began.
 pub spec fn is_traced(
   shortfall: Shortfall,
   due: Money,
@@ -42,7 +43,10 @@ pub spec fn is_traced(
   past_earnings = past_cap - lost_to(shortfall, :earnings)
   past_protection = past_earnings - lost_to(shortfall, :protected_earnings)
   past_net_pay = past_protection - lost_to(shortfall, :net_pay)
-  past_earlier = past_net_pay - lost_to(shortfall, :served_earlier)
+  remainder = lost_to(shortfall, :remainder)
+  past_earlier = past_net_pay - lost_to(shortfall, :served_earlier) - remainder
+  in_turn = min(past_net_pay, max(demand.reach - share.pool.taken_before_turn(), 0))
+  usual = if shortfall.part is :overdue { demand.order.overdue() } else { due }
   shortfall.due == due
     and shortfall.paid == share.amount
     and shortfall.pool == share.pool
@@ -50,7 +54,8 @@ pub spec fn is_traced(
     and past_earnings == min(ask, demand.disposable)
     and past_protection == min(ask, max(demand.disposable - demand.protected, 0))
     and past_net_pay == min(past_protection, demand.reach)
-    and past_earlier == min(past_net_pay, max(demand.reach - share.pool.taken, 0))
+    and remainder == max(in_turn - max(usual, share.amount), 0)
+    and past_earlier == min(in_turn - remainder, max(demand.reach - share.pool.taken, 0))
     and past_earlier - lost_to(shortfall, :shared) == share.amount
 }
 
@@ -121,21 +126,35 @@ fn explain(part: Part, due: Amount, ask: Amount, share: Share, demand: Demand) -
   earned = min(ask, demand.disposable)
   unprotected = min(earned, left_of(demand.disposable, demand.protected))
   in_reach = min(unprotected, demand.reach)
-  left = min(in_reach, left_of(demand.reach, share.pool.taken))
+  in_turn = min(in_reach, left_of(demand.reach, share.pool.taken_before_turn()))
+  usual = if part is :overdue { demand.order.overdue() } else { due }
+  remainder = left_of(in_turn, max(usual, share.amount))
+
+  // What narrower pools keep out counts with earlier turns, unless it's of a remainder.
+  left = min(in_turn - remainder, left_of(demand.reach, share.pool.taken))
   losses: List<Loss> = [
     Loss { cause: :cap, amount: due - ask },
     Loss { cause: :earnings, amount: ask - earned },
     Loss { cause: :protected_earnings, amount: earned - unprotected },
     Loss { cause: :net_pay, amount: unprotected - in_reach },
-    Loss { cause: :served_earlier, amount: in_reach - left },
+    Loss { cause: :served_earlier, amount: in_reach - remainder - left },
+    Loss { cause: :remainder, amount: remainder },
     Loss { cause: :shared, amount: left - share.amount },
   ]
 
-  Shortfall {
+  shortfall = Shortfall {
     part,
     due,
     paid: share.amount,
     losses: losses.filter(loss => loss.amount > 0),
     pool: share.pool,
   }
+
+  // Leaving out the empty losses changes no cause's total.
+  prove every cause: Cause {
+    lost_to(shortfall, cause)
+      == losses.sum(loss => if loss.cause == cause { loss.amount } else { 0 })
+  }
+
+  shortfall
 }

@@ -11,7 +11,8 @@ proof fn removing_a_lower_demand(demands: [Demand], at: Int, lowest: Int) {
 }
 
 proof fn peers_are_treated_alike(peers: [Award], taken: Money, sharing: Sharing, i: Int, j: Int) {
-  require is_shared_fairly(peers, taken, sharing), respects_every_reach(peers, taken)
+  require is_shared_fairly(peers, taken, sharing), has_usual_payments(peers, taken, sharing)
+  require respects_every_reach(peers, taken)
   require 0 <= i < peers.size, 0 <= j < peers.size, i != j
   require peers[i].demand.reach == peers[j].demand.reach
   claim is_even_handed(peers[i], peers[j], sharing)
@@ -26,8 +27,18 @@ proof fn peers_are_treated_alike(peers: [Award], taken: Money, sharing: Sharing,
   )
 
   same_reach_is_treated_alike(
-    peers.map(award => Request { ask: award.overdue_ask(), reach: award.demand.reach }),
-    peers.map(award => award.overdue.amount),
+    peers.map(award => Request { ask: award.demand.usual_ask(), reach: award.demand.reach }),
+    peers.map(award => award.usual_overdue),
+    taken + peers.sum(award => award.current.amount),
+    sharing,
+    min(i, j),
+    max(i, j),
+  )
+
+  same_reach_is_topped_up_alike(
+    peers.map(award => Request { ask: remainder_ask(award), reach: award.demand.reach }),
+    peers.map(award => award.usual_overdue),
+    peers.map(award => remainder_paid(award)),
     taken + peers.sum(award => award.current.amount),
     sharing,
     min(i, j),
@@ -49,10 +60,77 @@ proof fn same_reach_is_treated_alike(
   claim is_not_favored(amounts[j], requests[j].ask, amounts[i], requests[i].ask, sharing)
 }
 
+proof fn same_reach_is_topped_up_alike(
+  requests: [Request],
+  before: [Amount],
+  extras: [Amount],
+  taken: Money,
+  sharing: Sharing,
+  i: Int,
+  j: Int,
+) {
+  require is_fair_top_up(requests, before, extras, taken, sharing), extras.size == requests.size
+  require 0 <= i < j < requests.size, every at in i..=j { requests[at].reach == requests[i].reach }
+  claim is_not_favored(extras[i], requests[i].ask, extras[j], requests[j].ask, sharing)
+  claim is_not_favored(extras[j], requests[j].ask, extras[i], requests[i].ask, sharing)
+}
+
 proof fn peers_share_one_pool(peers: [Award], taken: Money, sharing: Sharing, reach: Money) {
-  require is_shared_fairly(peers, taken, sharing),
-    every award in peers { award.demand.reach == reach }
+  require is_shared_fairly(peers, taken, sharing), has_usual_payments(peers, taken, sharing)
+  require every award in peers { award.demand.reach == reach }
   claim splits_fairly(peers, max(reach - taken, 0), sharing)
+
+  spec current = peers.map(award => award.current.amount)
+  spec usual = peers.map(award => award.usual_overdue)
+  spec demands = peers.map(award => award.demand)
+  spec pool = max(reach - taken, 0)
+  prove current.sum() == peers.sum(award => award.current.amount)
+  prove is_fair_split(current, pool, peers.map(award => award.demand.current_ask()), sharing)
+  prove demands.map(demand => demand.usual_ask()) == peers.map(award => award.demand.usual_ask())
+  usual_shares_one_pool(usual, demands, taken + current.sum(), sharing, reach)
+  top_up_shares_one_pool(
+    peers.map(award => Request { ask: remainder_ask(award), reach: award.demand.reach }),
+    usual,
+    peers.map(award => remainder_paid(award)),
+    taken + current.sum(),
+    sharing,
+    reach,
+  )
+}
+
+proof fn usual_shares_one_pool(
+  usual: [Amount],
+  demands: [Demand],
+  taken: Money,
+  sharing: Sharing,
+  reach: Money,
+) {
+  require are_usual(usual, demands, taken, sharing),
+    every demand in demands { demand.reach == reach }
+  claim is_fair_split(
+    usual,
+    max(reach - taken, 0),
+    demands.map(demand => demand.usual_ask()),
+    sharing,
+  )
+}
+
+proof fn top_up_shares_one_pool(
+  requests: [Request],
+  before: [Amount],
+  extras: [Amount],
+  taken: Money,
+  sharing: Sharing,
+  reach: Money,
+) {
+  require is_fair_top_up(requests, before, extras, taken, sharing)
+  require every request in requests { request.reach == reach }
+  claim is_fair_split(
+    extras,
+    max(reach - taken - before.sum(), 0),
+    requests.map(request => request.ask),
+    sharing,
+  )
 }
 
 // An order has just one demand, so the demands are shuffled as their orders are.

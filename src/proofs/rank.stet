@@ -36,7 +36,7 @@ proof fn remainders_fit(queue: [Demand], usual: [Amount], requests: [Request]) {
   require fits(queue.sum(demand => most_asked(demand)))
   require usual.size == queue.size, requests.size == queue.size
   require every i in 0..queue.size {
-    usual[i] <= queue[i].usual_ask() and requests[i].ask == queue[i].ask_given(usual[i])
+    usual[i] <= queue[i].usual_ask() and requests[i].ask == queue[i].remainder_ask(usual[i])
   }
 
   claim fits(requests.sum(request => request.ask))
