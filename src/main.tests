@@ -211,3 +211,47 @@ test "a single paycheck has no dates" with scenarios {
       == "pay: can't be given together with paychecks"
   })
 }
+
+const february_run = `
+  {"paychecks": [
+    {"period_end": "2027-01-31", "period": "monthly", "gross": 4000,
+     "deductions": [{"kind": "tax", "amount": 800}]},
+    {"period_end": "2027-02-28", "period": "monthly", "gross": 4000,
+     "deductions": [{"kind": "tax", "amount": 800}]}],
+   "orders": [
+    {"id": "TX", "payee": "Q", "rank": 2, "rule": "levy_single", "balance": 900,
+     "starts": "2027-02-01", "ends": "2027-02-26"},
+    {"id": "CS", "payee": "P", "rank": 1, "rule": "support", "current": 500, "balance": 0,
+     "ends": "2027-02-27"}]}
+  `
+
+test "a run's statements end by naming the orders that aren't in force" with scenarios {
+  with_tool(() => {
+    printed = run_command("tables -", input: february_run).stdout
+    expect printed.contains("""
+      No order went short.
+
+      TX isn't in force: it starts on 2027-02-01.
+
+      Paycheck 2, for
+      """)
+    expect printed.ends_with("""
+      No order went short.
+
+      CS isn't in force: it ended on 2027-02-27.
+      TX isn't in force: it ended on 2027-02-26.
+
+      Ledger
+      ======
+
+        Order  Payee  Opening balance  Current due    Paid  Fees  Closing balance
+        CS     P                 0.00       500.00  500.00  2.00             0.00
+        TX     Q               900.00         0.00    0.00  0.00           900.00
+
+      """)
+
+    document = json.parse(run_command("--json tables -", input: february_run).stdout)
+    expect document.at("statements").items().map(each => each.at("not_in_force").json())
+      == [`["TX"]`, `["CS","TX"]`]
+  })
+}
