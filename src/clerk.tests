@@ -1,9 +1,12 @@
 // Generated weekly runs, and what a clerk would make of one by hand, in cents.
+import json
 import time { Date }
 import ./account { DatedOrder }
+import ./formats { run_json }
 import ./money { Amount, Money }
 import ./order { Order }
 import ./payday { Payday }
+import ./report { run_report }
 import ./run { Run, decide_run }
 import ./samples { an_order, date, own_rules, weekly }
 import ./split { Sharing }
@@ -228,5 +231,28 @@ test "a period's overdue payments pass the installment by no more than close_out
       paid = remittances.filter(each => each.order_id == "{id}").sum(each => each.overdue.units)
       expect paid <= if installment == 0 { 0 } else { installment + (order.close_out else 0) }
     }
+  }
+}
+
+test "no order is passed over in silence, in the report or the JSON" (drawn: AnyRun) {
+  orders = drawn.with_shared_ranks().reversed()
+  run = drawn.decided(drawn.paydays(), orders)
+  pages = run_report(run).cut_text("\nLedger\n").0.split_text("\nPaycheck ").list()
+  document = json.parse(run_json(run))
+  for at, dated in run.statements {
+    left_out = orders
+      .filter(
+        terms => not dated.statement.awards.any(award => award.demand.order.id == terms.order.id)
+      )
+      .sorted_by(terms => (terms.order.rank, terms.order.id[..]))
+    lines = left_out.map(terms => if terms.ends is some(ends) and ends < dated.period_end {
+      "{terms.order.id} isn't in force: it ended on {ends}.\n"
+    } else {
+      "{terms.order.id} isn't in force: it starts on {terms.starts else never}.\n"
+    })
+
+    expect pages[at].ends_with(lines.join("")) and pages[at].count("in force") == lines.size
+    expect document.at("statements").item(at).at("not_in_force").decode<List<Text>>()
+      == left_out.map(terms => Text(terms.order.id))
   }
 }
