@@ -48,7 +48,7 @@ The first seven hold on each paycheck, alone or in a run.
 
 In a run:
 - All paychecks have one `period`. Each `period_end` repeats the one before, or is the next: 7 or 14 days later, or any day of the next half month or month. Another day of the same half month or month is refused.
-- An order is in force for each period whose `period_end` is from its `starts` to its `ends`, both included. In any other, nothing falls due, nothing is collected of its balance, and the statement leaves it out.
+- An order is in force for each period whose `period_end` is from its `starts` to its `ends`, both included. In any other, nothing falls due, nothing is collected of its balance, and the statement only names it, even if it's paid off.
 - `current` and `installment` fall due once a period, and its later paychecks owe what's still unpaid of them. A missed installment doesn't enlarge the next.
 - A remainder that fell due but didn't fit is still due from the period's later paychecks, and counts as usual there. A new period starts from the usual installment.
 - Overdue payments lower the balance. Current support that's unpaid when its period closes joins it, and the run's end closes the last period.

@@ -124,9 +124,9 @@ prints [each paycheck's statement under its date](examples/run.txt), and then th
       CS     State Disbursement Unit         1,200.00       220.00  135.00  2.00         1,285.00
       TX     Tax Office                      5,000.00         0.00  763.00  0.00         4,237.00
 
-With `--json` it prints `statements`, each as above plus `period_end`, and `ledger`, whose lines have `order_id`, `payee`, `opening_balance`, `current_due`, `paid`, `fees` and `closing_balance`.
+With `--json` it prints `statements`, each as above plus `period_end` and `not_in_force`, and `ledger`, whose lines have `order_id`, `payee`, `opening_balance`, `current_due`, `paid`, `fees` and `closing_balance`.
 
-The [input](examples/run.json) has `paychecks` in place of `pay`. Each is a pay with a `period_end`, its period's last day, as YYYY-MM-DD. That repeats the one before, for another paycheck in the same period, or else ends the next period. Enter unpaid leave as a paycheck of 0. An order may have the dates `starts` and `ends`, and is in force for each period that ends between them, both included.
+The [input](examples/run.json) has `paychecks` in place of `pay`. Each is a pay with a `period_end`, its period's last day, as YYYY-MM-DD. That repeats the one before, for another paycheck in the same period, or else ends the next period. Enter unpaid leave as a paycheck of 0. An order may have the dates `starts` and `ends`, and is in force for each period that ends between them, both included. Each statement ends with a line for each order that isn't, by rank and then id, such as "TX isn't in force: it ended on 2027-01-08." In the JSON, `not_in_force` lists their ids.
 
 - `balance` is the opening balance, and overdue payments lower it.
 - `current` and `installment` fall due once a period. Current support that's unpaid when the period closes joins the balance.
@@ -161,6 +161,7 @@ Proved of `decide`, for all pay, orders and tables:
 
 Proved of `decide_run`, whenever it accepts a run:
 - Each statement is what `decide` gives for that paycheck, and the orders in force as they then stand. So all of the above holds on each paycheck by itself. It needn't hold of a period's total: [two paychecks can leave the employee less](#a-run-of-paychecks) than one of their sum would.
+- Each statement lists every order that isn't in force, and no other. Their order, and the date that's given for each, are only tested.
 - Every order has one line in the ledger. Its opening balance plus current support due, less what was paid, is its closing balance, to the cent, and never negative. What was paid and the fees are the totals of its remittances, and current support fell due once for each period in which it was in force.
 - A period's later paychecks owe only what's still unpaid of its current support, its installment and any remainder.
 - A later paycheck's protected earnings and cap are those of the period's pay so far, less what the earlier paychecks protected or took of the cap. Keeping those running totals is only tested.

@@ -78,6 +78,8 @@ Worksheet for CS (support, rank 1), to State Disbursement Unit
   Overdue: 25.00 due, 0.00 paid, 25.00 short
     25.00  is beyond the disposable earnings
 
+TX isn't in force: it ended on 2027-01-08.
+
 Ledger
 ======
 

@@ -16,6 +16,17 @@ pub fn DatedOrder.is_in_force(self, period_end: Date) -> Bool {
   (@starts else period_end) <= period_end <= (@ends else period_end)
 }
 
+pub type Absence = starts_on(Date) | ended_on(Date)
+
+// Returns why the order isn't in force, or none if it is.
+pub fn DatedOrder.absence(self, period_end: Date) -> Absence? {
+  claim (result is none) == @is_in_force(period_end)
+
+  if @starts is some(starts) and period_end < starts { return :starts_on(starts) }
+  if @ends is some(ends) and ends < period_end { return :ended_on(ends) }
+  none
+}
+
 pub data LedgerLine {
   order_id: Text,
   payee: Text,

@@ -82,7 +82,12 @@ data EntryJson {
   shortfalls: List<Shortfall>,
 }
 
-data DatedStatementJson { period_end: Date, statement: Flat<StatementJson> }
+data DatedStatementJson {
+  period_end: Date,
+  statement: Flat<StatementJson>,
+  not_in_force: List<Text>,
+}
+
 data RunJson { statements: List<DatedStatementJson>, ledger: List<LedgerLine> }
 
 StatementJson is Json
@@ -97,6 +102,7 @@ pub fn run_json(run: Run) -> Text {
     DatedStatementJson {
       period_end: dated.period_end,
       statement: Flat(figures_of(dated.statement)),
+      not_in_force: dated.not_in_force.map(order => order.order_id),
     }
   })
 

@@ -155,7 +155,7 @@ test "a run of one paycheck has that paycheck's statement, and its date" with sc
 
     document = json.parse(run_command("--json tables -", input: input).stdout)
     expect document.at("statements").item(0).json().replace(`"period_end":"2027-01-08",`, "")
-      == json.parse(json_file).root().json()
+      == json.parse(json_file).root().json().trim_suffix("}") + `,"not_in_force":[]}`
   })
 }
 

@@ -8,7 +8,7 @@ import ./formula { Formula }
 import ./money { Money, Percent, left_of }
 import ./order { Earlier }
 import ./pay { Pay }
-import ./run { Run }
+import ./run { NotInForce, Run }
 import ./split { Sharing }
 import ./statement { Statement }
 import ./tables { Cap }
@@ -30,6 +30,9 @@ pub fn run_report(run: Run) -> Text {
   for at, dated in run.statements {
     sections.push(heading("Paycheck {at + 1}, for the period ending {dated.period_end}"))
     sections.push(report(dated.statement))
+    if not dated.not_in_force.is_empty() {
+      sections.push(dated.not_in_force.map(order => absence_line(order)).join(""))
+    }
   }
 
   sections.push(heading("Ledger"))
@@ -38,6 +41,15 @@ pub fn run_report(run: Run) -> Text {
 }
 
 fn heading(title: Str) -> Text { "{title}\n{"=".repeat(title.size)}\n" }
+
+fn absence_line(order: NotInForce) -> Text {
+  why = match order.absence {
+    :starts_on(date) => "it starts on {date}"
+    :ended_on(date) => "it ended on {date}"
+  }
+
+  "{printf.replace_control_chars(order.order_id)} isn't in force: {why}.\n"
+}
 
 fn ledger_section(ledger: [LedgerLine]) -> Text {
   if ledger.is_empty() { return "There are no orders.\n" }

@@ -1,7 +1,7 @@
 import ./drawn { AnyPaycheck }
 import ./formula { Bracket, ByPeriod, MinimumWage }
 import ./order { Order }
-import ./samples { an_order, sample_tables, weekly }
+import ./samples { an_order, date, sample_tables, weekly }
 import ./statement { decide }
 
 fn report_of(
@@ -212,6 +212,11 @@ test "each formula is named" {
 test "a payee's name can't forge a line" {
   order = Order { ..an_order("C", 1, "creditor", 0, 900), payee: "X\nNo order went short." }
   expect not report_of([order]).lines().has("No order went short.")
+}
+
+test "nor can the id of an order that isn't in force" {
+  order = NotInForce { order_id: "X\nY", absence: :ended_on(date("2027-01-08")) }
+  expect absence_line(order).lines().size == 1
 }
 
 test "a rule with no formulas says that it protects nothing" {

@@ -2,7 +2,9 @@
 part proofs/run, proofs/lower_orders, proofs/close_out
 
 import time { Date }
-import ./account { Account, DatedOrder, LedgerLine, account_for, is_balanced, is_within_limits }
+import ./account {
+  Absence, Account, DatedOrder, LedgerLine, account_for, is_balanced, is_within_limits,
+}
 import ./demand { Demand, demand_of, is_decidable }
 import ./money { Amount, Money, fits }
 import ./order { Order, most_due }
@@ -18,7 +20,13 @@ import ./waterfall {
   awards_in, demands_in, keeps_the_rules, lower_ranks_change_nothing, taken_ahead,
 }
 
-pub data DatedStatement { period_end: Date, statement: Statement }
+pub data NotInForce { order_id: Text, absence: Absence }
+
+pub data DatedStatement {
+  period_end: Date,
+  statement: Statement,
+  not_in_force: List<NotInForce>,  // The orders that the statement leaves out, by rank and then id.
+}
 
 pub data Run {
   statements: List<DatedStatement>,  // One for each paycheck.
@@ -88,6 +96,12 @@ pub fn decide_run(paydays: [Payday], orders: [DatedOrder], tables: Tables) -> Ru
     }
   }
 
+  claim if succeeds {
+    every i in 0..paydays.size {
+      result.statements[i].not_in_force == not_in_force(orders, paydays[i].period_end)
+    }
+  }
+
   claim if succeeds { result.ledger.size == orders.size }
   claim if succeeds {
     every terms in orders {
@@ -108,6 +122,10 @@ pub fn decide_run(paydays: [Payday], orders: [DatedOrder], tables: Tables) -> Ru
       is_last_statement(statements[i], paydays[..i + 1], opening, tables)
     }
 
+    invariant every i in 0..at {
+      statements[i].not_in_force == not_in_force(orders, paydays[i].period_end)
+    }
+
     invariant are_accounts_for(books.accounts, orders)
     invariant every account in books.accounts { has_totals(account, paydays[..at], statements) }
 
@@ -115,7 +133,12 @@ pub fn decide_run(paydays: [Payday], orders: [DatedOrder], tables: Tables) -> Ru
       fail RunRefusal.of_paycheck(at + 1, payday.period_end, e)
     }
 
-    dated = DatedStatement { period_end: payday.period_end, statement }
+    dated = DatedStatement {
+      period_end: payday.period_end,
+      statement,
+      not_in_force: not_in_force(orders, payday.period_end),
+    }
+
     prove paydays[..at + 1][..at] == paydays[..at]
     proof totals_after_push(books, next, paydays[..at], payday, statements, dated)
     statements.push(dated)
@@ -186,6 +209,22 @@ fn Books.accounts_on(self, period_end: Date) -> List<Account> {
 
 fn orders_in_force(accounts: [Account], period_end: Date) -> List<Order> {
   accounts.filter(account => account.terms.is_in_force(period_end)).map(account => account.standing)
+}
+
+fn not_in_force(orders: [DatedOrder], period_end: Date) -> List<NotInForce> {
+  claim never panics
+  claim result.size == orders.count(terms => not terms.is_in_force(period_end))
+  claim every terms in orders {
+    terms.is_in_force(period_end) or any each in result { each.order_id == terms.order.id }
+  }
+
+  orders
+    .filter(terms => not terms.is_in_force(period_end))
+    .sorted_by(terms => (terms.order.rank, terms.order.id[..]))
+    .map(terms => NotInForce {
+      order_id: terms.order.id,
+      absence: terms.absence(period_end) else never,
+    })
 }
 
 // An order that isn't in force has no award, and its account stays as it was.
