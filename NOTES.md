@@ -1,7 +1,7 @@
 # Notes
 
 ## Open questions
-- **What should happen to a remainder that doesn't fit?** The ticket says to withhold it, but rule 2 and the order's cap come first. Here it's due, as much as fits is taken (rule 7), and the worksheet explains the rest. With a `close_out` of 5.00, a balance of 53.00, an installment of 50.00 and a reach of 51.00, the order gets 51.00 and is 2.00 short. A balance of 203.00 with no installment and a reach of 200.00 still leaves 3.00.
+None.
 
 ## Rules that must always hold
 The first seven hold on each paycheck, alone or in a run.
@@ -40,7 +40,7 @@ The first seven hold on each paycheck, alone or in a run.
 - Whether an order is closed out is judged once, on the overdue payment that it would get if none of its rank were. If so, its whole balance is due. If not, only its installment is due.
 - A remainder counts against every wider reach of its rank, so it can go short with room in its own, if an equal's usual payment has filled a wider one.
 - An overdue shortfall's pool, in the report and the JSON, is that of the usual payments. What it says was asked leaves out any remainder that fell due on this paycheck.
-- A remainder comes before its rank's fees, so it can leave less room for one.
+- A remainder comes before its rank's fees, so it can leave less room for one. One that's sent alone has the usual fee.
 - A remittance's balance left doesn't include current support that's unpaid in its own period. A waived fee is forgotten.
 - A rule with no formulas protects nothing. If two protect the same, the report names the first.
 - A mistake anywhere refuses the whole paycheck: an unknown field, a fraction of a cent, a negative amount, deductions above gross pay, a repeated id, an unknown rule, current support under a rule that isn't for support, a table with no row for the pay period, or amounts too large for 64 bits of cents.

@@ -66,6 +66,10 @@ test "a creditor gets a quarter of disposable earnings" {
 5. If an order's *usual payment* toward its balance would leave no more than its rule's `close_out`, that *remainder* is due too, as part of the same payment and with the one fee. So with a `close_out` of 5.00, a debt of 53.00 with an installment of 50.00 is finished in one go. An order that would get nothing toward its balance isn't closed out.
 6. A remainder takes only what lowers none of its rank's usual payments, and stops at the order's reach and cap. Remainders that compete share as the tables say. The worksheet explains any that doesn't fit.
 
+Two things to watch for:
+- **A remainder can cost a lower rank's current support,** unless the support orders have one rank. A lower rank sees it as taken, like any other payment.
+- **After a single paycheck, add any unpaid current support to the balance left.** The remittance leaves it out, and the worksheet shows how much went short. A run does this for you.
+
 [NOTES.md](NOTES.md) has the open questions and the finer rules.
 
 ## The worksheet
@@ -131,6 +135,7 @@ The [input](examples/run.json) has `paychecks` in place of `pay`. Each is a pay 
 - `balance` is the opening balance, and overdue payments lower it.
 - `current` and `installment` fall due once a period. Current support that's unpaid when the period closes joins the balance.
 - A rule applies to the period's pay so far. So a later paycheck protects only what the earlier ones left to protect, and has only what they left of a cap. The printed worksheet shows these steps. In the JSON, `disposable`, `protected`, `reach` and `cap` are that paycheck's own.
+- **List a period's paychecks as they were paid,** since their order can change what's taken.
 - Only what's taken from a paycheck counts against its reach. So **two paychecks in one period can leave the employee less than one of their sum would.** With the example tables, from 200.00 and then 100.00, rank 2 support takes 120.00 and then a rank 1 creditor 75.00, which leaves 105.00. One paycheck of 300.00 would leave 120.00.
 
 ## What's proved, and what's tested

@@ -1,5 +1,7 @@
 # Reviews
 
+The owner has since decided all twelve cases below. Cases 1, 3 and 9 were faults, and are mended. The others stand as the program behaves, and README.md warns the clerk of 7, 8 and 10.
+
 ## 2027-01-07, at 76d684d: no bug found
 
 Tried, on the built command:
