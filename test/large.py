@@ -87,6 +87,32 @@ check_close_out("closing out, one rank", lambda i: 1)
 check_close_out("closing out, a rank each", lambda i: i + 1)
 
 
+def check_remainders(sharing):
+    exemption = {"weekly": {"base": 0, "per_dependent": 1}}
+    rule = {"kind": "levy", "subtract": [], "protect": [{"exemption": exemption}], "close_out": 5}
+    tables = {"sharing": sharing, "rules": {"levy": rule}}
+    orders = [
+        {"id": str(i), "payee": "P", "rule": "levy", "rank": 1, "dependents": i,
+         "balance": 54, "installment": 50}
+        for i in range(COUNT)
+    ]
+    paycheck = {"pay": {"period": "weekly", "gross": 51 * COUNT, "deductions": []}, "orders": orders}
+
+    start = time.monotonic()
+    statement = json.loads(run(tables, paycheck, "--json"), parse_float=Decimal)
+    print(f"remainders with a reach each, {sharing}: {time.monotonic() - start:.2f} s")
+
+    # The usual payments leave 1.00 for each remainder of 4.00.
+    assert [each["amount"] for each in statement["remittances"]] == [51] * COUNT
+    assert [entry["shortfalls"][0]["losses"] for entry in statement["worksheet"]] == [
+        [{"cause": "remainder", "amount": 3}]
+    ] * COUNT
+
+
+check_remainders("pro_rata")
+check_remainders("equal")
+
+
 def check_run(title, weeks, each_week, order_count):
     rule = {"kind": "support", "subtract": ["tax"], "protect": [{"percent": 50}], "fee": 1}
     tables = {"sharing": "pro_rata", "rules": {"support": rule}}
