@@ -317,7 +317,6 @@ fn serve_overdue(queue: [Demand], taken: Amount, sharing: Sharing) -> (List<Amou
     overdue[..n].sum(share => share.amount) == usual[..n].sum() + extras[..n].sum()
   }
 
-  prove overdue.sum(share => share.amount) == usual.sum() + extras.sum()
   prove List.filled_by(queue.size, i => left_of(overdue[i].amount, usual[i])) == extras
   (usual, overdue)
 }

@@ -71,7 +71,6 @@ pub fn top_up(
   rooms = rooms_after(requests, paid, taken)
   narrowed = List.filled_by(requests.size, i => Request { ask: requests[i].ask, reach: rooms[i] })
   proof rooms_widen(rooms, requests, paid, taken)
-  prove narrowed.map(request => request.ask) == requests.map(request => request.ask)
   extras = serve_turn(narrowed, 0, sharing).map(share => share.amount)
   proof fair_within_rooms(requests, narrowed, rooms, paid, extras, taken, sharing)
   extras

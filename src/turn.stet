@@ -125,6 +125,8 @@ pub fn serve_turn(requests: [Request], taken: Amount, sharing: Sharing) -> List<
       }
     }
 
+    // The pools so far were shared fairly, and a reach that's used up sets them apart from the
+    // rest.
     invariant is_fair_so_far(requests, shares.map(share => share.amount), taken, sharing)
 
     waiting = requests[shares.size..]
@@ -185,7 +187,6 @@ fn serve_narrowest(requests: [Request], taken: Amount, sharing: Sharing) -> List
     asks = group.map(request => request.ask)
     amounts = split(left_of(group[size - 1].reach, taken), asks, sharing)
     worst = find_worst_overreach(group, amounts, taken) else return amounts
-    prove worst + 1 < size
     prove amounts[..worst + 1].sum() <= requests[..worst + 1].sum(request => request.ask)
     size = worst + 1
   }

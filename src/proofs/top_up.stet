@@ -22,12 +22,6 @@ proof fn rooms_widen(rooms: [Amount], requests: [Request], paid: [Amount], taken
 
   claim every i in 0..rooms.size { taken + paid.sum() + rooms[i] >= requests[i].reach }
 
-  prove every i in 0..rooms.size {
-    every j in i..rooms.size { rooms[i] <= rooms[j] }
-  } by {
-    room_is_spare(rooms, requests, paid, taken, i)
-  }
-
   prove every i in 0..rooms.size { taken + paid.sum() + rooms[i] >= requests[i].reach } by {
     room_is_spare(rooms, requests, paid, taken, i)
   }
@@ -46,9 +40,6 @@ proof fn room_is_spare(
   claim taken + paid.sum() + rooms[at] >= requests[at].reach
   claim every j in at..rooms.size { rooms[at] <= rooms[j] }
   decreases rooms.size - at
-
-  prove is_room(rooms, requests, paid, taken, at)
-  prove paid[..at + 1].sum() <= paid.sum()
 
   if at + 1 < rooms.size { room_is_spare(rooms, requests, paid, taken, at + 1) }
 }
@@ -74,10 +65,5 @@ proof fn fair_within_rooms(
   prove narrowed.map(request => request.ask) == requests.map(request => request.ask)
   prove every at in 0..requests.size {
     if is_used_up(narrowed, extras, 0, at) { is_filled(requests, paid, extras, taken, at) }
-  } by {
-    prove is_room(rooms, requests, paid, taken, at)
-    prove at + 1 == requests.size or is_room(rooms, requests, paid, taken, at + 1)
   }
-
-  prove rooms.size == 0 or is_room(rooms, requests, paid, taken, rooms.size - 1)
 }
