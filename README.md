@@ -83,7 +83,7 @@ Each cent that an order didn't get is put down to the first of these that stops 
 | `protected_earnings` | would cut into the protected earnings |
 | `net_pay` | isn't in the paycheck, after the other deductions |
 | `served_earlier` | didn't fit, since money was taken before its turn, or by orders of its rank that reach less. The printed worksheet says how much of each |
-| `remainder` | is beyond the installment, and only its rank's overdue payments keep it out |
+| `remainder` | is a remainder, and didn't fit after its rank's usual payments. These are the cents beyond the installment that only its rank's overdue payments keep out |
 | `shared` | was lost in sharing with orders of its rank |
 
 ## The input
@@ -153,7 +153,7 @@ Proved of `decide`, for all pay, orders and tables:
 - Each formula and cap comes to just the amount described, and the most protective formula is the one applied.
 - No order gets more than its current support, balance or cap allows, or more than its installment unless it's being closed out. An order that gets nothing costs no fee. Any other fee is charged as far as there's room.
 - A remainder is due just when the order's usual payment toward its balance is more than nothing, and would leave at most `close_out`. The usual payment is its fair share when no order of its rank asks for a remainder.
-- No order gets less than its usual payment, whichever orders of its rank are closed out.
+- No order gets less than its usual payment, whichever orders of its rank are closed out. That's measured after the higher ranks, whose remainders do count against it.
 - Closing out adds at most `close_out` to what's due. It adds nothing if the installment is 0, or the rule has no `close_out`.
 - When there's money to spare, an order whose installment would leave at most `close_out` is paid off, unless the installment is 0 or its cap stops it. There's money to spare if its reach is more than what the higher ranks took, plus all that its own rank could ask.
 - Adding a lower-ranked order leaves what each higher one receives exactly as it was. The paycheck is still accepted, unless the new order has a mistake of its own or makes the total due too large.
@@ -181,10 +181,9 @@ Proved of `worksheet_of`, whenever it returns: each order that went short has an
 
 Also only tested:
 - That an order with a narrower reach doesn't do better than a wider one of its rank, when a reach is used up. Pro rata, the test allows a cent for each order, as [NOTES.md](NOTES.md) explains.
-- That adding an order whose reach the higher ranks have used up changes nothing that any other receives from that paycheck. What's proved is that it's in no pool that has money to share.
+- That adding an order whose reach the higher ranks have used up changes nothing that any other receives from that paycheck.
 - That the usual payment is, to the odd cent, what the order would get if its rank's rules had no `close_out`.
 - That when money is short, a payment leaves a balance within `close_out` only if the order's cap or reach is used up, and that a remainder takes every cent that its own reach and its rank's wider ones can spare.
-- That tables with no `close_out` give the same reports and JSON as before there was one.
 - Which order gets an odd cent, and which formula is named when two protect the same.
 - That a pool's figures, which the worksheet quotes, are those of the orders that shared it, and that the report tells what went before an order's turn from what went to its equals.
 - That each pay period reads its own row of a table, and has the right number of weeks.
