@@ -4,7 +4,7 @@
 None.
 
 ## Rules that must always hold
-The first seven hold on each paycheck, alone or in a run.
+The first seven and the last three hold on each paycheck, alone or in a run.
 1. Withholdings, fees and take-home pay add up to net pay, to the cent, and take-home pay is never negative.
 2. No order, and no fee for it, cuts into the earnings that are protected from that order.
 3. No order collects more than is owed on this paycheck, which includes a remainder that's being closed out.
