@@ -70,7 +70,7 @@ Two things to watch for:
 - **A remainder can cost a lower rank's current support,** unless the support orders have one rank. A lower rank sees it as taken, like any other payment.
 - **After a single paycheck, add any unpaid current support to the balance left.** The remittance leaves it out, and the worksheet shows how much went short. A run does this for you.
 
-[NOTES.md](NOTES.md) has the open questions and the finer rules.
+[NOTES.md](NOTES.md) has the rules that must always hold, and the finer ones.
 
 ## The worksheet
 
