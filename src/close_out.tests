@@ -1,5 +1,6 @@
 // Small last balances, under the example tables with a close_out of 5.00 on some rules.
 import json
+import ./formats { statement_json }
 import ./money { Amount }
 import ./order { Order }
 import ./pay { Pay }
@@ -69,6 +70,15 @@ test "a lower rank sees a remainder as taken" {
   expect sent(statement) == "CS 110 29 2 0, CV 0 59 0 441" and statement.take_home == 600
 }
 
+test "a remainder can cost a lower rank's current support, but not an equal's" {
+  first = Order { ..support(29), id: "CS1", current: 50 }
+  lower = decided([first, an_order("CS2", 2, "support", 73)], weekly(250))
+  expect sent(lower) == "CS1 50 29 2 0, CS2 69 0 0 0" and lower.take_home == 100
+
+  equal = decided([first, an_order("CS2", 1, "support", 73)], weekly(250))
+  expect sent(equal) == "CS1 50 27 0 2, CS2 73 0 0 0" and equal.take_home == 100
+}
+
 test "suspended arrears aren't closed out" {
   statement = decided([support(4, installment: 0)])
   expect sent(statement) == "CS 110 0 2 4" and statement.take_home == 688 and short(statement) == []
@@ -90,6 +100,18 @@ test "a remainder never cuts into protected earnings" {
 
   at_reach = decided([debt(203, each(none, 200, 201))])
   expect sent(at_reach) == "CV 0 200 0 3" and short(at_reach) == ["CV 203: protected_earnings 3"]
+}
+
+const shortfalls_json = `
+  [{"part": "overdue", "due": 53.00, "paid": 51.00,
+    "losses": [{"cause": "protected_earnings", "amount": 2.00}],
+    "pool": {"reach": 51.00, "taken": 0.00, "asked": 50.00, "orders": 1}}]
+  `
+
+test "a pool leaves out the remainder" {
+  document = json.parse(statement_json(decided([debt(53)], weekly(268.50))))
+  expect document.at("worksheet").item(0).at("shortfalls").json()
+    == json.parse(shortfalls_json).root().json()
 }
 
 test "a remainder never passes the cap" {

@@ -37,6 +37,25 @@ test "the example as JSON" with scenarios {
   })
 }
 
+const graduated_paycheck = `
+  {"pay": {"period": "monthly", "gross": 4000, "deductions": [{"kind": "tax", "amount": 800}]},
+   "orders": [{"id": "CV", "payee": "P", "rank": 1, "rule": "creditor_graduated", "balance": 700}]}
+  `
+
+test "brackets apply, or the wage floor if that protects more" with scenarios {
+  with_tool(() => {
+    by_brackets = run_command("tables -", input: graduated_paycheck).stdout
+    expect by_brackets.contains("Protected: by the table of brackets  -2,585.00")
+    expect by_brackets.contains("Overdue: 700.00 due, 615.00 paid")
+
+    low_pay =
+      graduated_paycheck.replace("4000", "1000").replace(`{"kind": "tax", "amount": 800}`, "")
+    by_floor = run_command("tables -", input: low_pay).stdout
+    expect by_floor.contains("Protected: 30 hours a week at 7.25   -942.50")
+    expect by_floor.contains("Overdue: 700.00 due, 57.50 paid")
+  })
+}
+
 test "a mistake in the paycheck is named, and nothing is decided" with scenarios {
   with_tool(() => {
     expect refusal("110.00", "110.005")

@@ -1,6 +1,7 @@
 import json
 import ./money { Amount }
 import ./order { Rank }
+import ./report { report, run_report }
 import ./samples { an_order, closing_out, date, plain, weekly }
 import ./tables { Rule }
 import ./worksheet { worksheet_of }
@@ -111,6 +112,43 @@ test "orders start and end" {
   expect run.sent() == ["CV 0 400 0", "CS 300 0 2, CV 0 98 0", "CS 300 0 2"]
   expect run.statements.map(each => each.statement.awards.size) == [1, 2, 1]
   expect run.lines() == ["CS 0 600 600 4 0", "CV 5000 0 498 0 4502"]
+}
+
+test "a biweekly levy with dependents" {
+  pay = Pay { ..weekly(2000, tax: 400), period: :biweekly }
+  paydays = [january(8), january(22)].map(payday => Payday { ..payday, pay })
+  levy = Order { ..an_order("TX", 1, "levy_single", balance: 1000), dependents: 2 }
+  run = run_of(paydays, [DatedOrder { order: levy }])
+  expect report(run.statements[0].statement)
+    .contains("Protected: the exemption with 2 dependents  -1,000.00")
+  expect run.sent() == ["TX 0 600 0", "TX 0 400 0"]
+  expect run.statements[1].statement.take_home == 1200
+  expect run.lines() == ["TX 1000 0 1000 0 0"]
+}
+
+test "an order that's paid off is still named once it has ended" {
+  terms = DatedOrder { ..debt("CV", 1, "creditor", 100), ends: date("2027-01-08") }
+  run = run_of([january(8), january(15)], [terms])
+  expect run.sent() == ["CV 0 100 5", ""]
+  expect run_report(run).contains("""
+    There's nothing to remit.
+
+    No order went short.
+
+    CV isn't in force: it ended on 2027-01-08.
+
+    Ledger
+    """)
+}
+
+test "the order of a period's paychecks matters" {
+  orders = [support(1, 300), debt("CV", 2, "creditor", 5000)]
+  wages_first = run_of([january(8), january(8, 500, 100)], orders)
+  expect wages_first.sent() == ["CS 300 0 2", "CV 0 100 0"]
+
+  bonus_first = run_of([january(8, 500, 100), january(8)], orders)
+  expect bonus_first.sent() == ["CS 240 0 0", "CS 60 0 2, CV 0 138 0"]
+  expect wages_first.ledger[0].fees == 2 and bonus_first.ledger[0].fees == 2
 }
 
 fn paying_50(balance: Amount) -> DatedOrder {
