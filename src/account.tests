@@ -4,7 +4,7 @@ import ./statement { decide }
 
 // Support reaches half of the pay. It asks for 110.00 a week, and 25.00 of its arrears.
 fn support(balance: Amount = 1200) -> DatedOrder {
-  DatedOrder { order: Order { ..an_order("S", 1, "support", 110, balance), installment: 25 } }
+  DatedOrder { order: Order { ..an_order("S", 1, "support_50", 110, balance), installment: 25 } }
 }
 
 fn first_week(terms: DatedOrder) -> Account { account_for(terms).in_new_period(date("2027-01-08")) }

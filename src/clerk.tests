@@ -11,7 +11,7 @@ import ./run { Run, decide_run }
 import ./samples { an_order, date, own_rules, weekly }
 import ./split { Sharing }
 
-type RuleName = support | support_60 | capped_support | levy | creditor | loan
+type RuleName = support | support_50 | capped_support | levy | creditor | loan
 type Cents = Int where 0 <= it <= 60_000
 type Few = Int where 0 <= it <= 2
 
@@ -93,8 +93,8 @@ fn Drawn.terms(self, id: Int, rank: Int) -> DatedOrder {
 fn Drawn.unprotected(self, paychecks: [Wages]) -> Int {
   disposable = paychecks.sum(wages => wages.net + wages.health)
   max(0, match @rule {
-    :support | :capped_support => disposable / 2
-    :support_60 => disposable * 60 / 100
+    :support_50 | :capped_support => disposable / 2
+    :support => disposable * 60 / 100
     :levy => paychecks.sum(wages => Int(wages.net)) - 30_000 - 10_000 * @dependents
     :creditor | :loan => min(disposable / 4, disposable - 21_750)
   })
@@ -109,7 +109,7 @@ fn Drawn.cap(self, paychecks: [Wages]) -> Int {
 }
 
 table usual_fee(rule: RuleName) -> Int {
-  :support or :support_60 or :capped_support => 200
+  :support or :support_50 or :capped_support => 200
   :levy                                      => 0
   :creditor or :loan                         => 500
 }

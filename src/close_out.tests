@@ -1,21 +1,17 @@
-// Small last balances, under the example tables with a close_out of 5.00 on some rules.
+// Small last balances, under the sample tables with a close_out of 5.00 on some rules.
 import json
 import ./formats { statement_json }
 import ./money { Amount }
 import ./order { Order }
 import ./pay { Pay }
 import ./report { report }
-import ./samples { an_order, closing_out, plain, weekly }
+import ./samples { an_order, closing_out, plain, sample_tables, weekly }
 import ./split { Sharing }
 import ./statement { Statement, decide }
 import ./tables { Tables }
 import ./worksheet { worksheet_of }
 
-const tables_file: Str = embed "../examples/tables.json"
-
-fn closing(rules: [Str]) -> Tables {
-  closing_out(json.decode_strict<Tables>(tables_file) catch _ { never }, 5, rules)
-}
+fn closing(rules: [Str]) -> Tables { closing_out(sample_tables(), 5, rules) }
 
 // By default, a creditor reaches 200.00 and support 480.00.
 fn decided(

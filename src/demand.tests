@@ -32,7 +32,7 @@ test "each rule subtracts its own deductions" {
 }
 
 test "no order reaches past net pay" {
-  expect under("support", weekly(1000, tax: 200, health: 700)).reach == 100
+  expect under("support_50", weekly(1000, tax: 200, health: 700)).reach == 100
 }
 
 test "a cap is rounded down, and current support uses it first" {
@@ -80,7 +80,7 @@ test "a later paycheck protects only what the earlier ones left to protect" {
 
 test "a later paycheck reaches no more than its own net pay" {
   earlier = Earlier { gross: 1000, disposable: 1000, protected: 500 }
-  expect later("support", earlier, weekly(400, health: 350)).reach == 50
+  expect later("support_50", earlier, weekly(400, health: 350)).reach == 50
 }
 
 test "a cap is on the period's pay so far, less what the order has taken" {
@@ -91,6 +91,6 @@ test "a cap is on the period's pay so far, less what the order has taken" {
 
 test "a period's pay may add up to the largest amount" {
   earlier = Earlier { gross: Money.units(Int.max_value() - 100) }
-  expect later("support", earlier, weekly(1)).reach == 0.50
-  expect later("support", earlier, weekly(1.01)) fails :pay_too_large
+  expect later("support_50", earlier, weekly(1)).reach == 0.50
+  expect later("support_50", earlier, weekly(1.01)) fails :pay_too_large
 }

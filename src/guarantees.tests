@@ -7,7 +7,7 @@ import ./tables { Rule }
 import ./turn { Pool, Share }
 import ./worksheet { worksheet_of }
 
-type RuleName = support | support_60 | capped_support | levy | creditor | loan
+type RuleName = support | support_50 | capped_support | levy | creditor | loan
 type Cents = Int where 0 <= it <= 60_000
 type Few = Int where 0 <= it <= 2
 
@@ -50,8 +50,8 @@ fn Drawn.limits(self, wages: Wages) -> (Int, Int) {
   net = wages.net + wages.bonus
   disposable = net + wages.health
   together = match @rule {
-    :support | :capped_support => disposable / 2
-    :support_60 => disposable * 60 / 100
+    :support_50 | :capped_support => disposable / 2
+    :support => disposable * 60 / 100
     :levy => net - 30_000 - 10_000 * @dependents
     :creditor | :loan => min(disposable / 4, disposable - 21_750)
   }
@@ -66,7 +66,7 @@ fn Drawn.limits(self, wages: Wages) -> (Int, Int) {
 }
 
 table usual_fee(rule: RuleName) -> Int {
-  :support or :support_60 or :capped_support => 200
+  :support or :support_50 or :capped_support => 200
   :levy                                      => 0
   :creditor or :loan                         => 500
 }

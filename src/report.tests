@@ -31,8 +31,8 @@ test "a paycheck with no orders" {
 
 test "a shared shortage shows the figures that the share comes from" {
   orders = [
-    an_order("A", 2, "support", 300, 40),
-    an_order("B", 2, "support_60", 200),
+    an_order("A", 2, "support_50", 300, 40),
+    an_order("B", 2, "support", 200),
     an_order("L", 1, "levy", 0, 80),
   ]
   expect report_of(orders).contains("""
@@ -59,14 +59,14 @@ test "a shared shortage shows the figures that the share comes from" {
 }
 
 test "what equals with less reach took isn't said to have gone before the order's turn" {
-  orders = [an_order("CS", 1, "support_60", 0, 300), an_order("CV", 1, "creditor", 0, 300)]
+  orders = [an_order("CS", 1, "support", 0, 300), an_order("CV", 1, "creditor", 0, 300)]
   expect report_of(orders).ends_with("""
       Overdue: 300.00 due, 280.00 paid, 20.00 short
         20.00  didn't fit, since 200.00 was taken by orders of its rank that reach less
 
     """)
 
-  others = [an_order("CS2", 1, "support_60", 0, 300), an_order("CV2", 1, "creditor", 0, 300)]
+  others = [an_order("CS2", 1, "support", 0, 300), an_order("CV2", 1, "creditor", 0, 300)]
   expect report_of(orders[..] + others).ends_with("""
         140.00  was lost in sharing: 2 orders asked for 600.00, and split 280.00 pro rata
                 (their widest reach of 480.00, less 200.00 taken by orders of their rank that reach less)
@@ -76,9 +76,9 @@ test "what equals with less reach took isn't said to have gone before the order'
 
 test "money of both sorts has both figures" {
   printed = report_of([
-    an_order("H", 1, "support_60", 100),
-    an_order("CS", 2, "support_60", 0, 300),
-    an_order("CS2", 2, "support_60", 0, 300),
+    an_order("H", 1, "support", 100),
+    an_order("CS", 2, "support", 0, 300),
+    an_order("CS2", 2, "support", 0, 300),
     an_order("CV", 2, "creditor", 0, 300),
   ])
 
@@ -103,9 +103,9 @@ test "money of both sorts has both figures" {
 
 test "an order with no reach left takes no part in the others' split" {
   printed = report_of([
-    an_order("CS", 1, "support_60", 477.96),
-    an_order("A", 2, "support_60", 0, 6000),
-    an_order("B", 2, "support_60", 0, 820),
+    an_order("CS", 1, "support", 477.96),
+    an_order("A", 2, "support", 0, 6000),
+    an_order("B", 2, "support", 0, 820),
     an_order("C", 2, "creditor", 0, 150),
   ])
 
@@ -137,7 +137,7 @@ test "a cap, and net pay that runs out, have their own lines" {
 }
 
 test "with no pay, protected earnings aren't blamed" {
-  expect report_of([an_order("CS", 1, "support_60", 110, 25)], weekly(0)).ends_with("""
+  expect report_of([an_order("CS", 1, "support", 110, 25)], weekly(0)).ends_with("""
       Current support: 110.00 due, 0.00 paid, 110.00 short
         110.00  is beyond the disposable earnings
       Overdue: 25.00 due, 0.00 paid, 25.00 short

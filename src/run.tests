@@ -1,16 +1,12 @@
-import json
 import ./money { Amount }
 import ./order { Rank }
 import ./report { report, run_report }
-import ./samples { an_order, closing_out, date, plain, weekly }
+import ./samples { an_order, closing_out, date, plain, sample_tables, weekly }
 import ./tables { Rule }
 import ./worksheet { worksheet_of }
 
-const tables_file: Str = embed "../examples/tables.json"
-
 fn run_of(paydays: [Payday], orders: [DatedOrder], close_out: Amount = 0) -> Run {
-  tables = json.decode_strict<Tables>(tables_file) catch _ { never }
-  decide_run(paydays, orders, closing_out(tables, close_out, ["creditor", "support"]))
+  decide_run(paydays, orders, closing_out(sample_tables(), close_out, ["creditor", "support"]))
 }
 
 fn january(day: Int, gross: Amount = 1000, tax: Amount = 200) -> Payday {

@@ -1,27 +1,29 @@
 // Tables, pay and orders that several modules' tests use.
+import json
 import time { Date }
-import ./formula { ByPeriod, Exemption, Formula, MinimumWage }
+import ./formula { ByPeriod, Exemption, Formula }
 import ./money { Amount, Money }
 import ./order { Order, Rank }
 import ./pay { Deduction, Pay }
 import ./split { Sharing }
 import ./tables { Rule, Tables }
 
-pub fn sample_tables(sharing: Sharing = :pro_rata) -> Tables {
-  floor = Formula.minimum_wage(MinimumWage { hourly: 7.25, hours_per_week: 30 })
-  exemption = Formula.exemption(ByPeriod { weekly: Exemption { base: 300, per_dependent: 100 } })
-  support = Rule { kind: :support, subtract: [:tax], protect: [:percent(50)], fee: 2 }
-  creditor = Rule { kind: :creditor, subtract: [:tax], protect: [:percent(75), floor], fee: 5 }
+const tables_file: Str = embed "../examples/tables.json"
 
-  var rules = Map<Text, Rule>()
-  rules["support"] = support
-  rules["support_60"] = Rule { ..support, protect: [:percent(40)] }
-  rules["levy"] = Rule { kind: :levy, subtract: [:tax, :health], protect: [exemption] }
-  rules["creditor"] = creditor
-  rules["loan"] = Rule { ..creditor, cap: :percent_of_disposable(15) }
-  rules["capped_support"] = Rule { ..support, cap: :percent_of_gross(10) }
-  Tables { sharing, rules }
+// These are the example tables with four more rules, so a rule's name means the same in each test.
+const samples: Tables = with_test_rules(json.decode_strict<Tables>(tables_file) catch _ { never })
+
+fn with_test_rules(take tables: Tables) -> Tables {
+  half = Rule { ..tables.rules["support"], protect: [:percent(50)] }
+  exemption = Formula.exemption(ByPeriod { weekly: Exemption { base: 300, per_dependent: 100 } })
+  tables.rules["support_50"] = half
+  tables.rules["capped_support"] = Rule { ..half, cap: :percent_of_gross(10) }
+  tables.rules["levy"] = Rule { kind: :levy, subtract: [:tax, :health], protect: [exemption] }
+  tables.rules["loan"] = Rule { ..tables.rules["creditor"], cap: :percent_of_disposable(15) }
+  tables
 }
+
+pub fn sample_tables(sharing: Sharing = :pro_rata) -> Tables { Tables { ..samples, sharing } }
 
 pub fn closing_out(take tables: Tables, close_out: Amount, rules: [Str]) -> Tables {
   for rule in rules { tables.rules[rule].close_out = close_out }
@@ -31,7 +33,6 @@ pub fn closing_out(take tables: Tables, close_out: Amount, rules: [Str]) -> Tabl
 // Returns tables in which each order has a rule to itself, named by its place in the list. Each
 // pair is a sample rule's name, and its close_out in cents.
 pub fn own_rules(rules: [(Str, Int)], sharing: Sharing) -> Tables {
-  samples = sample_tables()
   var tables = Tables { sharing, rules: Map() }
   for at, (name, cents) in rules {
     tables.rules["{at}"] = Rule { ..samples.rules[name], close_out: Money.units(cents) }

@@ -1,7 +1,7 @@
 import ./pay { Period }
 import ./samples { an_order, closing_out, sample_tables, weekly }
 
-// Net pay is 800.00, of which a creditor reaches 200.00, support 400.00 and a levy 500.00.
+// Net pay is 800.00, of which a creditor reaches 200.00, support_50 400.00 and a levy 500.00.
 fn decided(orders: [Order]) -> Statement { decide(weekly(1000, tax: 200), orders, sample_tables()) }
 
 fn fees(orders: [Order]) -> List<Amount> { decided(orders).remittances.map(each => each.fee) }
@@ -9,7 +9,7 @@ fn fees(orders: [Order]) -> List<Amount> { decided(orders).remittances.map(each 
 test "with no orders, the employee takes home net pay" { expect decided([]).take_home == 800 }
 
 test "a remittance says what it pays, and what's left of the balance" {
-  statement = decided([Order { ..an_order("S", 1, "support", 150, 900), installment: 25 }])
+  statement = decided([Order { ..an_order("S", 1, "support_50", 150, 900), installment: 25 }])
   expect statement.take_home == 623
   expect statement.remittances == [
     Remittance {
@@ -25,7 +25,7 @@ test "a remittance says what it pays, and what's left of the balance" {
 }
 
 test "an order that receives nothing has no remittance and no fee" {
-  statement = decided([an_order("S", 1, "support", 300), an_order("C", 2, "creditor", 0, 50)])
+  statement = decided([an_order("S", 1, "support_50", 300), an_order("C", 2, "creditor", 0, 50)])
   expect statement.remittances.map(each => each.order_id) == ["S"]
   expect (statement.withheld(), statement.fees(), statement.take_home) == (300, 2, 498)
 }
@@ -43,12 +43,13 @@ test "the fees of one rank count against each other" {
 }
 
 test "a fee takes nothing from an order of its own rank" {
-  statement = decided([an_order("A", 1, "support", 200), an_order("B", 1, "support", 100, 100)])
+  statement =
+    decided([an_order("A", 1, "support_50", 200), an_order("B", 1, "support_50", 100, 100)])
   expect statement.remittances.map(each => (each.amount, each.fee)) == [(200, 0), (200, 0)]
 }
 
 test "a higher order's fee doesn't push a lower order into its protected earnings" {
-  statement = decided([an_order("S", 1, "support", 135), an_order("C", 2, "creditor", 0, 500)])
+  statement = decided([an_order("S", 1, "support_50", 135), an_order("C", 2, "creditor", 0, 500)])
   expect statement.remittances.map(each => (each.amount, each.fee)) == [(135, 2), (63, 0)]
   expect statement.take_home == 600
 }
@@ -67,18 +68,23 @@ test "the tables choose how a shortage is shared" {
 }
 
 test "a narrow reach isn't served ahead of a wider one of its rank" {
-  expect shares([("support", 900), ("levy", 900)], each(Sharing.all)) == [250, 250]
+  expect shares([("support_50", 900), ("levy", 900)], each(Sharing.all)) == [250, 250]
 }
 
 test "of several reaches, the one that's passed by the most sets the first pool" {
-  // Sharing the levy's 500.00 would pass both narrower reaches, but support's by more.
-  owed: List<(Str, Amount)> = [("creditor", 450), ("support", 300), ("support", 250), ("levy", 20)]
+  // Sharing the levy's 500.00 would pass both narrower reaches, but that of support_50 by more.
+  owed: List<(Str, Amount)> = [
+    ("creditor", 450),
+    ("support_50", 300),
+    ("support_50", 250),
+    ("levy", 20),
+  ]
   expect shares(owed, :pro_rata) == [180, 120, 100, 20]
 }
 
 test "take-home pay stops at nothing when other deductions have used the protected earnings" {
   pay = weekly(1000, tax: 200, health: 700)
-  statement = decide(pay, [an_order("S", 1, "support", 300)], sample_tables())
+  statement = decide(pay, [an_order("S", 1, "support_50", 300)], sample_tables())
   expect (statement.withheld(), statement.fees(), statement.take_home) == (100, 0, 0)
 }
 
@@ -98,7 +104,7 @@ test "a sound paycheck is accepted in every period, with few orders or many" {
 
 test "what's due may add up to the largest amount, and a balance that isn't due doesn't count" {
   most: Amount = Money.units(Int.max_value())
-  support = an_order("S", 1, "support", 1)
+  support = an_order("S", 1, "support_50", 1)
   creditor = an_order("C", 2, "creditor", balance: most - 1)
   expect decided([support, creditor]).withheld() == 198
   expect decided([support, Order { ..creditor, balance: most - 0.99 }]) fails :orders_too_large

@@ -2,7 +2,7 @@ import ./demand { demand_of }
 import ./order { Order }
 import ./samples { an_order, sample_tables, weekly }
 
-// Of 800.00, a creditor reaches 200.00, support 400.00 and a levy 500.00. The fee is
+// Of 800.00, a creditor reaches 200.00, support_50 400.00 and a levy 500.00. The fee is
 // 2.00 for support, and 5.00 for a creditor.
 fn served(orders: [Order]) -> List<Text> {
   demands = orders.map(order => demand_of(order, weekly(1000, tax: 200), sample_tables()))
@@ -14,7 +14,7 @@ test "no orders, no awards" { expect served([]) == [] }
 test "what a higher rank takes counts against the reach of each lower one" {
   creditor = an_order("C", 30, "creditor", balance: 5000)
   levy = an_order("L", 20, "levy", balance: 5000)
-  support = an_order("S", 10, "support", 150)
+  support = an_order("S", 10, "support_50", 150)
   expect served([creditor, support]) == ["S 150.00", "C 48.00"]
   expect served([creditor, levy, support]) == ["S 150.00", "L 348.00", "C 0.00"]
 }
@@ -35,6 +35,6 @@ test "what a cap or a small balance leaves goes to the next rank" {
 }
 
 test "rank comes before the difference between current and overdue" {
-  orders = [an_order("A", 1, "support", 100, balance: 250), an_order("B", 2, "support", 100)]
+  orders = [an_order("A", 1, "support_50", 100, balance: 250), an_order("B", 2, "support_50", 100)]
   expect served(orders) == ["A 350.00", "B 48.00"]
 }

@@ -3,7 +3,7 @@ import ./pay { Pay }
 import ./samples { an_order, sample_tables, weekly }
 import ./statement { decide }
 
-// By default, a creditor reaches 200.00, support 400.00 and a levy 500.00.
+// By default, a creditor reaches 200.00, support_50 400.00 and a levy 500.00.
 fn reasons(orders: [Order], pay: Pay = weekly(1000, tax: 200)) -> List<Text> {
   var lines = List<Text>()
   for entry in worksheet_of(decide(pay, orders, sample_tables())) {
@@ -17,11 +17,11 @@ fn reasons(orders: [Order], pay: Pay = weekly(1000, tax: 200)) -> List<Text> {
 }
 
 test "an order that gets all that's due has no entry, whatever its balance" {
-  expect reasons([Order { ..an_order("S", 1, "support", 100, 9000), installment: 50 }]) == []
+  expect reasons([Order { ..an_order("S", 1, "support_50", 100, 9000), installment: 50 }]) == []
 }
 
 test "one order can go short for several reasons" {
-  orders = [an_order("S", 1, "support", 150), an_order("C", 2, "creditor", balance: 1000)]
+  orders = [an_order("S", 1, "support_50", 150), an_order("C", 2, "creditor", balance: 1000)]
   expect reasons(orders)
     == ["C overdue: earnings 200.00, protected_earnings 600.00, served_earlier 152.00"]
 }
@@ -36,11 +36,11 @@ test "what's over the cap isn't put down to the earnings too" {
 }
 
 test "running out of net pay is told apart from protected earnings" {
-  expect reasons([an_order("S", 1, "support", 450)], weekly(1000, tax: 200, health: 700))
+  expect reasons([an_order("S", 1, "support_50", 450)], weekly(1000, tax: 200, health: 700))
     == ["S current: protected_earnings 50.00, net_pay 300.00"]
 }
 
 test "current support and arrears are explained separately" {
-  expect reasons([an_order("A", 1, "support", 300, 40), an_order("B", 1, "support", 200)])
+  expect reasons([an_order("A", 1, "support_50", 300, 40), an_order("B", 1, "support_50", 200)])
     == ["A current: shared 60.00", "A overdue: served_earlier 40.00", "B current: shared 40.00"]
 }
