@@ -1,10 +1,10 @@
 import ./pay { Pay }
-import ./samples { an_order, date, sample_tables, weekly }
+import ./samples { an_order, date, sample_tables, support, weekly }
 import ./statement { decide }
 
 // Support reaches half of the pay. It asks for 110.00 a week, and 25.00 of its arrears.
-fn support(balance: Amount = 1200) -> DatedOrder {
-  DatedOrder { order: Order { ..an_order("S", 1, "support_50", 110, balance), installment: 25 } }
+fn weekly_support(balance: Amount = 1200) -> DatedOrder {
+  DatedOrder { order: support(110, balance, 25, id: "S", rule: "support_50") }
 }
 
 fn first_week(terms: DatedOrder) -> Account { account_for(terms).in_new_period(date("2027-01-08")) }
@@ -19,7 +19,7 @@ fn Account.owes(self) -> List<Amount> {
 }
 
 test "an order is in force from its start to its end, both included" {
-  terms = DatedOrder { ..support(), starts: date("2027-01-08"), ends: date("2027-01-10") }
+  terms = DatedOrder { ..weekly_support(), starts: date("2027-01-08"), ends: date("2027-01-10") }
   days = date("2027-01-06").through(date("2027-01-12"))
   expect days.filter(day => terms.is_in_force(day)).map(day => Int(day.day)) == [8, 9, 10]
   expect days.count(day => DatedOrder { ..terms, starts: none }.is_in_force(day)) == 5
@@ -27,7 +27,7 @@ test "an order is in force from its start to its end, both included" {
 }
 
 test "a period's later paychecks owe only what's still unpaid" {
-  account = first_week(support())
+  account = first_week(weekly_support())
   expect account.owes() == [110, 25, 1200]
   expect account.paid_from(weekly(120)).owes() == [50, 25, 1200]
   expect account.paid_from(weekly(120)).paid_from(weekly(120)).owes() == [0, 15, 1190]
@@ -35,13 +35,13 @@ test "a period's later paychecks owe only what's still unpaid" {
 }
 
 test "missed support joins the balance, and a missed installment doesn't enlarge the next" {
-  account = first_week(support()).paid_from(weekly(120))
+  account = first_week(weekly_support()).paid_from(weekly(120))
   expect account.next_week().owes() == [110, 25, 1250]
   expect account.ledger_line().closing_balance == 1250
 }
 
 test "nothing falls due once an order has ended" {
-  account = first_week(DatedOrder { ..support(), ends: date("2027-01-14") }).next_week()
+  account = first_week(DatedOrder { ..weekly_support(), ends: date("2027-01-14") }).next_week()
   expect (account.ledger_line().current_due, account.ledger_line().closing_balance) == (110, 1310)
 }
 
@@ -56,8 +56,8 @@ test "a paycheck protects at most its disposable earnings, and a new period star
 
 test "a balance may grow to the largest amount" {
   most: Amount = Money.units(Int.max_value())
-  expect first_week(support(most - 110)).ledger_line().closing_balance == most
-  too_much = first_week(support(most - 109.99))
+  expect first_week(weekly_support(most - 110)).ledger_line().closing_balance == most
+  too_much = first_week(weekly_support(most - 109.99))
   expect too_much.ledger_line() fails :bad_order("S", :totals_too_large)
   expect too_much.next_week() fails :bad_order("S", :totals_too_large)
 }

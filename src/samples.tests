@@ -6,6 +6,7 @@ import ./money { Amount, Money }
 import ./order { Order, Rank }
 import ./pay { Deduction, Pay }
 import ./split { Sharing }
+import ./statement { Statement }
 import ./tables { Rule, Tables }
 
 const tables_file: Str = embed "../examples/tables.json"
@@ -48,6 +49,36 @@ pub fn weekly(gross: Amount, tax: Amount = 0, health: Amount = 0) -> Pay {
 
 pub fn an_order(id: Str, rank: Rank, rule: Str, current: Amount = 0, balance: Amount = 0) -> Order {
   Order { id, payee: "Payee {id}", rank, rule, current, balance }
+}
+
+pub fn debt(
+  balance: Amount,
+  installment: Amount? = none,
+  id: Str = "CV",
+  rank: Rank = 1,
+  rule: Str = "creditor",
+) -> Order {
+  Order { ..an_order(id, rank, rule, balance: balance), installment }
+}
+
+pub fn support(
+  current: Amount,
+  balance: Amount = 0,
+  installment: Amount? = none,
+  id: Str = "CS",
+  rank: Rank = 1,
+  rule: Str = "support",
+) -> Order {
+  Order { ..an_order(id, rank, rule, current, balance), installment }
+}
+
+// Returns each remittance's current support, overdue amount, fee and balance left.
+pub fn sent(statement: Statement) -> Text {
+  statement.remittances
+    .map(
+      each => "{each.order_id} {plain([each.current, each.overdue, each.fee, each.balance_left])}"
+    )
+    .join(", ")
 }
 
 pub fn date(text: Str) -> Date { Date.parse(text) else panic("that isn't a date") }
