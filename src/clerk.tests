@@ -2,39 +2,22 @@
 import json
 import time { Date }
 import ./account { DatedOrder }
+import ./drawn { Drawn, Few, Wages, tables_for }
 import ./formats { run_json }
-import ./money { Amount, Money }
-import ./order { Order }
+import ./money { Amount }
 import ./payday { Payday }
 import ./report { run_report }
 import ./run { Run, decide_run }
-import ./samples { an_order, date, own_rules, weekly }
+import ./samples { date }
 import ./split { Sharing }
-
-type RuleName = support | support_50 | capped_support | levy | creditor | loan
-type Cents = Int where 0 <= it <= 60_000
-type Few = Int where 0 <= it <= 2
-
-data Wages { net: Cents, tax: Cents, health: Cents }
 
 // The first paycheck of a week, and any others.
 data Week { first: Wages, others: List<Wages> }
 
-data Drawn {
-  rule: RuleName,
-  rank: Few,
-  current: Cents,
-  balance: Cents,
-  installment: Cents?,
-  close_out: Cents?,
-  dependents: Few,
-  first_week: Few?,
-  more_weeks: Few?,
-}
+data DatedDrawn { order: Drawn, first_week: Few?, more_weeks: Few? }
 
-data AnyRun { first: Week, others: List<Week>, orders: List<Drawn>, sharing: Sharing }
+data AnyRun { first: Week, others: List<Week>, orders: List<DatedDrawn>, sharing: Sharing }
 
-fn dollars(cents: Int) -> Amount { Money.units(cents) }
 fn friday(week: Int) -> Date { date("2027-12-24").plus_days(7 * week) else never }
 
 fn AnyRun.weeks(self) -> List<List<Wages>> {
@@ -49,41 +32,28 @@ fn AnyRun.paydays(self) -> List<Payday> {
   var paydays = List<Payday>()
   for week, paychecks in @weeks() {
     for wages in paychecks {
-      gross = wages.net + wages.tax + wages.health
-      pay = weekly(dollars(gross), dollars(wages.tax), dollars(wages.health))
-      paydays.push(Payday { period_end: friday(week), pay })
+      paydays.push(Payday { period_end: friday(week), pay: wages.pay() })
     }
   }
 
   paydays
 }
 
-fn AnyRun.drawn(self) -> [Drawn] { @orders.first_items(8) }
+fn AnyRun.drawn(self) -> [DatedDrawn] { @orders.first_items(8) }
 
 fn AnyRun.with_shared_ranks(self) -> List<DatedOrder> {
-  List.filled_by(@drawn().size, id => @orders[id].terms(id, @orders[id].rank + 1))
+  List.filled_by(@drawn().size, id => @orders[id].terms(id, @orders[id].order.rank + 1))
 }
 
 fn AnyRun.decided(self, paydays: [Payday], orders: [DatedOrder]) -> Run {
-  rules = @drawn().map(order => (order.rule.name, Int(order.close_out else 0)))
-  decide_run(paydays, orders, own_rules(rules, @sharing))
+  decide_run(paydays, orders, tables_for(@drawn().map(terms => terms.order), @sharing))
 }
 
-fn Drawn.support(self) -> Int {
-  if @rule.name.contains("support") { @current } else { 0 }
-}
+fn DatedDrawn.last_week(self) -> Int? { @more_weeks.map(more => (@first_week else 0) + more) }
 
-fn Drawn.last_week(self) -> Int? { @more_weeks.map(more => (@first_week else 0) + more) }
-
-fn Drawn.terms(self, id: Int, rank: Int) -> DatedOrder {
-  order = Order {
-    ..an_order("{id}", rank, "{id}", dollars(@support()), dollars(@balance)),
-    installment: @installment.map(cents => dollars(cents)),
-    dependents: @dependents,
-  }
-
+fn DatedDrawn.terms(self, id: Int, rank: Int) -> DatedOrder {
   DatedOrder {
-    order,
+    order: @order.order(id, rank),
     starts: @first_week.map(week => friday(week)),
     ends: @last_week().map(week => friday(week)),
   }
@@ -102,16 +72,10 @@ fn Drawn.unprotected(self, paychecks: [Wages]) -> Int {
 
 fn Drawn.cap(self, paychecks: [Wages]) -> Int {
   match @rule {
-    :capped_support => paychecks.sum(wages => wages.net + wages.health + wages.tax) / 10
+    :capped_support => paychecks.sum(wages => wages.gross()) / 10
     :loan => paychecks.sum(wages => wages.net + wages.health) * 15 / 100
     else => Int.max_value()
   }
-}
-
-table usual_fee(rule: RuleName) -> Int {
-  :support or :support_50 or :capped_support => 200
-  :levy                                      => 0
-  :creditor or :loan                         => 500
 }
 
 data Tally { current: Int = 0, overdue: Int = 0, fees: Int = 0 }
@@ -122,10 +86,11 @@ test "a run of different ranks comes to what a clerk would work out by hand" (dr
   paydays = drawn.paydays()
   var taken = List.filled(paydays.size, 0), ledger = List<List<Int>>()
   var sent = List.filled(paydays.size, List<(Text, Int, Int, Int, Int)>())
-  for id, order in drawn.drawn() {
+  for id, terms in drawn.drawn() {
+    order = terms.order
     var at = 0, balance = Int(order.balance), due = 0, paid = 0, fees = 0
     for week, paychecks in drawn.weeks() {
-      if week < (order.first_week else 0) or week > (order.last_week() else week) {
+      if week < (terms.first_week else 0) or week > (terms.last_week() else week) {
         at += paychecks.size
         continue
       }
@@ -145,7 +110,7 @@ test "a run of different ranks comes to what a clerk would work out by hand" (dr
 
         overdue = min(overdue_this_week - got.overdue, room - current)
         if current + overdue > 0 {
-          fee = min(usual_fee(order.rule), room - current - overdue)
+          fee = min(order.rule.usual_fee, room - current - overdue)
           got = Tally {
             current: got.current + current,
             overdue: got.overdue + overdue,
@@ -226,7 +191,8 @@ test "a period's overdue payments pass the installment by no more than close_out
   run = drawn.decided(drawn.paydays(), drawn.with_shared_ranks())
   for period in run.statements.chunks_by(dated => dated.period_end) {
     remittances = period.flat_map(dated => dated.statement.remittances)
-    for id, order in drawn.drawn() {
+    for id, terms in drawn.drawn() {
+      order = terms.order
       installment = order.installment else continue
       paid = remittances.filter(each => each.order_id == "{id}").sum(each => each.overdue.units)
       expect paid <= if installment == 0 { 0 } else { installment + (order.close_out else 0) }

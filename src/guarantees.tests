@@ -1,54 +1,23 @@
 import random
-import ./money { Amount }
+import ./drawn { Cents, Drawn, Wages, dollars, tables_for }
 import ./report { report }
-import ./samples { an_order, own_rules, weekly }
+import ./samples { an_order, weekly }
 import ./split { Sharing }
 import ./tables { Rule }
 import ./turn { Pool, Share }
 import ./worksheet { worksheet_of }
 
-type RuleName = support | support_50 | capped_support | levy | creditor | loan
-type Cents = Int where 0 <= it <= 60_000
-type Few = Int where 0 <= it <= 2
+// A paycheck by itself may have twice a week's pay, so that more of its orders are paid in full.
+data WithBonus { wages: Wages, bonus: Cents }
 
-data Drawn {
-  rule: RuleName,
-  rank: Few,
-  current: Cents,
-  balance: Cents,
-  installment: Cents?,
-  close_out: Cents?,
-  dependents: Few,
-}
-
-data Wages { net: Cents, bonus: Cents, tax: Cents, health: Cents }
-
-fn dollars(cents: Int) -> Amount { Money.units(cents) }
-
-fn Wages.gross(self) -> Int { @net + @bonus + @tax + @health }
-fn Wages.pay(self) -> Pay { weekly(dollars(@gross()), dollars(@tax), dollars(@health)) }
-
-fn Drawn.support(self) -> Int {
-  if @rule.name.contains("support") { @current } else { 0 }
-}
-
-fn Drawn.order(self, id: Int, rank: Int) -> Order {
-  Order {
-    ..an_order("{id}", rank, "{id}", dollars(@support()), dollars(@balance)),
-    installment: @installment.map(cents => dollars(cents)),
-    dependents: @dependents,
-  }
-}
-
-fn tables_for(drawn: [Drawn], sharing: Sharing) -> Tables {
-  own_rules(drawn.map(order => (order.rule.name, Int(order.close_out else 0))), sharing)
-}
+fn WithBonus.net(self) -> Int { @wages.net + @bonus }
+fn WithBonus.pay(self) -> Pay { @wages.pay(@bonus) }
 
 // These are the sample tables, worked by hand in cents. The first is the limit for all orders
 // together, and the second for this one alone.
-fn Drawn.limits(self, wages: Wages) -> (Int, Int) {
-  net = wages.net + wages.bonus
-  disposable = net + wages.health
+fn Drawn.limits(self, paycheck: WithBonus) -> (Int, Int) {
+  net = paycheck.net()
+  disposable = net + paycheck.wages.health
   together = match @rule {
     :support_50 | :capped_support => disposable / 2
     :support => disposable * 60 / 100
@@ -57,7 +26,7 @@ fn Drawn.limits(self, wages: Wages) -> (Int, Int) {
   }
 
   alone = match @rule {
-    :capped_support => wages.gross() / 10
+    :capped_support => (paycheck.wages.gross() + paycheck.bonus) / 10
     :loan => disposable * 15 / 100
     else => net
   }
@@ -65,19 +34,13 @@ fn Drawn.limits(self, wages: Wages) -> (Int, Int) {
   (min(together, net), alone)
 }
 
-table usual_fee(rule: RuleName) -> Int {
-  :support or :support_50 or :capped_support => 200
-  :levy                                      => 0
-  :creditor or :loan                         => 500
-}
-
 test "orders of different ranks get what a clerk would work out by hand" (
-  wages: Wages,
+  paycheck: WithBonus,
   drawn: List<Drawn>,
 ) {
   var taken = 0, expected = List<(Text, Int, Int, Int)>()
   for id, order in drawn {
-    (together, alone) = order.limits(wages)
+    (together, alone) = order.limits(paycheck)
     room = max(0, min(together - taken, alone))
     current = min(order.support(), room)
     var overdue = min(min(order.balance, order.installment else order.balance), room - current)
@@ -88,14 +51,14 @@ test "orders of different ranks get what a clerk would work out by hand" (
 
     if current + overdue == 0 { continue }
 
-    fee = min(usual_fee(order.rule), room - current - overdue)
+    fee = min(order.rule.usual_fee, room - current - overdue)
     taken += current + overdue + fee
     expected.push(("{id}", current, overdue, fee))
   }
 
   orders = List.filled_by(drawn.size, id => drawn[id].order(id, rank: id + 1)).reversed()
-  statement = decide(wages.pay(), orders, tables_for(drawn, :pro_rata))
-  expect statement.take_home.units == wages.net + wages.bonus - taken
+  statement = decide(paycheck.pay(), orders, tables_for(drawn, :pro_rata))
+  expect statement.take_home.units == paycheck.net() - taken
   expect expected == statement.remittances.map(
     each => (each.order_id, each.current.units, each.overdue.units, each.fee.units)
   )
@@ -105,8 +68,12 @@ fn with_shared_ranks(drawn: [Drawn]) -> List<Order> {
   List.filled_by(drawn.size, id => drawn[id].order(id, drawn[id].rank + 1))
 }
 
+fn in_one_rank(drawn: [Drawn], rank: Int = 1) -> List<Order> {
+  List.filled_by(drawn.size, id => drawn[id].order(id, rank))
+}
+
 test "how the orders are listed changes nothing" (
-  wages: Wages,
+  paycheck: WithBonus,
   drawn: List<Drawn>,
   sharing: Sharing,
   seed: u8,
@@ -114,19 +81,19 @@ test "how the orders are listed changes nothing" (
   orders = with_shared_ranks(drawn)
   var shuffled = copy orders, rng = random.new(seed)
   rng.shuffle(edit shuffled)
-  expect decide(wages.pay(), shuffled, tables_for(drawn, sharing))
-    == decide(wages.pay(), orders, tables_for(drawn, sharing))
+  expect decide(paycheck.pay(), shuffled, tables_for(drawn, sharing))
+    == decide(paycheck.pay(), orders, tables_for(drawn, sharing))
 }
 
 test "arrears never cost the current support of their own rank a cent" (
-  wages: Wages,
+  paycheck: WithBonus,
   drawn: List<Drawn>,
   sharing: Sharing,
 ) {
-  orders = with_shared_ranks(drawn).map(order => Order { ..order, rank: 1 })
+  orders = in_one_rank(drawn)
   paid_up = orders.map(order => Order { ..order, balance: 0 })
-  with_arrears = decide(wages.pay(), orders, tables_for(drawn, sharing))
-  without = decide(wages.pay(), paid_up, tables_for(drawn, sharing))
+  with_arrears = decide(paycheck.pay(), orders, tables_for(drawn, sharing))
+  without = decide(paycheck.pay(), paid_up, tables_for(drawn, sharing))
   expect with_arrears.awards.map(award => award.current)
     == without.awards.map(award => award.current)
 }
@@ -138,7 +105,7 @@ test "an order with no reach left changes nothing that any other receives" (
   sharing: Sharing,
 ) {
   pay = weekly(1000, tax: 200)
-  others = with_shared_ranks(drawn.first_items(6)).map(order => Order { ..order, rank: 2 })
+  others = in_one_rank(drawn.first_items(6), rank: 2)
   var tables = tables_for(drawn, sharing)
   tables.rules["first"] = Rule { kind: :support, subtract: [:tax], protect: [:percent(40)] }
   for rank in 1..=2 {
@@ -157,14 +124,14 @@ test "an order with no reach left changes nothing that any other receives" (
 }
 
 test "an order is closed out just when tables with no close_out would leave it that little" (
-  wages: Wages,
+  paycheck: WithBonus,
   drawn: List<Drawn>,
   sharing: Sharing,
 ) {
-  orders = with_shared_ranks(drawn).map(order => Order { ..order, rank: 1 })
+  orders = in_one_rank(drawn)
   without = tables_for(drawn.map(order => Drawn { ..order, close_out: none }), sharing)
-  before = decide(wages.pay(), orders, without).awards
-  for at, award in decide(wages.pay(), orders, tables_for(drawn, sharing)).awards {
+  before = decide(paycheck.pay(), orders, without).awards
+  for at, award in decide(paycheck.pay(), orders, tables_for(drawn, sharing)).awards {
     order = award.demand.order
     usual = before[at].overdue.amount
     is_small = usual > 0 and order.balance - usual <= award.demand.rule.close_out
@@ -174,25 +141,25 @@ test "an order is closed out just when tables with no close_out would leave it t
 }
 
 test "no order gets less than it would if its rank had no close_out" (
-  wages: Wages,
+  paycheck: WithBonus,
   drawn: List<Drawn>,
   sharing: Sharing,
 ) {
-  orders = with_shared_ranks(drawn).map(order => Order { ..order, rank: 1 })
+  orders = in_one_rank(drawn)
   without = tables_for(drawn.map(order => Drawn { ..order, close_out: none }), sharing)
-  before = decide(wages.pay(), orders, without).awards
-  for at, award in decide(wages.pay(), orders, tables_for(drawn, sharing)).awards {
+  before = decide(paycheck.pay(), orders, without).awards
+  for at, award in decide(paycheck.pay(), orders, tables_for(drawn, sharing)).awards {
     expect award.withheld() >= before[at].withheld()
   }
 }
 
 test "a payment leaves a small balance only if the order's cap or reach is used up" (
-  wages: Wages,
+  paycheck: WithBonus,
   drawn: List<Drawn>,
   sharing: Sharing,
 ) {
-  orders = with_shared_ranks(drawn).map(order => Order { ..order, rank: 1 })
-  statement = decide(wages.pay(), orders, tables_for(drawn, sharing))
+  orders = in_one_rank(drawn)
+  statement = decide(paycheck.pay(), orders, tables_for(drawn, sharing))
   for award in statement.awards {
     demand = award.demand
     left = demand.order.balance - award.overdue.amount
@@ -203,12 +170,12 @@ test "a payment leaves a small balance only if the order's cap or reach is used 
 }
 
 test "a remainder goes short only if another cent would pass its own reach or a wider one" (
-  wages: Wages,
+  paycheck: WithBonus,
   drawn: List<Drawn>,
   sharing: Sharing,
 ) {
-  orders = with_shared_ranks(drawn).map(order => Order { ..order, rank: 1 })
-  awards = decide(wages.pay(), orders, tables_for(drawn, sharing)).awards
+  orders = in_one_rank(drawn)
+  awards = decide(paycheck.pay(), orders, tables_for(drawn, sharing)).awards
   current = awards.sum(award => award.current.amount)
   for award in awards.filter(each => each.overdue.amount < each.overdue_ask()) {
     reaches = awards.map(each => each.demand.reach).filter(reach => reach >= award.demand.reach)
@@ -221,12 +188,12 @@ test "a remainder goes short only if another cent would pass its own reach or a 
 
 // The claims say when a wider reach may do better. This is the other half of fairness.
 test "a narrower reach never does better than a wider one of its rank" (
-  wages: Wages,
+  paycheck: WithBonus,
   drawn: List<Drawn>,
   sharing: Sharing,
 ) {
-  orders = with_shared_ranks(drawn).map(order => Order { ..order, rank: 1 })
-  awards = decide(wages.pay(), orders, tables_for(drawn, sharing)).awards
+  orders = in_one_rank(drawn)
+  awards = decide(paycheck.pay(), orders, tables_for(drawn, sharing)).awards
   current = awards.map(award => (award.current.amount.units, award.demand.current_ask().units))
   usual = awards.map(award => (award.usual_overdue.units, award.demand.usual_ask().units))
   remainders = awards.map(award => {
@@ -250,11 +217,11 @@ test "a narrower reach never does better than a wider one of its rank" (
 }
 
 test "the worksheet blames other orders only for money that they really received" (
-  wages: Wages,
+  paycheck: WithBonus,
   drawn: List<Drawn>,
   sharing: Sharing,
 ) {
-  statement = decide(wages.pay(), with_shared_ranks(drawn), tables_for(drawn, sharing))
+  statement = decide(paycheck.pay(), with_shared_ranks(drawn), tables_for(drawn, sharing))
   for entry in worksheet_of(statement) {
     rank = entry.demand.order.rank
     ahead = statement.awards
@@ -290,11 +257,11 @@ fn quoted(line: Str, phrases: [Str]) -> Money {
 }
 
 test "the report says truly what went before an order's turn, and what went to its equals" (
-  wages: Wages,
+  paycheck: WithBonus,
   drawn: List<Drawn>,
   sharing: Sharing,
 ) {
-  statement = decide(wages.pay(), with_shared_ranks(drawn), tables_for(drawn, sharing))
+  statement = decide(paycheck.pay(), with_shared_ranks(drawn), tables_for(drawn, sharing))
   sections = report(statement).split_text("\n\n").list()
   for at, entry in worksheet_of(statement) {
     rank = entry.demand.order.rank
@@ -322,11 +289,11 @@ test "the report says truly what went before an order's turn, and what went to i
 }
 
 test "a pool's figures are those of the orders that shared it" (
-  wages: Wages,
+  paycheck: WithBonus,
   drawn: List<Drawn>,
   sharing: Sharing,
 ) {
-  awards = decide(wages.pay(), with_shared_ranks(drawn), tables_for(drawn, sharing)).awards
+  awards = decide(paycheck.pay(), with_shared_ranks(drawn), tables_for(drawn, sharing)).awards
   var gone: Money = 0
   for rank in 1..=3 {
     peers = awards.filter(award => award.demand.order.rank == rank)

@@ -2,7 +2,7 @@
 import json
 import time { Date }
 import ./formula { ByPeriod, Exemption, Formula }
-import ./money { Amount, Money }
+import ./money { Amount }
 import ./order { Order, Rank }
 import ./pay { Deduction, Pay }
 import ./split { Sharing }
@@ -28,17 +28,6 @@ pub fn sample_tables(sharing: Sharing = :pro_rata) -> Tables { Tables { ..sample
 
 pub fn closing_out(take tables: Tables, close_out: Amount, rules: [Str]) -> Tables {
   for rule in rules { tables.rules[rule].close_out = close_out }
-  tables
-}
-
-// Returns tables in which each order has a rule to itself, named by its place in the list. Each
-// pair is a sample rule's name, and its close_out in cents.
-pub fn own_rules(rules: [(Str, Int)], sharing: Sharing) -> Tables {
-  var tables = Tables { sharing, rules: Map() }
-  for at, (name, cents) in rules {
-    tables.rules["{at}"] = Rule { ..samples.rules[name], close_out: Money.units(cents) }
-  }
-
   tables
 }
 
