@@ -2,6 +2,7 @@ import ./drawn { AnyPaycheck }
 import ./money { Money }
 import ./statement { decide }
 import ./turn { Pool }
+import ./worksheet { Cause }
 
 fn money(node: json.Node, name: Str) -> Money { node.at(name).decode<Money>() }
 
@@ -39,7 +40,7 @@ const tables_json = `
   {"sharing": "equal", "rules": {
     "support": {"kind": "support", "subtract": ["tax"], "cap": {"percent_of_gross": 20}, "protect": [
       {"minimum_wage": {"hourly": 10, "hours_per_week": 30, "percent_of_rest": 50}}]},
-    "levy": {"kind": "levy", "subtract": [], "protect": [
+    "levy": {"kind": "levy", "subtract": [], "close_out": 5, "protect": [
       {"exemption": {"semimonthly": {"base": 100, "per_dependent": 50}}}]}}}
   `
 
@@ -50,7 +51,8 @@ const paycheck_json = `
     "orders": [
       {"id": "A", "payee": "P", "rank": 1, "rule": "support", "current": 450, "balance": 0},
       {"id": "B", "payee": "Q", "rank": 1, "rule": "support", "current": 300, "balance": 0},
-      {"id": "L", "payee": "R", "rank": 2, "rule": "levy", "balance": 2050, "dependents": 2}]}
+      {"id": "L", "payee": "R", "rank": 2, "rule": "levy", "balance": 2050, "dependents": 2},
+      {"id": "M", "payee": "S", "rank": 2, "rule": "levy", "balance": 103, "installment": 100}]}
   `
 
 const worksheet_json = `
@@ -64,17 +66,26 @@ const worksheet_json = `
        "losses": [{"cause": "shared", "amount": 50.00}],
        "pool": {"reach": 500.00, "taken": 0.00, "asked": 700.00, "orders": 2}}]},
     {"order_id": "L", "disposable": 2000.00, "protected": 200.00, "reach": 1600.00,
-     "shortfalls": [{"part": "overdue", "due": 2050.00, "paid": 1100.00,
+     "shortfalls": [{"part": "overdue", "due": 2050.00, "paid": 1000.00,
        "losses": [{"cause": "earnings", "amount": 50.00},
                   {"cause": "protected_earnings", "amount": 200.00},
                   {"cause": "net_pay", "amount": 200.00},
-                  {"cause": "served_earlier", "amount": 500.00}],
-       "pool": {"reach": 1600.00, "taken": 500.00, "asked": 2050.00, "orders": 1}}]}
+                  {"cause": "served_earlier", "amount": 500.00},
+                  {"cause": "shared", "amount": 100.00}],
+       "pool": {"reach": 1600.00, "taken": 500.00, "asked": 2150.00, "orders": 2}}]},
+    {"order_id": "M", "disposable": 2000.00, "protected": 100.00, "reach": 1600.00,
+     "shortfalls": [{"part": "overdue", "due": 103.00, "paid": 100.00,
+       "losses": [{"cause": "remainder", "amount": 3.00}],
+       "pool": {"reach": 1600.00, "taken": 500.00, "asked": 2150.00, "orders": 2}}]}
   ]
   `
 
 test "a worksheet with every cause, from JSON to JSON" {
   paycheck = read_paycheck(paycheck_json)
-  written = statement_json(decide(paycheck.pay, paycheck.orders, read_tables(tables_json)))
+  statement = decide(paycheck.pay, paycheck.orders, read_tables(tables_json))
+  written = statement_json(statement)
   expect json.parse(written).at("worksheet").json() == json.parse(worksheet_json).root().json()
+
+  shortfalls = worksheet_of(statement).flat_map(entry => entry.shortfalls)
+  expect Cause.all.all(cause => shortfalls.any(shortfall => shortfall.has(cause)))
 }
