@@ -117,7 +117,7 @@ pub fn Account.after(self, award: Award) -> Account {
   // A later paycheck in the period owes only what's still unpaid, of any remainder too.
   claim if succeeds {
     result.standing.current == @standing.current - award.current.amount
-      and result.standing.overdue() == award.overdue_due() - award.overdue.amount
+      and result.standing.usual_due() == award.overdue_due() - award.overdue.amount
       and result.standing.balance == @standing.balance - award.overdue.amount
   }
 

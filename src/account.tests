@@ -15,7 +15,7 @@ fn Account.paid_from(self, pay: Pay) -> Account {
 }
 
 fn Account.owes(self) -> List<Amount> {
-  [@standing.current, @standing.overdue(), @standing.balance]
+  [@standing.current, @standing.usual_due(), @standing.balance]
 }
 
 test "an order is in force from its start to its end, both included" {

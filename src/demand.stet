@@ -35,34 +35,32 @@ pub fn Demand.within_cap(self, amount: Amount, used: Amount) -> Amount {
   if @cap is some(cap) { min(amount, left_of(cap, used)) } else { amount }
 }
 
-// An order asks for all that's due, unless its cap stops it. Current support uses the cap first.
+// An order asks for all that's due, unless its cap stops it. Current support uses the cap first,
+// then the usual amount, and then any remainder.
 pub fn Demand.current_ask(self) -> Amount {
   claim result == @order.current or result == @cap
 
   @within_cap(@order.current, 0)
 }
 
-pub fn Demand.overdue_ask(self, due: Amount) -> Amount {
-  claim result == due or (@cap is some(cap) and @current_ask() + result == cap)
+pub fn Demand.usual_ask(self) -> Amount {
+  claim result == @order.usual_due() or (@cap is some(cap) and @current_ask() + result == cap)
 
-  @within_cap(due, @current_ask())
+  @within_cap(@order.usual_due(), @current_ask())
 }
 
-// Returns what the order asks toward its balance, unless it's closed out.
-pub fn Demand.usual_ask(self) -> Amount { @overdue_ask(@order.overdue()) }
+pub fn Demand.remainder_ask(self, usual_paid: Amount) -> Amount {
+  spec due = @order.remainder_due(usual_paid, @rule.close_out)
+  claim result == due or (@cap is some(cap) and @current_ask() + @usual_ask() + result == cap)
 
-// These return what's due of the balance, and what's asked of it, once it's known that the order
-// would otherwise get `payment`.
-pub fn Demand.due_given(self, payment: Amount) -> Amount {
-  @order.overdue_given(payment, @rule.close_out)
+  overdue = @order.usual_due() + @order.remainder_due(usual_paid, @rule.close_out)
+  @within_cap(overdue, @current_ask()) - @usual_ask()
 }
 
-pub fn Demand.ask_given(self, payment: Amount) -> Amount { @overdue_ask(@due_given(payment)) }
-
-// Returns the part of that ask which is beyond the usual one.
-pub fn Demand.remainder_ask(self, payment: Amount) -> Amount { @ask_given(payment) - @usual_ask() }
-
-pub spec fn most_asked(demand: Demand) -> Money { most_due(demand.order, demand.rule.close_out) }
+// No sum of what these demands ask can overflow.
+pub spec fn dues_fit(demands: [Demand]) -> Bool {
+  fits(demands.sum(demand => most_due(demand.order, demand.rule.close_out)))
+}
 
 pub spec fn disposable_under(rule: Rule, pay: Pay) -> Money {
   pay.gross - pay.deductions.filter(each => rule.subtract.has(each.kind)).sum(each => each.amount)

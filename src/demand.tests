@@ -44,9 +44,9 @@ test "a cap is rounded down, and current support uses it first" {
 
 test "an installment limits what's due, but never exceeds the balance" {
   order = an_order("A", 1, "creditor", balance: 80)
-  expect order.overdue() == 80
-  expect Order { ..order, installment: 50 }.overdue() == 50
-  expect Order { ..order, installment: 100 }.overdue() == 80
+  expect order.usual_due() == 80
+  expect Order { ..order, installment: 50 }.usual_due() == 50
+  expect Order { ..order, installment: 100 }.usual_due() == 80
 }
 
 test "an order that the tables can't decide is refused" {

@@ -1,13 +1,13 @@
 // What the employee and the payees can count on, stated of `decide` from their side.
 part proofs/guarantees
 
-import ./demand { Demand, is_decidable, most_asked }
+import ./demand { Demand, is_decidable }
 import ./money { Amount, Money, fits }
-import ./order { Order }
+import ./order { Order, most_due }
 import ./pay { Pay }
 import ./rank {
   Award, are_usual, has_usual_payments, is_owed, is_short_only_by_need, is_shared_fairly, paid,
-  remainder_ask, remainder_paid, respects_every_reach,
+  remainder_paid, respects_every_reach,
 }
 import ./split { Sharing, is_fair_split, is_not_favored }
 import ./statement { decide, demands_of, is_acceptable, total_due }
@@ -118,7 +118,8 @@ pub proof fn a_small_balance_is_finished(pay: Pay, orders: [Order], tables: Tabl
   require award.demand.cap != paid(award)
 
   claim if decide(pay, orders, tables) returns statement and statement.awards.has(award) {
-    asked = awards_in(statement.awards, order.rank).sum(each => most_asked(each.demand))
+    asked = awards_in(statement.awards, order.rank)
+      .sum(each => most_due(each.demand.order, each.demand.rule.close_out))
     if taken_ahead(statement.awards, order.rank) + asked < award.demand.reach {
       award.overdue.amount == order.balance
     }
@@ -173,9 +174,9 @@ pub spec fn is_even_handed(a: Award, b: Award, sharing: Sharing) -> Bool {
     )
     and is_not_favored(
       remainder_paid(a),
-      remainder_ask(a),
+      a.demand.remainder_ask(a.usual_overdue),
       remainder_paid(b),
-      remainder_ask(b),
+      b.demand.remainder_ask(b.usual_overdue),
       sharing,
     )
 }
@@ -219,7 +220,7 @@ pub spec fn splits_fairly(awards: [Award], pool: Money, sharing: Sharing) -> Boo
     and is_fair_split(
       awards.map(award => remainder_paid(award)),
       pool - current.sum() - usual.sum(),
-      awards.map(award => remainder_ask(award)),
+      awards.map(award => award.demand.remainder_ask(award.usual_overdue)),
       sharing,
     )
 }

@@ -136,7 +136,7 @@ test "an order is closed out just when tables with no close_out would leave it t
     usual = before[at].overdue.amount
     is_small = usual > 0 and order.balance - usual <= award.demand.rule.close_out
     expect award.current == before[at].current and award.usual_overdue == usual
-    expect award.overdue_due() == if is_small { order.balance } else { order.overdue() }
+    expect award.overdue_due() == if is_small { order.balance } else { order.usual_due() }
   }
 }
 

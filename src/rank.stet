@@ -2,8 +2,9 @@
 // remainders, and then the employer's fees.
 part proofs/rank
 
-import ./demand { Demand, most_asked }
+import ./demand { Demand, dues_fit }
 import ./money { Amount, Money, fits, left_of }
+import ./order { most_due }
 import ./split { Sharing }
 import ./top_up { is_fair_top_up, top_up }
 import ./turn { Request, Share, is_fair_turn, serve_turn }
@@ -19,17 +20,17 @@ pub data Award {
   usual_overdue: Amount,
 }
 
-// Returns the part of the balance that's due, with any remainder that's being closed out.
 pub fn Award.overdue_due(self) -> Amount {
-  claim result == if is_closing_out(self) { @demand.order.balance } else { @demand.order.overdue() }
+  spec order = @demand.order
+  claim result == if is_closing_out(self) { order.balance } else { order.usual_due() }
 
-  @demand.due_given(@usual_overdue)
+  @demand.order.usual_due() + @demand.order.remainder_due(@usual_overdue, @demand.rule.close_out)
 }
 
 pub fn Award.overdue_ask(self) -> Amount {
-  claim result == @demand.overdue_ask(@overdue_due())
+  claim result == @demand.within_cap(@overdue_due(), @demand.current_ask())
 
-  @demand.ask_given(@usual_overdue)
+  @demand.usual_ask() + @demand.remainder_ask(@usual_overdue)
 }
 
 pub fn Award.withheld(self) -> Amount { @current.amount + @overdue.amount }
@@ -38,11 +39,6 @@ pub fn Award.withheld(self) -> Amount { @current.amount + @overdue.amount }
 pub spec fn paid(award: Award) -> Money { award.current.amount + award.overdue.amount }
 
 pub spec fn cost(award: Award) -> Money { paid(award) + award.fee }
-
-// These return what the order asks and gets beyond its usual payment.
-pub spec fn remainder_ask(award: Award) -> Amount {
-  award.demand.remainder_ask(award.usual_overdue)
-}
 
 pub spec fn remainder_paid(award: Award) -> Amount {
   left_of(award.overdue.amount, award.usual_overdue)
@@ -129,7 +125,10 @@ pub spec fn is_shared_fairly(awards: [Award], taken: Money, sharing: Sharing) ->
     sharing,
   )
     and is_fair_top_up(
-      awards.map(award => Request { ask: remainder_ask(award), reach: award.demand.reach }),
+      awards.map(award => Request {
+        ask: award.demand.remainder_ask(award.usual_overdue),
+        reach: award.demand.reach,
+      }),
       awards.map(award => award.usual_overdue),
       awards.map(award => remainder_paid(award)),
       taken + awards.sum(award => award.current.amount),
@@ -183,21 +182,24 @@ pub spec fn is_well_served(awards: [Award], taken: Money, sharing: Sharing) -> B
     and fits_one_reach(awards, taken)
 }
 
-// Returns an award for each demand, when `taken` has gone to higher ranks. They're sorted by reach
-// and then by id, so that the odd cents don't depend on how the orders were listed.
+// Returns an award for each demand, when `taken` has gone to higher ranks. They're sorted by reach.
 pub fn serve_rank(demands: [Demand], taken: Amount, sharing: Sharing) -> List<Award> {
-  proved require fits(demands.sum(demand => most_asked(demand)))
+  proved require dues_fit(demands)
   claim never panics
   claim terminates
   claim is_permutation(result.map(award => award.demand), demands)
   claim is_well_served(result, taken, sharing)
 
-  queue = demands.sorted_by(demand => (demand.reach, demand.order.id[..]))
-  serve_queue(queue, taken, sharing)
+  serve_queue(queue_of(demands), taken, sharing)
+}
+
+// Sorting by id too means that the odd cents don't depend on how the orders were listed.
+fn queue_of(demands: [Demand]) -> List<Demand> {
+  demands.sorted_by(demand => (demand.reach, demand.order.id[..]))
 }
 
 fn serve_queue(queue: [Demand], taken: Amount, sharing: Sharing) -> List<Award> {
-  proved require fits(queue.sum(demand => most_asked(demand)))
+  proved require dues_fit(queue)
   proved require every j in 0..queue.size {
     every i in 0..j { queue[i].reach <= queue[j].reach }
   }
@@ -257,8 +259,11 @@ fn serve_queue(queue: [Demand], taken: Amount, sharing: Sharing) -> List<Award> 
   prove awards.map(award => award.current.amount) == current.map(share => share.amount)
   prove awards.map(award => Request { ask: award.demand.current_ask(), reach: award.demand.reach })
     == queue.map(demand => Request { ask: demand.current_ask(), reach: demand.reach })
-  prove awards.map(award => Request { ask: remainder_ask(award), reach: award.demand.reach })
-    == remainder_requests(queue, usual)
+  prove awards.map(award => Request {
+    ask: award.demand.remainder_ask(award.usual_overdue),
+    reach: award.demand.reach,
+  }) == remainder_requests(queue, usual)
+
   prove awards.map(award => award.usual_overdue) == usual
   prove awards.map(award => remainder_paid(award))
     == List.filled_by(queue.size, i => left_of(overdue[i].amount, usual[i]))
@@ -273,7 +278,7 @@ fn serve_queue(queue: [Demand], taken: Amount, sharing: Sharing) -> List<Award> 
 // Returns what each demand would get toward its balance with no closing out, and then its share.
 // That adds as much of any remainder as fits beside those usual payments.
 fn serve_overdue(queue: [Demand], taken: Amount, sharing: Sharing) -> (List<Amount>, List<Share>) {
-  proved require fits(queue.sum(demand => most_asked(demand)))
+  proved require dues_fit(queue)
   proved require every j in 0..queue.size {
     every i in 0..j { queue[i].reach <= queue[j].reach }
   }
@@ -284,7 +289,7 @@ fn serve_overdue(queue: [Demand], taken: Amount, sharing: Sharing) -> (List<Amou
   claim every i in 0..queue.size { result.0[i] <= queue[i].usual_ask() }
   claim are_usual(result.0, queue, taken, sharing)
   claim every i in 0..queue.size {
-    result.0[i] <= result.1[i].amount <= queue[i].ask_given(result.0[i])
+    result.0[i] <= result.1[i].amount <= queue[i].usual_ask() + queue[i].remainder_ask(result.0[i])
   }
 
   claim every i in 0..queue.size {
@@ -292,7 +297,7 @@ fn serve_overdue(queue: [Demand], taken: Amount, sharing: Sharing) -> (List<Amou
   }
 
   claim every i in 0..queue.size {
-    result.1[i].amount == queue[i].ask_given(result.0[i])
+    result.1[i].amount == queue[i].usual_ask() + queue[i].remainder_ask(result.0[i])
       or taken + result.1.sum(share => share.amount) >= queue[i].reach
   }
 
@@ -368,9 +373,8 @@ fn fees_for(demands: [Demand], withheld: [Amount], taken: Amount) -> List<Amount
 // How a rank's demands are listed changes nothing, not even an odd cent.
 pub proof fn listing_changes_no_award(a: [Demand], b: [Demand], taken: Amount, sharing: Sharing) {
   require is_permutation(a, b), a.all_distinct(demand => demand.order.id)
-  require fits(a.sum(demand => most_asked(demand))), fits(b.sum(demand => most_asked(demand)))
+  require dues_fit(a), dues_fit(b)
   claim serve_rank(a, taken, sharing) == serve_rank(b, taken, sharing)
 
-  prove a.sorted_by(demand => (demand.reach, demand.order.id[..]))
-    == b.sorted_by(demand => (demand.reach, demand.order.id[..]))
+  queues_are_equal(a, b)
 }

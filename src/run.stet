@@ -284,7 +284,7 @@ fn check_orders(orders: [DatedOrder], period: Period, tables: Tables) {
     }
 
     demand = demand_of(order, unpaid_leave(period), tables)
-    if Money(order.current).checked_add(order.most_overdue(demand.rule.close_out)) is none {
+    if order.checked_most_due(demand.rule.close_out) is none {
       fail Refusal.bad_order(order.id, :totals_too_large)
     }
   }

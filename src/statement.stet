@@ -1,5 +1,5 @@
 // The library's entry: `decide` divides one paycheck among its orders and the employee.
-import ./demand { Demand, demand_of, has_safe_reach, is_decidable, most_asked }
+import ./demand { Demand, demand_of, has_safe_reach, is_decidable }
 import ./money { Amount, Money, fits }
 import ./order { Order, most_due }
 import ./pay { Pay }
@@ -95,7 +95,7 @@ pub fn demands_of(orders: [Order], pay: Pay, tables: Tables) -> List<Demand> {
 
   claim if succeeds { result.size == orders.size }
   claim if succeeds {
-    result.sum(demand => most_asked(demand)) == total_due(orders, tables)
+    result.sum(demand => most_due(demand.order, demand.rule.close_out)) == total_due(orders, tables)
   }
 
   claim if succeeds {
@@ -127,8 +127,8 @@ fn check_total(orders: [Order], tables: Tables) {
 
   var total: Money = 0
   for order in orders {
-    overdue = order.most_overdue(tables.close_out_under(order.rule))
-    total = total.checked_add(order.current) else fail Refusal.orders_too_large
-    total = total.checked_add(overdue) else fail Refusal.orders_too_large
+    most =
+      order.checked_most_due(tables.close_out_under(order.rule)) else fail Refusal.orders_too_large
+    total = total.checked_add(most) else fail Refusal.orders_too_large
   }
 }

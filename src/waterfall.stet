@@ -1,7 +1,7 @@
 // Serves the ranks one after another, from the highest.
 part proofs/waterfall
 
-import ./demand { Demand, most_asked }
+import ./demand { Demand, dues_fit }
 import ./money { Amount, Money, fits }
 import ./rank {
   Award, charges_each_fee, cost, fits_one_reach, has_usual_payments, is_owed, is_shared_fairly,
@@ -42,13 +42,13 @@ pub spec fn is_outcome(demands: [Demand], taken: Money, sharing: Sharing, awards
   if demands.size == 0 { return awards.size == 0 }
   demands.size <= 1 << 48
     and 0 <= taken.units <= Int.max_value()
-    and fits(demands.sum(demand => most_asked(demand)))
+    and dues_fit(demands)
     and serve_rank(demands, taken, sharing) returns _
     and serve_rank(demands, taken, sharing) == awards
 }
 
 pub fn serve(demands: [Demand], sharing: Sharing) -> List<Award> {
-  proved require fits(demands.sum(demand => most_asked(demand)))
+  proved require dues_fit(demands)
   claim never panics
   claim is_permutation(result.map(award => award.demand), demands)
   claim every award in result { is_owed(award) }
@@ -96,7 +96,7 @@ pub fn serve(demands: [Demand], sharing: Sharing) -> List<Award> {
 // Two sets of demands that agree down to some rank get the same awards down to that rank, whatever
 // each has below it.
 pub proof fn lower_ranks_change_nothing(a: [Demand], b: [Demand], sharing: Sharing, lowest: Int) {
-  require fits(a.sum(demand => most_asked(demand))), fits(b.sum(demand => most_asked(demand)))
+  require dues_fit(a), dues_fit(b)
   require every rank: Int {
     if rank <= lowest { demands_in(a, rank) == demands_in(b, rank) }
   }
@@ -113,7 +113,7 @@ pub proof fn lower_ranks_change_nothing(a: [Demand], b: [Demand], sharing: Shari
 // How the demands are listed changes no rank's awards.
 pub proof fn listing_changes_no_rank(a: [Demand], b: [Demand], sharing: Sharing, rank: Int) {
   require is_permutation(a, b), a.all_distinct(demand => demand.order.id)
-  require fits(a.sum(demand => most_asked(demand))), fits(b.sum(demand => most_asked(demand)))
+  require dues_fit(a), dues_fit(b)
   claim if serve(a, sharing) returns of_a and serve(b, sharing) returns of_b {
     awards_in(of_a, rank) == awards_in(of_b, rank)
   }

@@ -46,7 +46,7 @@ pub spec fn is_traced(
   remainder = lost_to(shortfall, :remainder)
   past_earlier = past_net_pay - lost_to(shortfall, :served_earlier) - remainder
   in_turn = min(past_net_pay, max(demand.reach - share.pool.taken_before_turn(), 0))
-  usual = if shortfall.part is :overdue { demand.order.overdue() } else { due }
+  usual = if shortfall.part is :overdue { demand.order.usual_due() } else { due }
   shortfall.due == due
     and shortfall.paid == share.amount
     and shortfall.pool == share.pool
@@ -127,7 +127,7 @@ fn explain(part: Part, due: Amount, ask: Amount, share: Share, demand: Demand) -
   unprotected = min(earned, left_of(demand.disposable, demand.protected))
   in_reach = min(unprotected, demand.reach)
   in_turn = min(in_reach, left_of(demand.reach, share.pool.taken_before_turn()))
-  usual = if part is :overdue { demand.order.overdue() } else { due }
+  usual = if part is :overdue { demand.order.usual_due() } else { due }
   remainder = left_of(in_turn, max(usual, share.amount))
 
   // What narrower pools keep out counts with earlier turns, unless it's of a remainder.

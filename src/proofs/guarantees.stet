@@ -36,7 +36,10 @@ proof fn peers_are_treated_alike(peers: [Award], taken: Money, sharing: Sharing,
   )
 
   same_reach_is_topped_up_alike(
-    peers.map(award => Request { ask: remainder_ask(award), reach: award.demand.reach }),
+    peers.map(award => Request {
+      ask: award.demand.remainder_ask(award.usual_overdue),
+      reach: award.demand.reach,
+    }),
     peers.map(award => award.usual_overdue),
     peers.map(award => remainder_paid(award)),
     taken + peers.sum(award => award.current.amount),
@@ -89,7 +92,10 @@ proof fn peers_share_one_pool(peers: [Award], taken: Money, sharing: Sharing, re
   prove demands.map(demand => demand.usual_ask()) == peers.map(award => award.demand.usual_ask())
   usual_shares_one_pool(usual, demands, taken + current.sum(), sharing, reach)
   top_up_shares_one_pool(
-    peers.map(award => Request { ask: remainder_ask(award), reach: award.demand.reach }),
+    peers.map(award => Request {
+      ask: award.demand.remainder_ask(award.usual_overdue),
+      reach: award.demand.reach,
+    }),
     usual,
     peers.map(award => remainder_paid(award)),
     taken + current.sum(),
@@ -155,13 +161,14 @@ proof fn shuffled_with_their_orders(a: [Demand], b: [Demand]) {
 proof fn room_for_all(peers: [Award], taken: Money, sharing: Sharing, at: Int) {
   require 0 <= at < peers.size, every award in peers { is_owed(award) }
   require has_usual_payments(peers, taken, sharing), is_short_only_by_need(peers, taken)
-  claim if taken + peers.sum(each => most_asked(each.demand)) < peers[at].demand.reach {
+  claim if taken + peers.sum(each => most_due(each.demand.order, each.demand.rule.close_out))
+      < peers[at].demand.reach {
     peers[at].current.amount == peers[at].demand.current_ask()
       and peers[at].usual_overdue == peers[at].demand.usual_ask()
       and peers[at].overdue.amount == peers[at].overdue_ask()
   }
 
-  spec asked = peers.sum(each => most_asked(each.demand))
+  spec asked = peers.sum(each => most_due(each.demand.order, each.demand.rule.close_out))
   prove peers.sum(each => each.current.amount) <= peers.sum(each => paid(each)) <= asked
   prove peers.sum(each => each.current.amount) + peers.sum(each => each.usual_overdue) <= asked
 }

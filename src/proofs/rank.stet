@@ -23,17 +23,18 @@ proof fn widest_reach_holds_all(awards: [Award], taken: Money) {
 }
 
 proof fn asks_fit(queue: [Demand]) {
-  require fits(queue.sum(demand => most_asked(demand)))
+  require dues_fit(queue)
   claim fits(queue.sum(demand => demand.current_ask()))
   claim fits(queue.sum(demand => demand.usual_ask()))
 
   prove every demand in queue {
-    demand.current_ask() <= most_asked(demand) and demand.usual_ask() <= most_asked(demand)
+    demand.current_ask() <= most_due(demand.order, demand.rule.close_out)
+      and demand.usual_ask() <= most_due(demand.order, demand.rule.close_out)
   }
 }
 
 proof fn remainders_fit(queue: [Demand], usual: [Amount], requests: [Request]) {
-  require fits(queue.sum(demand => most_asked(demand)))
+  require dues_fit(queue)
   require usual.size == queue.size, requests.size == queue.size
   require every i in 0..queue.size {
     usual[i] <= queue[i].usual_ask() and requests[i].ask == queue[i].remainder_ask(usual[i])
@@ -41,7 +42,9 @@ proof fn remainders_fit(queue: [Demand], usual: [Amount], requests: [Request]) {
 
   claim fits(requests.sum(request => request.ask))
 
-  prove every i in 0..queue.size { requests[i].ask <= most_asked(queue[i]) }
+  prove every i in 0..queue.size {
+    requests[i].ask <= most_due(queue[i].order, queue[i].rule.close_out)
+  }
 }
 
 // What has left the paycheck stays within the widest reach, or where it was.
@@ -52,4 +55,9 @@ proof fn turn_fits(queue: [Demand], shares: [Share], taken: Money) {
   }
 
   claim fits(taken + shares.sum(share => share.amount))
+}
+
+proof fn queues_are_equal(a: [Demand], b: [Demand]) {
+  require is_permutation(a, b), a.all_distinct(demand => demand.order.id)
+  claim queue_of(a) == queue_of(b)
 }
