@@ -117,8 +117,8 @@ pub fn Account.after(self, award: Award) -> Account {
   // A later paycheck in the period owes only what's still unpaid, of any remainder too.
   claim if succeeds {
     result.standing.current == @standing.current - award.current.amount
-      and result.standing.usual_due() == award.overdue_due() - award.overdue.amount
-      and result.standing.balance == @standing.balance - award.overdue.amount
+      and result.standing.usual_due() == award.overdue_due() - award.overdue_paid()
+      and result.standing.balance == @standing.balance - award.overdue_paid()
   }
 
   claim if succeeds and is_balanced(self) { is_balanced(result) }
@@ -136,8 +136,8 @@ pub fn Account.after(self, award: Award) -> Account {
   standing = Order {
     ..@standing,
     current: @standing.current - award.current.amount,
-    balance: @standing.balance - award.overdue.amount,
-    installment: installment.map(unpaid => Amount(unpaid - award.overdue.amount)),
+    balance: @standing.balance - award.overdue_paid(),
+    installment: installment.map(unpaid => Amount(unpaid - award.overdue_paid())),
     earlier,
   }
 

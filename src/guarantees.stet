@@ -6,8 +6,8 @@ import ./money { Amount, Money, fits }
 import ./order { Order, most_due }
 import ./pay { Pay }
 import ./rank {
-  Award, are_usual, has_usual_payments, is_owed, is_short_only_by_need, is_shared_fairly, paid,
-  remainder_paid, respects_every_reach,
+  Award, current_requests, has_usual_payments, is_owed, is_short_only_by_need, is_shared_fairly,
+  paid, remainder_requests, usual_requests, respects_every_reach,
 }
 import ./split { Sharing, is_fair_split, is_not_favored }
 import ./statement { decide, demands_of, is_acceptable, total_due }
@@ -85,7 +85,7 @@ pub proof fn closing_out_takes_little(pay: Pay, orders: [Order], tables: Tables,
   spec order = award.demand.order
   claim if decide(pay, orders, tables) returns statement and statement.awards.has(award) {
     usual = min(order.balance, order.installment else order.balance)
-    award.overdue.amount <= award.overdue_due() <= order.balance
+    award.overdue_paid() <= award.overdue_due() <= order.balance
       and usual <= award.overdue_due() <= usual + tables.close_out_under(order.rule)
       and (usual > 0 or award.overdue_due() == 0)
   }
@@ -99,7 +99,16 @@ pub proof fn a_remainder_lowers_no_usual_payment(
   award: Award,
 ) {
   claim if decide(pay, orders, tables) returns statement and statement.awards.has(award) {
-    award.overdue.amount >= award.usual_overdue
+    award.overdue_paid() >= award.usual.amount
+  }
+
+  // If the usual payment goes short, its reach is used up even without its rank's remainders.
+  claim if decide(pay, orders, tables) returns statement and statement.awards.has(award) {
+    rank = award.demand.order.rank
+    to_peers =
+      awards_in(statement.awards, rank).sum(each => each.current.amount + each.usual.amount)
+    award.usual.amount == award.demand.usual_ask()
+      or taken_ahead(statement.awards, rank) + to_peers >= award.demand.reach
   }
 
   if decide(pay, orders, tables) returns statement {
@@ -121,7 +130,7 @@ pub proof fn a_small_balance_is_finished(pay: Pay, orders: [Order], tables: Tabl
     asked = awards_in(statement.awards, order.rank)
       .sum(each => most_due(each.demand.order, each.demand.rule.close_out))
     if taken_ahead(statement.awards, order.rank) + asked < award.demand.reach {
-      award.overdue.amount == order.balance
+      award.overdue_paid() == order.balance
     }
   }
 
@@ -130,7 +139,7 @@ pub proof fn a_small_balance_is_finished(pay: Pay, orders: [Order], tables: Tabl
     spec taken = taken_ahead(statement.awards, order.rank)
     prove keeps_the_rules(statement.awards, order.rank, tables.sharing)
     prove award.demand.rule.close_out == tables.close_out_under(order.rule)
-    if peers.find(award) is some(at) { room_for_all(peers, taken, tables.sharing, at) }
+    if peers.find(award) is some(at) { room_for_all(peers, taken, at) }
   }
 }
 
@@ -166,17 +175,17 @@ pub spec fn is_even_handed(a: Award, b: Award, sharing: Sharing) -> Bool {
     sharing,
   )
     and is_not_favored(
-      a.usual_overdue,
+      a.usual.amount,
       a.demand.usual_ask(),
-      b.usual_overdue,
+      b.usual.amount,
       b.demand.usual_ask(),
       sharing,
     )
     and is_not_favored(
-      remainder_paid(a),
-      a.demand.remainder_ask(a.usual_overdue),
-      remainder_paid(b),
-      b.demand.remainder_ask(b.usual_overdue),
+      a.remainder,
+      a.demand.remainder_ask(a.usual.amount),
+      b.remainder,
+      b.demand.remainder_ask(b.usual.amount),
       sharing,
     )
 }
@@ -209,7 +218,7 @@ pub proof fn one_reach_is_split_fairly(
 
 pub spec fn splits_fairly(awards: [Award], pool: Money, sharing: Sharing) -> Bool {
   current = awards.map(award => award.current.amount)
-  usual = awards.map(award => award.usual_overdue)
+  usual = awards.map(award => award.usual.amount)
   is_fair_split(current, pool, awards.map(award => award.demand.current_ask()), sharing)
     and is_fair_split(
       usual,
@@ -218,9 +227,9 @@ pub spec fn splits_fairly(awards: [Award], pool: Money, sharing: Sharing) -> Boo
       sharing,
     )
     and is_fair_split(
-      awards.map(award => remainder_paid(award)),
+      awards.map(award => award.remainder),
       pool - current.sum() - usual.sum(),
-      awards.map(award => award.demand.remainder_ask(award.usual_overdue)),
+      awards.map(award => award.demand.remainder_ask(award.usual.amount)),
       sharing,
     )
 }

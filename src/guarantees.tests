@@ -4,7 +4,7 @@ import ./report { report }
 import ./samples { an_order, weekly }
 import ./split { Sharing }
 import ./tables { Rule }
-import ./turn { Pool, Share }
+import ./turn { Pool }
 import ./worksheet { worksheet_of }
 
 // A paycheck by itself may have twice a week's pay, so that more of its orders are paid in full.
@@ -133,9 +133,9 @@ test "an order is closed out just when tables with no close_out would leave it t
   before = decide(paycheck.pay(), orders, without).awards
   for at, award in decide(paycheck.pay(), orders, tables_for(drawn, sharing)).awards {
     order = award.demand.order
-    usual = before[at].overdue.amount
+    usual = before[at].overdue_paid()
     is_small = usual > 0 and order.balance - usual <= award.demand.rule.close_out
-    expect award.current == before[at].current and award.usual_overdue == usual
+    expect award.current == before[at].current and award.usual.amount == usual
     expect award.overdue_due() == if is_small { order.balance } else { order.usual_due() }
   }
 }
@@ -162,8 +162,8 @@ test "a payment leaves a small balance only if the order's cap or reach is used 
   statement = decide(paycheck.pay(), orders, tables_for(drawn, sharing))
   for award in statement.awards {
     demand = award.demand
-    left = demand.order.balance - award.overdue.amount
-    if award.overdue.amount > 0 and 0 < left <= demand.rule.close_out {
+    left = demand.order.balance - award.overdue_paid()
+    if award.overdue_paid() > 0 and 0 < left <= demand.rule.close_out {
       expect award.withheld() == demand.cap or statement.withheld() >= demand.reach
     }
   }
@@ -177,11 +177,11 @@ test "a remainder goes short only if another cent would pass its own reach or a 
   orders = in_one_rank(drawn)
   awards = decide(paycheck.pay(), orders, tables_for(drawn, sharing)).awards
   current = awards.sum(award => award.current.amount)
-  for award in awards.filter(each => each.overdue.amount < each.overdue_ask()) {
+  for award in awards.filter(each => each.overdue_paid() < each.overdue_ask()) {
     reaches = awards.map(each => each.demand.reach).filter(reach => reach >= award.demand.reach)
     expect reaches.any(reach => {
       within = awards.filter(each => each.demand.reach <= reach)
-      current + within.sum(each => each.overdue.amount) >= reach
+      current + within.sum(each => each.overdue_paid()) >= reach
     })
   }
 }
@@ -195,10 +195,9 @@ test "a narrower reach never does better than a wider one of its rank" (
   orders = in_one_rank(drawn)
   awards = decide(paycheck.pay(), orders, tables_for(drawn, sharing)).awards
   current = awards.map(award => (award.current.amount.units, award.demand.current_ask().units))
-  usual = awards.map(award => (award.usual_overdue.units, award.demand.usual_ask().units))
+  usual = awards.map(award => (award.usual.amount.units, award.demand.usual_ask().units))
   remainders = awards.map(award => {
-    ask = award.overdue_ask() - award.demand.usual_ask()
-    ((award.overdue.amount - award.usual_overdue).units, ask.units)
+    (award.remainder.units, award.demand.remainder_ask(award.usual.amount).units)
   })
 
   for turn in [current, usual, remainders] {
@@ -274,9 +273,10 @@ test "the report says truly what went before an order's turn, and what went to i
         + peers.sum(award => if is_overdue { award.current.amount } else { 0 })
       to_equals = peers
         .filter(award => award.demand.reach < entry.demand.reach)
-        .map(award => if is_overdue { award.overdue } else { award.current })
-        .filter(share => share.pool != shortfall.pool)
-        .sum(share => share.amount)
+        .filter(
+          award => (if is_overdue { award.usual } else { award.current }).pool != shortfall.pool
+        )
+        .sum(award => if is_overdue { award.overdue_paid() } else { award.current.amount })
 
       (of_current, of_overdue) = sections[2 + at].cut_text("  Overdue: ")
       lines = (if is_overdue { of_overdue else never } else { of_current }).lines()
@@ -298,11 +298,7 @@ test "a pool's figures are those of the orders that shared it" (
   for rank in 1..=3 {
     peers = awards.filter(award => award.demand.order.rank == rank)
     current = peers.map(award => (award.current, award.demand.current_ask(), award.demand.reach))
-    usual = peers.map(award => {
-      share = Share { ..award.overdue, amount: award.usual_overdue }
-      (share, award.demand.usual_ask(), award.demand.reach)
-    })
-
+    usual = peers.map(award => (award.usual, award.demand.usual_ask(), award.demand.reach))
     for turn in [current, usual] {
       before_turn = gone
       for group in turn.chunks_by(each => each.0.pool.reach) {
@@ -321,7 +317,7 @@ test "a pool's figures are those of the orders that shared it" (
       }
     }
 
-    gone += peers.sum(award => award.overdue.amount - award.usual_overdue + award.fee)
+    gone += peers.sum(award => award.remainder + award.fee)
   }
 }
 

@@ -13,54 +13,56 @@ import ./turn { Request, Share, is_fair_turn, serve_turn }
 pub data Award {
   demand: Demand,
   current: Share,
-  overdue: Share,  // Its amount includes any remainder, and its pool is that of the usual payment.
+  usual: Share,  // What it would get toward its balance if no order of its rank were closed out.
+  remainder: Amount,
   fee: Amount,
-
-  // The overdue payment that it would get if no order of its rank were closed out.
-  usual_overdue: Amount,
-}
+} where remainder <= demand.order.balance - usual.amount
 
 pub fn Award.overdue_due(self) -> Amount {
   spec order = @demand.order
   claim result == if is_closing_out(self) { order.balance } else { order.usual_due() }
 
-  @demand.order.usual_due() + @demand.order.remainder_due(@usual_overdue, @demand.rule.close_out)
+  @demand.order.usual_due() + @demand.order.remainder_due(@usual.amount, @demand.rule.close_out)
 }
 
 pub fn Award.overdue_ask(self) -> Amount {
   claim result == @demand.within_cap(@overdue_due(), @demand.current_ask())
 
-  @demand.usual_ask() + @demand.remainder_ask(@usual_overdue)
+  @demand.usual_ask() + @demand.remainder_ask(@usual.amount)
 }
 
-pub fn Award.withheld(self) -> Amount { @current.amount + @overdue.amount }
+pub fn Award.overdue_paid(self) -> Amount {
+  claim result == @usual.amount + @remainder
+
+  @usual.amount + @remainder
+}
+
+pub fn Award.withheld(self) -> Amount { @current.amount + @overdue_paid() }
 
 // This is `withheld` for claims, where a sum can't overflow.
-pub spec fn paid(award: Award) -> Money { award.current.amount + award.overdue.amount }
+pub spec fn paid(award: Award) -> Money {
+  award.current.amount + award.usual.amount + award.remainder
+}
 
 pub spec fn cost(award: Award) -> Money { paid(award) + award.fee }
 
-pub spec fn remainder_paid(award: Award) -> Amount {
-  left_of(award.overdue.amount, award.usual_overdue)
-}
-
 // The usual payment would leave no more than the rule closes out.
 pub spec fn is_closing_out(award: Award) -> Bool {
-  award.usual_overdue > 0
-    and award.demand.order.balance <= award.usual_overdue + award.demand.rule.close_out
+  award.usual.amount > 0
+    and award.demand.order.balance <= award.usual.amount + award.demand.rule.close_out
 }
 
 // This reads the order's own figures, and not the asks that the code derives from them.
 pub spec fn is_owed(award: Award) -> Bool {
   order = award.demand.order
   if order.installment is some(installment) {
-    if award.usual_overdue > installment { return false }
-    if award.overdue.amount > installment and not is_closing_out(award) { return false }
+    if award.usual.amount > installment { return false }
+    if award.overdue_paid() > installment and not is_closing_out(award) { return false }
   }
 
   if award.demand.cap is some(cap) and cost(award) > cap { return false }
   award.current.amount <= order.current
-    and award.overdue.amount <= order.balance
+    and award.overdue_paid() <= order.balance
     and award.fee <= if paid(award) > 0 { award.demand.rule.fee } else { 0 }
 }
 
@@ -74,8 +76,8 @@ pub spec fn respects_every_reach(awards: [Award], taken: Money) -> Bool {
     (every k in 0..i { awards[k].demand.reach <= awards[i].demand.reach })
       and (paid(awards[i]) == 0
         or taken + awards[..i + 1].sum(award => paid(award)) <= awards[i].demand.reach)
-      and (awards[i].overdue.amount == 0
-        or taken + current + awards[..i + 1].sum(award => award.overdue.amount)
+      and (awards[i].overdue_paid() == 0
+        or taken + current + awards[..i + 1].sum(award => award.overdue_paid())
           <= awards[i].demand.reach)
       and (awards[i].fee == 0
         or taken + withheld + awards[..i + 1].sum(award => award.fee) <= awards[i].demand.reach)
@@ -110,60 +112,53 @@ pub spec fn is_short_only_by_need(awards: [Award], taken: Money) -> Bool {
   every award in awards {
     (award.current.amount == award.demand.current_ask()
         or taken + awards.sum(each => each.current.amount) >= award.demand.reach)
-      and (award.overdue.amount == award.overdue_ask()
+      and (award.overdue_paid() == award.overdue_ask()
         or taken + awards.sum(each => paid(each)) >= award.demand.reach)
   }
 }
 
-// Current support shares what the higher ranks left, and remainders share what that and the usual
-// payments leave.
+// Current support shares what the higher ranks left, the usual payments share what that leaves,
+// and the remainders share the rest.
 pub spec fn is_shared_fairly(awards: [Award], taken: Money, sharing: Sharing) -> Bool {
-  is_fair_turn(
-    awards.map(award => Request { ask: award.demand.current_ask(), reach: award.demand.reach }),
-    awards.map(award => award.current.amount),
-    taken,
-    sharing,
-  )
+  after_current = taken + awards.sum(award => award.current.amount)
+  usual = awards.map(award => award.usual.amount)
+  is_fair_turn(current_requests(awards), awards.map(award => award.current.amount), taken, sharing)
+    and is_fair_turn(usual_requests(awards), usual, after_current, sharing)
     and is_fair_top_up(
-      awards.map(award => Request {
-        ask: award.demand.remainder_ask(award.usual_overdue),
-        reach: award.demand.reach,
-      }),
-      awards.map(award => award.usual_overdue),
-      awards.map(award => remainder_paid(award)),
-      taken + awards.sum(award => award.current.amount),
+      remainder_requests(awards),
+      usual,
+      awards.map(award => award.remainder),
+      after_current,
       sharing,
     )
 }
 
-// The amounts are what the demands get toward their balances when none asks for a remainder: fair
-// shares, each within its reach, and short only if that's used up.
-pub spec fn are_usual(
-  amounts: [Amount],
-  demands: [Demand],
-  taken: Money,
-  sharing: Sharing,
-) -> Bool {
-  opaque
-  requests = demands.map(demand => Request { ask: demand.usual_ask(), reach: demand.reach })
-  amounts.size == demands.size
-    and is_fair_turn(requests, amounts, taken, sharing)
-    and every i in 0..demands.size {
-      amounts[i] <= demands[i].usual_ask()
-        and amounts[..i + 1].sum() <= max(demands[i].reach - taken, 0)
-        and (amounts[i] == demands[i].usual_ask() or taken + amounts.sum() >= demands[i].reach)
-    }
+pub spec fn current_requests(awards: [Award]) -> [Request] {
+  awards.map(award => Request { ask: award.demand.current_ask(), reach: award.demand.reach })
 }
 
-// Closing out is judged on payments that follow the rules, after the rank's current support. No
-// order gets less than that.
-pub spec fn has_usual_payments(awards: [Award], taken: Money, sharing: Sharing) -> Bool {
-  are_usual(
-    awards.map(award => award.usual_overdue),
-    awards.map(award => award.demand),
-    taken + awards.sum(award => award.current.amount),
-    sharing,
-  ) and every award in awards { award.overdue.amount >= award.usual_overdue }
+pub spec fn usual_requests(awards: [Award]) -> [Request] {
+  awards.map(award => Request { ask: award.demand.usual_ask(), reach: award.demand.reach })
+}
+
+pub spec fn remainder_requests(awards: [Award]) -> [Request] {
+  awards.map(award => Request {
+    ask: award.demand.remainder_ask(award.usual.amount),
+    reach: award.demand.reach,
+  })
+}
+
+// The usual payments owe nothing to any remainder. Each stays within its ask and its reach, and
+// goes short only if the rank's current support and usual payments alone have used that up.
+pub spec fn has_usual_payments(awards: [Award], taken: Money) -> Bool {
+  after_current = taken + awards.sum(award => award.current.amount)
+  every i in 0..awards.size {
+    demand = awards[i].demand
+    awards[i].usual.amount <= demand.usual_ask()
+      and awards[..i + 1].sum(award => award.usual.amount) <= max(demand.reach - after_current, 0)
+      and (awards[i].usual.amount == demand.usual_ask()
+        or after_current + awards.sum(award => award.usual.amount) >= demand.reach)
+  }
 }
 
 // All of the payments and fees together fit within the reach of one order that was paid.
@@ -177,7 +172,7 @@ pub spec fn is_well_served(awards: [Award], taken: Money, sharing: Sharing) -> B
     and respects_every_reach(awards, taken)
     and is_short_only_by_need(awards, taken)
     and is_shared_fairly(awards, taken, sharing)
-    and has_usual_payments(awards, taken, sharing)
+    and has_usual_payments(awards, taken)
     and charges_each_fee(awards, taken)
     and fits_one_reach(awards, taken)
 }
@@ -217,26 +212,41 @@ fn serve_queue(queue: [Demand], taken: Amount, sharing: Sharing) -> List<Award> 
   )
 
   proof turn_fits(queue, current, taken)
-  (usual, overdue) = serve_overdue(queue, taken + current.sum(share => share.amount), sharing)
+  after_current: Amount = taken + current.sum(share => share.amount)
+  usual = serve_turn(
+    queue.map(demand => Request { ask: demand.usual_ask(), reach: demand.reach }),
+    after_current,
+    sharing,
+  )
 
-  proof turn_fits(queue, overdue, taken + current.sum(share => share.amount))
-  prove fits(taken + current.sum(share => share.amount) + overdue.sum(share => share.amount))
-  withheld: List<Amount> = List.filled_by(queue.size, i => current[i].amount + overdue[i].amount)
-  prove withheld.sum() == current.sum(share => share.amount) + overdue.sum(share => share.amount)
+  usual_paid = usual.map(share => share.amount)
+  requests = List.filled_by(queue.size, i => Request {
+    ask: queue[i].remainder_ask(usual_paid[i]),
+    reach: queue[i].reach,
+  })
+
+  proof remainders_fit(queue, usual_paid, requests)
+  remainders = top_up(requests, usual_paid, after_current, sharing)
+  withheld: List<Amount> =
+    List.filled_by(queue.size, i => current[i].amount + usual_paid[i] + remainders[i])
   fees = fees_for(queue, withheld, taken + withheld.sum())
   awards = List.filled_by(queue.size, i => {
     Award {
       demand: queue[i],
       current: current[i],
-      overdue: overdue[i],
+      usual: usual[i],
+      remainder: remainders[i],
       fee: fees[i],
-      usual_overdue: usual[i],
     }
   })
 
   prove every n in 0..=awards.size {
+    awards[..n].sum(award => award.overdue_paid()) == usual_paid[..n].sum() + remainders[..n].sum()
+  }
+
+  prove every n in 0..=awards.size {
     awards[..n].sum(award => paid(award))
-      == current[..n].sum(share => share.amount) + overdue[..n].sum(share => share.amount)
+      == current[..n].sum(share => share.amount) + usual_paid[..n].sum() + remainders[..n].sum()
   }
 
   prove every n in 0..=awards.size {
@@ -245,94 +255,27 @@ fn serve_queue(queue: [Demand], taken: Amount, sharing: Sharing) -> List<Award> 
 
   prove awards.sum(award => award.current.amount) == current.sum(share => share.amount)
   prove awards.sum(award => paid(award))
-    == current.sum(share => share.amount) + overdue.sum(share => share.amount)
+    == current.sum(share => share.amount) + usual_paid.sum() + remainders.sum()
   prove is_short_only_by_need(awards, taken)
   prove awards.sum(award => paid(award)) == withheld.sum()
   prove every n in 0..=awards.size { awards[..n].sum(award => award.fee) == fees[..n].sum() }
-  prove every n in 0..=awards.size {
-    awards[..n].sum(award => award.overdue.amount) == overdue[..n].sum(share => share.amount)
-  }
-
   prove every award in awards { is_owed(award) }
   prove respects_every_reach(awards, taken)
   prove charges_each_fee(awards, taken)
   prove awards.map(award => award.current.amount) == current.map(share => share.amount)
-  prove awards.map(award => Request { ask: award.demand.current_ask(), reach: award.demand.reach })
+  prove current_requests(awards)
     == queue.map(demand => Request { ask: demand.current_ask(), reach: demand.reach })
-  prove awards.map(award => Request {
-    ask: award.demand.remainder_ask(award.usual_overdue),
-    reach: award.demand.reach,
-  }) == remainder_requests(queue, usual)
-
-  prove awards.map(award => award.usual_overdue) == usual
-  prove awards.map(award => remainder_paid(award))
-    == List.filled_by(queue.size, i => left_of(overdue[i].amount, usual[i]))
+  prove usual_requests(awards)
+    == queue.map(demand => Request { ask: demand.usual_ask(), reach: demand.reach })
+  prove remainder_requests(awards) == requests
+  prove awards.map(award => award.usual.amount) == usual_paid
+  prove awards.map(award => award.remainder) == remainders
   prove is_shared_fairly(awards, taken, sharing)
   prove awards.map(award => award.demand) == queue
-  prove has_usual_payments(awards, taken, sharing)
+  prove has_usual_payments(awards, taken)
   proof widest_reach_holds_all(awards, taken)
 
   awards
-}
-
-// Returns what each demand would get toward its balance with no closing out, and then its share.
-// That adds as much of any remainder as fits beside those usual payments.
-fn serve_overdue(queue: [Demand], taken: Amount, sharing: Sharing) -> (List<Amount>, List<Share>) {
-  proved require dues_fit(queue)
-  proved require every j in 0..queue.size {
-    every i in 0..j { queue[i].reach <= queue[j].reach }
-  }
-
-  claim never panics
-  claim terminates
-  claim result.0.size == queue.size and result.1.size == queue.size
-  claim every i in 0..queue.size { result.0[i] <= queue[i].usual_ask() }
-  claim are_usual(result.0, queue, taken, sharing)
-  claim every i in 0..queue.size {
-    result.0[i] <= result.1[i].amount <= queue[i].usual_ask() + queue[i].remainder_ask(result.0[i])
-  }
-
-  claim every i in 0..queue.size {
-    result.1[..i + 1].sum(share => share.amount) <= left_of(queue[i].reach, taken)
-  }
-
-  claim every i in 0..queue.size {
-    result.1[i].amount == queue[i].usual_ask() + queue[i].remainder_ask(result.0[i])
-      or taken + result.1.sum(share => share.amount) >= queue[i].reach
-  }
-
-  claim is_fair_top_up(
-    remainder_requests(queue, result.0),
-    result.0,
-    List.filled_by(queue.size, i => left_of(result.1[i].amount, result.0[i])),
-    taken,
-    sharing,
-  )
-
-  proof asks_fit(queue)
-  usual_requests = queue.map(demand => Request { ask: demand.usual_ask(), reach: demand.reach })
-  shares = serve_turn(usual_requests, taken, sharing)
-  usual = shares.map(share => share.amount)
-  requests = remainder_requests(queue, usual)
-  proof remainders_fit(queue, usual, requests)
-  extras = top_up(requests, usual, taken, sharing)
-  overdue = List.filled_by(queue.size, i => Share { ..shares[i], amount: usual[i] + extras[i] })
-
-  prove every n in 0..=queue.size {
-    overdue[..n].sum(share => share.amount) == usual[..n].sum() + extras[..n].sum()
-  }
-
-  prove List.filled_by(queue.size, i => left_of(overdue[i].amount, usual[i])) == extras
-  (usual, overdue)
-}
-
-fn remainder_requests(queue: [Demand], usual: [Amount]) -> List<Request> {
-  require usual.size == queue.size
-
-  List.filled_by(queue.size, i => Request {
-    ask: queue[i].remainder_ask(usual[i]),
-    reach: queue[i].reach,
-  })
 }
 
 spec fn fee_fits(fee: Money, demand: Demand, withheld: Amount, total: Money) -> Bool {

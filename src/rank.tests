@@ -6,7 +6,7 @@ import ./samples { an_order, sample_tables, weekly }
 fn served(orders: [Order], taken: Amount = 0) -> List<Text> {
   demands = orders.map(order => demand_of(order, weekly(1000, tax: 200), sample_tables()))
   serve_rank(demands, taken, :pro_rata)
-    .map(award => "{award.demand.order.id} {award.current.amount} {award.overdue.amount}")
+    .map(award => "{award.demand.order.id} {award.current.amount} {award.overdue_paid()}")
 }
 
 test "one order's arrears wait for another's current support" {
@@ -51,7 +51,7 @@ test "the claims don't let a debt ignore the current support of a wider reach" {
   claim is_well_served(awards, 0, :pro_rata)
 
   // The creditor reaches 200.00, and support has taken more than that already.
-  awards[0].overdue.amount = 180
+  awards[0].usual.amount = 180
   awards[1].fee = 0
   claim not is_well_served(awards, 0, :pro_rata)
 }

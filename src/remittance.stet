@@ -18,8 +18,8 @@ pub spec fn is_for(remittance: Remittance, award: Award) -> Bool {
     and remittance.payee == order.payee
     and remittance.amount == paid(award)
     and remittance.current == award.current.amount
-    and remittance.overdue == award.overdue.amount
-    and remittance.balance_left == order.balance - award.overdue.amount
+    and remittance.overdue == award.overdue_paid()
+    and remittance.balance_left == order.balance - award.overdue_paid()
     and remittance.fee == award.fee
 }
 
@@ -43,8 +43,8 @@ pub fn remit(awards: [Award]) -> List<Remittance> {
       payee: order.payee,
       amount: award.withheld(),
       current: award.current.amount,
-      overdue: award.overdue.amount,
-      balance_left: order.balance - award.overdue.amount,
+      overdue: award.overdue_paid(),
+      balance_left: order.balance - award.overdue_paid(),
       fee: award.fee,
     }
   })

@@ -1,4 +1,4 @@
-// Each request is (paid, ask, reach).
+// Each request is (usual payment, ask, reach).
 fn extras(rows: [(Amount, Amount, Amount)], taken: Amount, sharing: Sharing) -> List<Amount> {
   requests = rows.map(((_, ask, reach)) => Request { ask, reach })
   top_up(requests, rows.map(row => row.0), taken, sharing)

@@ -20,7 +20,7 @@ pub spec fn keeps_the_rules(awards: [Award], rank: Int, sharing: Sharing) -> Boo
   respects_every_reach(awards_in(awards, rank), taken_ahead(awards, rank))
     and is_short_only_by_need(awards_in(awards, rank), taken_ahead(awards, rank))
     and is_shared_fairly(awards_in(awards, rank), taken_ahead(awards, rank), sharing)
-    and has_usual_payments(awards_in(awards, rank), taken_ahead(awards, rank), sharing)
+    and has_usual_payments(awards_in(awards, rank), taken_ahead(awards, rank))
     and charges_each_fee(awards_in(awards, rank), taken_ahead(awards, rank))
 }
 

@@ -1,9 +1,9 @@
 // Explains every order that went short, by tracing each missing cent to its cause.
 import ./demand { Demand }
 import ./money { Amount, Money, left_of }
-import ./rank { Award, paid }
+import ./rank { Award }
 import ./statement { Statement }
-import ./turn { Pool, Share }
+import ./turn { Pool }
 
 pub type Part = current | overdue
 
@@ -11,6 +11,8 @@ pub type Part = current | overdue
 pub type Cause = cap | earnings | protected_earnings | net_pay | served_earlier | remainder | shared
 
 pub data Loss { cause: Cause, amount: Amount }
+
+// An overdue shortfall's pool is that of the usual payments.
 pub data Shortfall { part: Part, due: Amount, paid: Amount, losses: List<Loss>, pool: Pool }
 pub data Entry { demand: Demand, shortfalls: List<Shortfall> }
 
@@ -18,7 +20,7 @@ pub fn Shortfall.has(self, cause: Cause) -> Bool { @losses.any(loss => loss.caus
 
 pub spec fn missing(award: Award) -> Money {
   order = award.demand.order
-  left_of(order.current, award.current.amount) + left_of(award.overdue_due(), award.overdue.amount)
+  left_of(order.current, award.current.amount) + left_of(award.overdue_due(), award.overdue_paid())
 }
 
 pub spec fn explained(entry: Entry) -> Money {
@@ -36,7 +38,8 @@ pub spec fn is_traced(
   shortfall: Shortfall,
   due: Money,
   ask: Money,
-  share: Share,
+  paid: Money,
+  pool: Pool,
   demand: Demand,
 ) -> Bool {
   past_cap = due - lost_to(shortfall, :cap)
@@ -45,28 +48,40 @@ pub spec fn is_traced(
   past_net_pay = past_protection - lost_to(shortfall, :net_pay)
   remainder = lost_to(shortfall, :remainder)
   past_earlier = past_net_pay - lost_to(shortfall, :served_earlier) - remainder
-  in_turn = min(past_net_pay, max(demand.reach - share.pool.taken_before_turn(), 0))
+  in_turn = min(past_net_pay, max(demand.reach - pool.taken_before_turn(), 0))
   usual = if shortfall.part is :overdue { demand.order.usual_due() } else { due }
   shortfall.due == due
-    and shortfall.paid == share.amount
-    and shortfall.pool == share.pool
+    and shortfall.paid == paid
+    and shortfall.pool == pool
     and past_cap == ask
     and past_earnings == min(ask, demand.disposable)
     and past_protection == min(ask, max(demand.disposable - demand.protected, 0))
     and past_net_pay == min(past_protection, demand.reach)
-    and remainder == max(in_turn - max(usual, share.amount), 0)
-    and past_earlier == min(in_turn - remainder, max(demand.reach - share.pool.taken, 0))
-    and past_earlier - lost_to(shortfall, :shared) == share.amount
+    and remainder == max(in_turn - max(usual, paid), 0)
+    and past_earlier == min(in_turn - remainder, max(demand.reach - pool.taken, 0))
+    and past_earlier - lost_to(shortfall, :shared) == paid
 }
 
 pub spec fn gives_true_causes(entry: Entry, award: Award) -> Bool {
   demand = award.demand
   every shortfall in entry.shortfalls {
     match shortfall.part {
-      :current =>
-        is_traced(shortfall, demand.order.current, demand.current_ask(), award.current, demand)
-      :overdue =>
-        is_traced(shortfall, award.overdue_due(), award.overdue_ask(), award.overdue, demand)
+      :current => is_traced(
+        shortfall,
+        demand.order.current,
+        demand.current_ask(),
+        award.current.amount,
+        award.current.pool,
+        demand,
+      )
+      :overdue => is_traced(
+        shortfall,
+        award.overdue_due(),
+        award.overdue_ask(),
+        award.overdue_paid(),
+        award.usual.pool,
+        demand,
+      )
     }
   }
 }
@@ -94,7 +109,7 @@ pub fn worksheet_of(statement: Statement) -> List<Entry> {
 
 fn is_short(award: Award) -> Bool {
   order = award.demand.order
-  award.current.amount < order.current or award.overdue.amount < award.overdue_due()
+  award.current.amount < order.current or award.overdue_paid() < award.overdue_due()
 }
 
 fn entry_of(award: Award) -> Entry {
@@ -105,13 +120,27 @@ fn entry_of(award: Award) -> Entry {
   var shortfalls = List<Shortfall>()
   if award.current.amount < demand.order.current {
     shortfalls.push(
-      explain(:current, demand.order.current, demand.current_ask(), award.current, demand)
+      explain(
+        :current,
+        demand.order.current,
+        demand.current_ask(),
+        award.current.amount,
+        award.current.pool,
+        demand,
+      )
     )
   }
 
-  if award.overdue.amount < award.overdue_due() {
+  if award.overdue_paid() < award.overdue_due() {
     shortfalls.push(
-      explain(:overdue, award.overdue_due(), award.overdue_ask(), award.overdue, demand)
+      explain(
+        :overdue,
+        award.overdue_due(),
+        award.overdue_ask(),
+        award.overdue_paid(),
+        award.usual.pool,
+        demand,
+      )
     )
   }
 
@@ -119,19 +148,26 @@ fn entry_of(award: Award) -> Entry {
 }
 
 // Each limit cuts down what the one before it left, until only what was paid remains.
-fn explain(part: Part, due: Amount, ask: Amount, share: Share, demand: Demand) -> Shortfall {
-  claim result.losses.sum(loss => loss.amount) == due - share.amount
-  claim result.part == part and is_traced(result, due, ask, share, demand)
+fn explain(
+  part: Part,
+  due: Amount,
+  ask: Amount,
+  paid: Amount,
+  pool: Pool,
+  demand: Demand,
+) -> Shortfall {
+  claim result.losses.sum(loss => loss.amount) == due - paid
+  claim result.part == part and is_traced(result, due, ask, paid, pool, demand)
 
   earned = min(ask, demand.disposable)
   unprotected = min(earned, left_of(demand.disposable, demand.protected))
   in_reach = min(unprotected, demand.reach)
-  in_turn = min(in_reach, left_of(demand.reach, share.pool.taken_before_turn()))
+  in_turn = min(in_reach, left_of(demand.reach, pool.taken_before_turn()))
   usual = if part is :overdue { demand.order.usual_due() } else { due }
-  remainder = left_of(in_turn, max(usual, share.amount))
+  remainder = left_of(in_turn, max(usual, paid))
 
   // What narrower pools keep out counts with earlier turns, unless it's of a remainder.
-  left = min(in_turn - remainder, left_of(demand.reach, share.pool.taken))
+  left = min(in_turn - remainder, left_of(demand.reach, pool.taken))
   losses: List<Loss> = [
     Loss { cause: :cap, amount: due - ask },
     Loss { cause: :earnings, amount: ask - earned },
@@ -139,16 +175,10 @@ fn explain(part: Part, due: Amount, ask: Amount, share: Share, demand: Demand) -
     Loss { cause: :net_pay, amount: unprotected - in_reach },
     Loss { cause: :served_earlier, amount: in_reach - remainder - left },
     Loss { cause: :remainder, amount: remainder },
-    Loss { cause: :shared, amount: left - share.amount },
+    Loss { cause: :shared, amount: left - paid },
   ]
 
-  shortfall = Shortfall {
-    part,
-    due,
-    paid: share.amount,
-    losses: losses.filter(loss => loss.amount > 0),
-    pool: share.pool,
-  }
+  shortfall = Shortfall { part, due, paid, losses: losses.filter(loss => loss.amount > 0), pool }
 
   // Leaving out the empty losses changes no cause's total.
   prove every cause: Cause {

@@ -12,7 +12,7 @@ proof fn overdue_remitted_as_awarded(statement: Statement, id: Text) {
   require are_for(statement.remittances, statement.awards)
   require statement.awards.all_distinct(award => award.demand.order.id)
   claim if statement.awards.find_where(award => award.demand.order.id == id) is some(at) {
-    overdue_sent_to(id, statement) == statement.awards[at].overdue.amount
+    overdue_sent_to(id, statement) == statement.awards[at].overdue_paid()
   } else {
     overdue_sent_to(id, statement) == 0
   }
@@ -20,7 +20,7 @@ proof fn overdue_remitted_as_awarded(statement: Statement, id: Text) {
   spec awards = statement.awards
   spec sent = awards.filter(award => paid(award) > 0)
   prove overdue_sent_to(id, statement)
-    == sent.sum(award => if award.demand.order.id == id { award.overdue.amount } else { 0 })
+    == sent.sum(award => if award.demand.order.id == id { award.overdue_paid() } else { 0 })
 }
 
 proof fn awards_have_their_close_out(pay: Pay, orders: [Order], tables: Tables) {

@@ -11,14 +11,14 @@ proof fn removing_a_lower_demand(demands: [Demand], at: Int, lowest: Int) {
 }
 
 proof fn peers_are_treated_alike(peers: [Award], taken: Money, sharing: Sharing, i: Int, j: Int) {
-  require is_shared_fairly(peers, taken, sharing), has_usual_payments(peers, taken, sharing)
+  require is_shared_fairly(peers, taken, sharing)
   require respects_every_reach(peers, taken)
   require 0 <= i < peers.size, 0 <= j < peers.size, i != j
   require peers[i].demand.reach == peers[j].demand.reach
   claim is_even_handed(peers[i], peers[j], sharing)
 
   same_reach_is_treated_alike(
-    peers.map(award => Request { ask: award.demand.current_ask(), reach: award.demand.reach }),
+    current_requests(peers),
     peers.map(award => award.current.amount),
     taken,
     sharing,
@@ -27,8 +27,8 @@ proof fn peers_are_treated_alike(peers: [Award], taken: Money, sharing: Sharing,
   )
 
   same_reach_is_treated_alike(
-    peers.map(award => Request { ask: award.demand.usual_ask(), reach: award.demand.reach }),
-    peers.map(award => award.usual_overdue),
+    usual_requests(peers),
+    peers.map(award => award.usual.amount),
     taken + peers.sum(award => award.current.amount),
     sharing,
     min(i, j),
@@ -36,12 +36,9 @@ proof fn peers_are_treated_alike(peers: [Award], taken: Money, sharing: Sharing,
   )
 
   same_reach_is_topped_up_alike(
-    peers.map(award => Request {
-      ask: award.demand.remainder_ask(award.usual_overdue),
-      reach: award.demand.reach,
-    }),
-    peers.map(award => award.usual_overdue),
-    peers.map(award => remainder_paid(award)),
+    remainder_requests(peers),
+    peers.map(award => award.usual.amount),
+    peers.map(award => award.remainder),
     taken + peers.sum(award => award.current.amount),
     sharing,
     min(i, j),
@@ -65,75 +62,67 @@ proof fn same_reach_is_treated_alike(
 
 proof fn same_reach_is_topped_up_alike(
   requests: [Request],
-  before: [Amount],
+  usual: [Amount],
   extras: [Amount],
   taken: Money,
   sharing: Sharing,
   i: Int,
   j: Int,
 ) {
-  require is_fair_top_up(requests, before, extras, taken, sharing), extras.size == requests.size
+  require is_fair_top_up(requests, usual, extras, taken, sharing), extras.size == requests.size
   require 0 <= i < j < requests.size, every at in i..=j { requests[at].reach == requests[i].reach }
   claim is_not_favored(extras[i], requests[i].ask, extras[j], requests[j].ask, sharing)
   claim is_not_favored(extras[j], requests[j].ask, extras[i], requests[i].ask, sharing)
 }
 
 proof fn peers_share_one_pool(peers: [Award], taken: Money, sharing: Sharing, reach: Money) {
-  require is_shared_fairly(peers, taken, sharing), has_usual_payments(peers, taken, sharing)
+  require is_shared_fairly(peers, taken, sharing)
   require every award in peers { award.demand.reach == reach }
   claim splits_fairly(peers, max(reach - taken, 0), sharing)
 
   spec current = peers.map(award => award.current.amount)
-  spec usual = peers.map(award => award.usual_overdue)
-  spec demands = peers.map(award => award.demand)
+  spec usual = peers.map(award => award.usual.amount)
   spec pool = max(reach - taken, 0)
   prove current.sum() == peers.sum(award => award.current.amount)
   prove is_fair_split(current, pool, peers.map(award => award.demand.current_ask()), sharing)
-  prove demands.map(demand => demand.usual_ask()) == peers.map(award => award.demand.usual_ask())
-  usual_shares_one_pool(usual, demands, taken + current.sum(), sharing, reach)
+  prove usual_requests(peers).map(request => request.ask)
+    == peers.map(award => award.demand.usual_ask())
+  turn_shares_one_pool(usual_requests(peers), usual, taken + current.sum(), sharing, reach)
   top_up_shares_one_pool(
-    peers.map(award => Request {
-      ask: award.demand.remainder_ask(award.usual_overdue),
-      reach: award.demand.reach,
-    }),
+    remainder_requests(peers),
     usual,
-    peers.map(award => remainder_paid(award)),
+    peers.map(award => award.remainder),
     taken + current.sum(),
     sharing,
     reach,
   )
 }
 
-proof fn usual_shares_one_pool(
-  usual: [Amount],
-  demands: [Demand],
+proof fn turn_shares_one_pool(
+  requests: [Request],
+  amounts: [Amount],
   taken: Money,
   sharing: Sharing,
   reach: Money,
 ) {
-  require are_usual(usual, demands, taken, sharing),
-    every demand in demands { demand.reach == reach }
-  claim is_fair_split(
-    usual,
-    max(reach - taken, 0),
-    demands.map(demand => demand.usual_ask()),
-    sharing,
-  )
+  require is_fair_turn(requests, amounts, taken, sharing)
+  require every request in requests { request.reach == reach }
+  claim is_fair_split(amounts, max(reach - taken, 0), requests.map(request => request.ask), sharing)
 }
 
 proof fn top_up_shares_one_pool(
   requests: [Request],
-  before: [Amount],
+  usual: [Amount],
   extras: [Amount],
   taken: Money,
   sharing: Sharing,
   reach: Money,
 ) {
-  require is_fair_top_up(requests, before, extras, taken, sharing)
+  require is_fair_top_up(requests, usual, extras, taken, sharing)
   require every request in requests { request.reach == reach }
   claim is_fair_split(
     extras,
-    max(reach - taken - before.sum(), 0),
+    max(reach - taken - usual.sum(), 0),
     requests.map(request => request.ask),
     sharing,
   )
@@ -158,17 +147,17 @@ proof fn shuffled_with_their_orders(a: [Demand], b: [Demand]) {
   }
 }
 
-proof fn room_for_all(peers: [Award], taken: Money, sharing: Sharing, at: Int) {
+proof fn room_for_all(peers: [Award], taken: Money, at: Int) {
   require 0 <= at < peers.size, every award in peers { is_owed(award) }
-  require has_usual_payments(peers, taken, sharing), is_short_only_by_need(peers, taken)
+  require has_usual_payments(peers, taken), is_short_only_by_need(peers, taken)
   claim if taken + peers.sum(each => most_due(each.demand.order, each.demand.rule.close_out))
       < peers[at].demand.reach {
     peers[at].current.amount == peers[at].demand.current_ask()
-      and peers[at].usual_overdue == peers[at].demand.usual_ask()
-      and peers[at].overdue.amount == peers[at].overdue_ask()
+      and peers[at].usual.amount == peers[at].demand.usual_ask()
+      and peers[at].overdue_paid() == peers[at].overdue_ask()
   }
 
   spec asked = peers.sum(each => most_due(each.demand.order, each.demand.rule.close_out))
   prove peers.sum(each => each.current.amount) <= peers.sum(each => paid(each)) <= asked
-  prove peers.sum(each => each.current.amount) + peers.sum(each => each.usual_overdue) <= asked
+  prove peers.sum(each => each.current.amount) + peers.sum(each => each.usual.amount) <= asked
 }
