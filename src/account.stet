@@ -1,8 +1,8 @@
 // Follows one order through a run: what falls due in each period, what's paid, and what's left.
 import time { Date }
+import ./award { Award, cost, is_owed, paid }
 import ./money { Amount, Money, fits }
 import ./order { Earlier, Order }
-import ./rank { Award, cost, is_owed, paid }
 import ./refusal { Refusal }
 
 // An order as it stands when a run begins. Its `earlier` is ignored, since a run begins a period.

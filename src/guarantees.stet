@@ -1,13 +1,14 @@
 // What the employee and the payees can count on, stated of `decide` from their side.
 part proofs/guarantees
 
+import ./award { Award, is_owed, paid }
 import ./demand { Demand, is_decidable }
 import ./money { Amount, Money, fits }
 import ./order { Order, most_due }
 import ./pay { Pay }
-import ./rank {
-  Award, current_requests, has_usual_payments, is_owed, is_short_only_by_need, is_shared_fairly,
-  paid, remainder_requests, usual_requests, respects_every_reach,
+import ./rank_rules {
+  current_requests, has_usual_payments, is_shared_fairly, is_short_only_by_need, remainder_requests,
+  respects_every_reach, usual_requests,
 }
 import ./split { Sharing, is_fair_split, is_not_favored }
 import ./statement { decide, demands_of, is_acceptable, total_due }

@@ -1,6 +1,6 @@
 // Turns awards into the payments that the employer sends.
+import ./award { Award, is_owed, paid }
 import ./money { Amount, fits }
-import ./rank { Award, is_owed, paid }
 
 pub data Remittance {
   order_id: Text,

@@ -5,12 +5,12 @@ import time { Date }
 import ./account {
   Absence, Account, DatedOrder, LedgerLine, account_for, is_balanced, is_within_limits,
 }
+import ./award { Award, cost, is_owed, paid }
 import ./demand { Demand, demand_of, is_decidable }
 import ./money { Amount, Money, fits }
 import ./order { Order, most_due }
 import ./pay { Pay, Period }
 import ./payday { Payday, follows }
-import ./rank { Award, cost, is_owed, paid }
 import ./refusal { Refusal, RunRefusal }
 import ./remittance { are_for }
 import ./split { Sharing }

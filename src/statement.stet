@@ -1,9 +1,10 @@
 // The library's entry: `decide` divides one paycheck among its orders and the employee.
+import ./award { Award, cost, is_owed, paid }
 import ./demand { Demand, demand_of, has_safe_reach, is_decidable }
 import ./money { Amount, Money, fits }
 import ./order { Order, most_due }
 import ./pay { Pay }
-import ./rank { Award, cost, fits_one_reach, is_owed, paid }
+import ./rank_rules { fits_one_reach }
 import ./refusal { Refusal }
 import ./remittance { Remittance, are_for, remit }
 import ./split { Sharing }

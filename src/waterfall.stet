@@ -1,11 +1,13 @@
 // Serves the ranks one after another, from the highest.
 part proofs/waterfall
 
+import ./award { Award, cost, is_owed, paid }
 import ./demand { Demand, dues_fit }
 import ./money { Amount, Money, fits }
-import ./rank {
-  Award, charges_each_fee, cost, fits_one_reach, has_usual_payments, is_owed, is_shared_fairly,
-  is_short_only_by_need, listing_changes_no_award, paid, respects_every_reach, serve_rank,
+import ./rank { listing_changes_no_award, serve_rank }
+import ./rank_rules {
+  charges_each_fee, fits_one_reach, has_usual_payments, is_shared_fairly, is_short_only_by_need,
+  respects_every_reach,
 }
 import ./split { Sharing }
 

@@ -1,7 +1,7 @@
 // Explains every order that went short, by tracing each missing cent to its cause.
+import ./award { Award }
 import ./demand { Demand }
 import ./money { Amount, Money, left_of }
-import ./rank { Award }
 import ./statement { Statement }
 import ./turn { Pool }
 
