@@ -26,7 +26,7 @@ pub fn Award.overdue_ask(self) -> Amount {
 
 pub fn Award.overdue_paid(self) -> Amount { @usual.amount + @remainder }
 
-pub fn Award.withheld(self) -> Amount { @current.amount + @overdue_paid() }
+pub fn Award.withheld(self) -> Amount { @current.amount + @usual.amount + @remainder }
 
 // This is `withheld` for claims, where a sum can't overflow.
 pub spec fn paid(award: Award) -> Money {

@@ -113,7 +113,12 @@ pub proof fn a_remainder_lowers_no_usual_payment(
   }
 
   if decide(pay, orders, tables) returns statement {
-    prove keeps_the_rules(statement.awards, award.demand.order.rank, tables.sharing)
+    spec rank = award.demand.order.rank
+    spec peers = awards_in(statement.awards, rank)
+    prove keeps_the_rules(statement.awards, rank, tables.sharing)
+    if peers.find(award) is some(at) {
+      usual_is_short_only_by_need(peers, taken_ahead(statement.awards, rank), at)
+    }
   }
 }
 

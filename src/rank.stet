@@ -4,7 +4,7 @@ part proofs/rank
 
 import ./award { Award, is_owed, paid }
 import ./demand { Demand, dues_fit }
-import ./fees { charge_fees }
+import ./fees { are_fees, charge_fees }
 import ./money { Amount, Money, fits }
 import ./order { most_due }
 import ./rank_rules {
@@ -12,8 +12,8 @@ import ./rank_rules {
   is_short_only_by_need, is_well_served, remainder_requests, respects_every_reach, usual_requests,
 }
 import ./split { Sharing }
-import ./top_up { top_up }
-import ./turn { Request, Share, serve_turn }
+import ./top_up { is_fair_top_up, top_up }
+import ./turn { Request, Share, is_fair_turn, serve_turn }
 
 // Returns an award for each demand, when `taken` has gone to higher ranks. They're sorted by reach.
 pub fn serve_rank(demands: [Demand], taken: Amount, sharing: Sharing) -> List<Award> {
@@ -32,88 +32,81 @@ fn queue_of(demands: [Demand]) -> List<Demand> {
 }
 
 fn serve_queue(queue: [Demand], taken: Amount, sharing: Sharing) -> List<Award> {
-  proved require dues_fit(queue)
-  proved require every j in 0..queue.size {
-    every i in 0..j { queue[i].reach <= queue[j].reach }
-  }
-
+  proved require is_queue(queue)
   claim never panics
   claim terminates
   claim result.map(award => award.demand) == queue
   claim is_well_served(result, taken, sharing)
 
-  proof asks_fit(queue)
-  current = serve_turn(
-    queue.map(demand => Request { ask: demand.current_ask(), reach: demand.reach }),
-    taken,
-    sharing,
-  )
-
-  proof turn_fits(queue, current, taken)
+  current = serve_current(queue, taken, sharing)
   after_current: Amount = taken + current.sum(share => share.amount)
-  usual = serve_turn(
-    queue.map(demand => Request { ask: demand.usual_ask(), reach: demand.reach }),
-    after_current,
-    sharing,
-  )
-
-  usual_paid = usual.map(share => share.amount)
-  requests = List.filled_by(queue.size, i => Request {
-    ask: queue[i].remainder_ask(usual_paid[i]),
-    reach: queue[i].reach,
-  })
-
-  proof remainders_fit(queue, usual_paid, requests)
-  remainders = top_up(requests, usual_paid, after_current, sharing)
-  withheld: List<Amount> =
-    List.filled_by(queue.size, i => current[i].amount + usual_paid[i] + remainders[i])
+  usual = serve_usual(queue, after_current, sharing)
+  remainders = serve_remainders(queue, usual, after_current, sharing)
+  withheld = add_parts(current, usual, remainders)
   fees = charge_fees(queue, withheld, taken + withheld.sum())
-  awards = List.filled_by(queue.size, i => {
-    Award {
-      demand: queue[i],
-      current: current[i],
-      usual: usual[i],
-      remainder: remainders[i],
-      fee: fees[i],
-    }
+
+  awards = List.filled_by(queue.size, i => Award {
+    demand: queue[i],
+    current: current[i],
+    usual: usual[i],
+    remainder: remainders[i],
+    fee: fees[i],
   })
 
-  prove every n in 0..=awards.size {
-    awards[..n].sum(award => award.overdue_paid()) == usual_paid[..n].sum() + remainders[..n].sum()
-  }
-
-  prove every n in 0..=awards.size {
-    awards[..n].sum(award => paid(award))
-      == current[..n].sum(share => share.amount) + usual_paid[..n].sum() + remainders[..n].sum()
-  }
-
-  prove every n in 0..=awards.size {
-    current[..n].sum(share => share.amount) <= current.sum(share => share.amount)
-  }
-
-  prove awards.sum(award => award.current.amount) == current.sum(share => share.amount)
-  prove awards.sum(award => paid(award))
-    == current.sum(share => share.amount) + usual_paid.sum() + remainders.sum()
-  prove is_short_only_by_need(awards, taken)
-  prove awards.sum(award => paid(award)) == withheld.sum()
-  prove every n in 0..=awards.size { awards[..n].sum(award => award.fee) == fees[..n].sum() }
-  prove every award in awards { is_owed(award) }
-  prove respects_every_reach(awards, taken)
-  prove charges_each_fee(awards, taken)
-  prove awards.map(award => award.current.amount) == current.map(share => share.amount)
-  prove current_requests(awards)
-    == queue.map(demand => Request { ask: demand.current_ask(), reach: demand.reach })
-  prove usual_requests(awards)
-    == queue.map(demand => Request { ask: demand.usual_ask(), reach: demand.reach })
-  prove remainder_requests(awards) == requests
-  prove awards.map(award => award.usual.amount) == usual_paid
-  prove awards.map(award => award.remainder) == remainders
-  prove is_shared_fairly(awards, taken, sharing)
-  prove awards.map(award => award.demand) == queue
-  prove has_usual_payments(awards, taken)
-  proof widest_reach_holds_all(awards, taken)
-
+  proof steps_serve_well(awards, queue, current, usual, remainders, withheld, fees, taken, sharing)
   awards
+}
+
+fn serve_current(queue: [Demand], taken: Amount, sharing: Sharing) -> List<Share> {
+  proved require is_queue(queue)
+  claim are_current(result, queue, taken, sharing)
+  claim fits(taken + result.sum(share => share.amount))
+
+  proof asks_fit(queue)
+  shares = serve_turn(queue.map(demand => request(demand, demand.current_ask())), taken, sharing)
+  proof turn_fits(queue, shares, taken)
+  shares
+}
+
+fn serve_usual(queue: [Demand], taken: Amount, sharing: Sharing) -> List<Share> {
+  proved require is_queue(queue)
+  claim are_usual(result, queue, taken, sharing)
+
+  proof asks_fit(queue)
+  serve_turn(queue.map(demand => request(demand, demand.usual_ask())), taken, sharing)
+}
+
+// `taken` is what had gone before the usual payments, which the remainders top up.
+fn serve_remainders(
+  queue: [Demand],
+  usual: [Share],
+  taken: Amount,
+  sharing: Sharing,
+) -> List<Amount> {
+  proved require is_queue(queue), are_usual(usual, queue, taken, sharing)
+  claim are_remainders(result, queue, usual, taken, sharing)
+  claim fits(taken + usual.sum(share => share.amount) + result.sum())
+
+  requests =
+    List.filled_by(queue.size, i => request(queue[i], queue[i].remainder_ask(usual[i].amount)))
+  proof remainders_fit(queue, usual, requests)
+  top_up(requests, usual.map(share => share.amount), taken, sharing)
+}
+
+fn request(demand: Demand, ask: Amount) -> Request { Request { ask, reach: demand.reach } }
+
+// Returns what's withheld for each order.
+fn add_parts(current: [Share], usual: [Share], remainders: [Amount]) -> List<Amount> {
+  spec total =
+    current.sum(share => share.amount) + usual.sum(share => share.amount) + remainders.sum()
+  proved require current.size == usual.size == remainders.size, fits(total)
+  claim never panics
+  claim result.size == current.size and result.sum() == total
+  claim every i in 0..current.size {
+    result[i] == current[i].amount + usual[i].amount + remainders[i]
+  }
+
+  List.filled_by(current.size, i => current[i].amount + usual[i].amount + remainders[i])
 }
 
 // How a rank's demands are listed changes nothing, not even an odd cent.

@@ -82,6 +82,12 @@ pub fn serve(demands: [Demand], sharing: Sharing) -> List<Award> {
     proof demands_after_append(demands, awards, served, next, rank)
     proof served_after_append(demands, sharing, awards, served, next, rank)
     proof costs_fit(served, taken)
+    prove every n in 0..=served.size {
+      served[..n].sum(award => award.withheld() + award.fee)
+        == served[..n].sum(award => cost(award))
+    }
+
+    prove served.sum(award => award.withheld() + award.fee) == served.sum(award => cost(award))
     taken += served.sum(award => award.withheld() + award.fee)
     awards.append(served)
     spec next = rank + 1
