@@ -11,7 +11,7 @@ import ./remittance { Remittance }
 import ./run { Run }
 import ./statement { Statement }
 import ./tables { Tables }
-import ./worksheet { Entry, Shortfall, worksheet_of }
+import ./worksheet { Entry, Loss, Part, Shortfall, worksheet_of }
 
 pub data Paycheck { pay: Pay, orders: List<Order> }
 
@@ -79,8 +79,13 @@ data EntryJson {
   protected: Amount,
   reach: Amount,
   cap: Amount?,
-  shortfalls: List<Shortfall>,
+  shortfalls: List<ShortfallJson>,
 }
+
+data ShortfallJson { part: Part, due: Amount, paid: Amount, losses: List<Loss>, pool: PoolJson }
+
+// The JSON has one figure for all that was taken before the pool was shared.
+data PoolJson { reach: Amount, taken: Amount, asked: Amount, orders: Size }
 
 data DatedStatementJson {
   period_end: Date,
@@ -128,6 +133,22 @@ fn entry_json(entry: Entry) -> EntryJson {
     protected: demand.protected,
     reach: demand.reach,
     cap: demand.cap,
-    shortfalls: entry.shortfalls,
+    shortfalls: entry.shortfalls.map(shortfall => shortfall_json(shortfall)),
+  }
+}
+
+fn shortfall_json(shortfall: Shortfall) -> ShortfallJson {
+  pool = shortfall.pool
+  ShortfallJson {
+    part: shortfall.part,
+    due: shortfall.due,
+    paid: shortfall.paid,
+    losses: shortfall.losses,
+    pool: PoolJson {
+      reach: pool.reach,
+      taken: pool.taken_before_turn + pool.taken_by_narrower,
+      asked: pool.asked,
+      orders: pool.orders,
+    },
   }
 }

@@ -1,7 +1,6 @@
 import ./drawn { AnyPaycheck }
 import ./money { Money }
 import ./statement { decide }
-import ./turn { Pool }
 import ./worksheet { Cause }
 
 fn money(node: json.Node, name: Str) -> Money { node.at(name).decode<Money>() }
@@ -29,9 +28,16 @@ test "every figure in the JSON is the statement's own" (paycheck: AnyPaycheck) {
     cap = if written.at("cap").has_value() { money(written, "cap") } else { none }
     expect cap == entry.demand.cap
 
-    // The JSON has one figure for all that was taken.
-    expect read_back.worksheet[at].shortfalls
-      == entry.shortfalls.map(each => Shortfall { ..each, pool: Pool { ..each.pool, narrower: 0 } })
+    expect read_back.worksheet[at].shortfalls.size == entry.shortfalls.size
+    for i, shortfall in entry.shortfalls {
+      ShortfallJson { part, due, paid, losses, pool } = read_back.worksheet[at].shortfalls[i]
+      expect (part, due, paid) == (shortfall.part, shortfall.due, shortfall.paid)
+      expect losses == shortfall.losses
+
+      own = shortfall.pool
+      expect (pool.reach, pool.asked, pool.orders) == (own.reach, own.asked, own.orders)
+      expect pool.taken - own.taken_before_turn == own.taken_by_narrower
+    }
   }
 }
 

@@ -229,7 +229,8 @@ test "the worksheet blames other orders only for money that they really received
     peers = statement.awards.filter(award => award.demand.order.rank == rank)
     for shortfall in entry.shortfalls {
       pool = shortfall.pool
-      expect ahead <= pool.taken <= ahead + peers.sum(award => award.withheld()) - shortfall.paid
+      taken = pool.taken_before_turn + pool.taken_by_narrower
+      expect ahead <= taken <= ahead + peers.sum(award => award.withheld()) - shortfall.paid
       if not shortfall.has(:shared) { continue }
 
       // The pool's figures let the clerk check the share by hand.
@@ -304,10 +305,10 @@ test "a pool's figures are those of the orders that shared it" (
       for group in turn.chunks_by(each => each.0.pool.reach) {
         pool = Pool {
           reach: group.map(each => each.2).max() else 0,
-          taken: gone,
+          taken_before_turn: before_turn,
+          taken_by_narrower: gone - before_turn,
           asked: group.sum(each => each.1),
           orders: group.count(each => each.1 > 0),
-          narrower: gone - before_turn,
         }
 
         received = group.sum(each => each.0.amount)

@@ -210,11 +210,11 @@ fn loss_rows(shortfall: Shortfall, sharing: Sharing) -> List<Row> {
 
 // Says what was gone before the pool was shared, and tells earlier turns from equals in this one.
 fn taken_text(pool: Pool, verb: Str, when: Str, whose: Str) -> Text {
-  earlier = "{shown(pool.taken_before_turn())} {verb} {when}"
+  earlier = "{shown(pool.taken_before_turn)} {verb} {when}"
   by_equals = "by orders of {whose} rank that reach less"
-  if pool.narrower == 0 { return earlier }
-  if pool.taken_before_turn() == 0 { return "{shown(pool.narrower)} {verb} {by_equals}" }
-  "{earlier}, and {shown(pool.narrower)} {by_equals}"
+  if pool.taken_by_narrower == 0 { return earlier }
+  if pool.taken_before_turn == 0 { return "{shown(pool.taken_by_narrower)} {verb} {by_equals}" }
+  "{earlier}, and {shown(pool.taken_by_narrower)} {by_equals}"
 }
 
 fn reason(cause: Cause, shortfall: Shortfall, sharing: Sharing) -> Text {

@@ -243,15 +243,15 @@ fn figures(section: Str, label: Str) -> List<Money> {
 
 fn figures_for_losses(shortfall: Shortfall) -> List<List<Money>> {
   pool = shortfall.pool
-  parts: List<Money> = [pool.taken - pool.narrower, pool.narrower]
-  taken: List<Money> = if pool.taken == 0 { [0] } else { parts.filter(part => part > 0) }
+  parts: List<Money> = [pool.taken_before_turn, pool.taken_by_narrower]
+  taken: List<Money> = if parts.sum() == 0 { [0] } else { parts.filter(part => part > 0) }
   var lines = List<List<Money>>()
   for loss in shortfall.losses {
     match loss.cause {
       :cap | :earnings | :protected_earnings | :net_pay | :remainder => lines.push([loss.amount])
       :served_earlier => lines.push([Money(loss.amount)] + taken)
       :shared => {
-        lines.push([loss.amount, pool.asked, pool.reach - pool.taken])
+        lines.push([loss.amount, pool.asked, pool.reach - parts.sum()])
         lines.push([Money(pool.reach)] + taken)
       }
     }

@@ -2,7 +2,6 @@
 // rank, but that may each reach a different part of the pay.
 part proofs/turn
 
-import json { Json }
 import ./money { Amount, Money, fits, left_of }
 import ./split { Sharing, is_fair_split, is_not_favored, split }
 
@@ -11,20 +10,16 @@ pub data Request { ask: Amount, reach: Amount }
 
 // The money that some of a turn's requests divided among themselves.
 pub data Pool {
-  reach: Amount,  // The widest reach among them.
-  taken: Amount,  // What earlier turns and this turn's narrower pools had taken, with any fees.
-  asked: Amount,  // What they asked for together.
-  orders: Size,   // How many of them asked for anything.
+  reach: Amount,              // The widest reach among them.
+  taken_before_turn: Amount,  // What went to earlier turns, with any fees.
+  taken_by_narrower: Amount,  // What went to this turn's narrower pools.
+  asked: Amount,              // What they asked for together.
+  orders: Size,               // How many of them asked for anything.
+}
 
-  // The part of `taken` that went to this turn's narrower pools.
-  narrower: Amount = 0,
-} where narrower <= taken
-
-// Only the printed worksheet tells the two parts of `taken` apart.
-Pool is Json { skip narrower }
-
-pub fn Pool.taken_before_turn(self) -> Amount { @taken - @narrower }
-pub fn Pool.available(self) -> Amount { left_of(@reach, @taken) }
+pub fn Pool.available(self) -> Amount {
+  left_of(left_of(@reach, @taken_before_turn), @taken_by_narrower)
+}
 
 pub data Share { amount: Amount, pool: Pool }
 
@@ -110,7 +105,7 @@ pub fn serve_turn(requests: [Request], taken: Amount, sharing: Sharing) -> List<
     if requests[i].ask > 0 and requests[i].reach <= taken { result[i].pool.available() == 0 }
   }
 
-  claim every share in result { share.pool.taken_before_turn() == taken }
+  claim every share in result { share.pool.taken_before_turn == taken }
 
   var shares = List<Share>(), gone = taken
   while shares.size < requests.size {
@@ -133,7 +128,7 @@ pub fn serve_turn(requests: [Request], taken: Amount, sharing: Sharing) -> List<
     amounts = serve_narrowest(waiting, gone, sharing)
     spec before = shares.map(share => share.amount)
     proof fair_after_append(requests, before, amounts, taken, sharing)
-    pool = pool_of(waiting[..amounts.size], gone, narrower: gone - taken)
+    pool = pool_of(waiting[..amounts.size], taken, taken_by_narrower: gone - taken)
     shares.append(amounts.map(amount => Share { amount, pool }))
     gone += amounts.sum()
     prove shares.map(share => share.amount) == before + amounts
@@ -142,16 +137,16 @@ pub fn serve_turn(requests: [Request], taken: Amount, sharing: Sharing) -> List<
   shares
 }
 
-fn pool_of(group: [Request], taken: Amount, narrower: Amount) -> Pool {
-  require group.size > 0, narrower <= taken
+fn pool_of(group: [Request], taken_before_turn: Amount, taken_by_narrower: Amount) -> Pool {
+  require group.size > 0
   proved require fits(group.sum(request => request.ask))
 
   Pool {
     reach: group[group.size - 1].reach,
-    taken,
+    taken_before_turn,
+    taken_by_narrower,
     asked: group.sum(request => request.ask),
     orders: group.count(request => request.ask > 0),
-    narrower,
   }
 }
 

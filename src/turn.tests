@@ -38,8 +38,10 @@ test "a pool says who shared what" {
   ]
 
   shares = serve_turn(requests, 20, :pro_rata)
-  expect shares[0].pool == Pool { reach: 100, taken: 20, asked: 400, orders: 2 }
-  expect shares[3].pool == Pool { reach: 600, taken: 100, asked: 900, orders: 1, narrower: 80 }
+  expect shares[0].pool
+    == Pool { reach: 100, taken_before_turn: 20, taken_by_narrower: 0, asked: 400, orders: 2 }
+  expect shares[3].pool
+    == Pool { reach: 600, taken_before_turn: 20, taken_by_narrower: 80, asked: 900, orders: 1 }
 }
 
 type Dollars = Int where 0 <= it <= 12

@@ -48,7 +48,7 @@ pub spec fn is_traced(
   past_net_pay = past_protection - lost_to(shortfall, :net_pay)
   remainder = lost_to(shortfall, :remainder)
   past_earlier = past_net_pay - lost_to(shortfall, :served_earlier) - remainder
-  in_turn = min(past_net_pay, max(demand.reach - pool.taken_before_turn(), 0))
+  in_turn = min(past_net_pay, max(demand.reach - pool.taken_before_turn, 0))
   usual = if shortfall.part is :overdue { demand.order.usual_due() } else { due }
   shortfall.due == due
     and shortfall.paid == paid
@@ -58,7 +58,10 @@ pub spec fn is_traced(
     and past_protection == min(ask, max(demand.disposable - demand.protected, 0))
     and past_net_pay == min(past_protection, demand.reach)
     and remainder == max(in_turn - max(usual, paid), 0)
-    and past_earlier == min(in_turn - remainder, max(demand.reach - pool.taken, 0))
+    and past_earlier == min(
+      in_turn - remainder,
+      max(demand.reach - pool.taken_before_turn - pool.taken_by_narrower, 0),
+    )
     and past_earlier - lost_to(shortfall, :shared) == paid
 }
 
@@ -162,12 +165,15 @@ fn explain(
   earned = min(ask, demand.disposable)
   unprotected = min(earned, left_of(demand.disposable, demand.protected))
   in_reach = min(unprotected, demand.reach)
-  in_turn = min(in_reach, left_of(demand.reach, pool.taken_before_turn()))
+  in_turn = min(in_reach, left_of(demand.reach, pool.taken_before_turn))
   usual = if part is :overdue { demand.order.usual_due() } else { due }
   remainder = left_of(in_turn, max(usual, paid))
 
   // What narrower pools keep out counts with earlier turns, unless it's of a remainder.
-  left = min(in_turn - remainder, left_of(demand.reach, pool.taken))
+  left = min(
+    in_turn - remainder,
+    left_of(left_of(demand.reach, pool.taken_before_turn), pool.taken_by_narrower),
+  )
   losses: List<Loss> = [
     Loss { cause: :cap, amount: due - ask },
     Loss { cause: :earnings, amount: ask - earned },
