@@ -148,7 +148,7 @@ test "only the cents beyond the installment are called a remainder" {
 
 test "a remainder that current support keeps out isn't put down to the usual payments" {
   expect short(decided([debt(53, 50), debt(1, id: "X"), support(148)]))
-    == ["CV 53: served_earlier 1, remainder 1"]
+    == ["CV 53: already_taken 1, remainder 1"]
 }
 
 test "a remainder that an equal with less reach keeps out is still called one" {

@@ -196,48 +196,59 @@ fn cap_text(cap: Cap) -> Text {
 fn loss_rows(shortfall: Shortfall, sharing: Sharing) -> List<Row> {
   var rows = List<Row>()
   for loss in shortfall.losses {
-    rows.push([shown(loss.amount), reason(loss.cause, shortfall, sharing)])
+    rows.push([shown(loss.amount), reason(loss.cause, shortfall.pool, sharing)])
   }
 
-  if shortfall.has(:shared) {
-    pool = shortfall.pool
-    gone = taken_text(pool, verb: "taken", when: "earlier", whose: "their")
-    rows.push(["", "(their widest reach of {shown(pool.reach)}, less {gone})"])
-  }
+  if shortfall.has(:shared) { rows.push(["", widest_reach_text(shortfall.pool)]) }
 
   rows
 }
 
-// Says what was gone before the pool was shared, and tells earlier turns from equals in this one.
-fn taken_text(pool: Pool, verb: Str, when: Str, whose: Str) -> Text {
-  earlier = "{shown(pool.taken_before_turn)} {verb} {when}"
-  by_equals = "by orders of {whose} rank that reach less"
-  if pool.taken_by_narrower == 0 { return earlier }
-  if pool.taken_before_turn == 0 { return "{shown(pool.taken_by_narrower)} {verb} {by_equals}" }
-  "{earlier}, and {shown(pool.taken_by_narrower)} {by_equals}"
-}
-
-fn reason(cause: Cause, shortfall: Shortfall, sharing: Sharing) -> Text {
-  pool = shortfall.pool
+// Here and below, each sentence is written out whole, so that a search finds what a clerk quotes.
+fn reason(cause: Cause, pool: Pool, sharing: Sharing) -> Text {
   match cause {
     :cap => "is over the order's cap"
     :earnings => "is beyond the disposable earnings"
     :protected_earnings => "would cut into the protected earnings"
     :net_pay => "isn't in the paycheck, after the other deductions"
-    :served_earlier => {
-      gone = taken_text(pool, verb: "was taken", when: "before its turn", whose: "its")
-      "didn't fit, since {gone}"
-    }
+    :already_taken => already_taken_text(pool)
     :remainder => "is a remainder, and didn't fit after its rank's usual payments"
-    :shared => {
-      how = match sharing {
-        :pro_rata => "pro rata"
-        :equal => "equally"
-      }
+    :shared => shared_text(pool, sharing)
+  }
+}
 
-      asked = "{pool.orders.with_noun("order")} asked for {shown(pool.asked)}"
-      "was lost in sharing: {asked}, and split {shown(pool.available())} {how}"
-    }
+fn already_taken_text(pool: Pool) -> Text {
+  before = shown(pool.taken_before_turn)
+  narrower = shown(pool.taken_by_narrower)
+  if pool.taken_by_narrower == 0 {
+    "didn't fit, since {before} was taken before its turn"
+  } else if pool.taken_before_turn == 0 {
+    "didn't fit, since {narrower} was taken by orders of its rank that reach less"
+  } else {
+    "didn't fit, since {before} was taken before its turn, and {narrower} by orders of its rank that reach less"
+  }
+}
+
+fn shared_text(pool: Pool, sharing: Sharing) -> Text {
+  orders = pool.orders.with_noun("order")
+  asked = shown(pool.asked)
+  available = shown(pool.available())
+  match sharing {
+    :pro_rata => "was lost in sharing: {orders} asked for {asked}, and split {available} pro rata"
+    :equal => "was lost in sharing: {orders} asked for {asked}, and split {available} equally"
+  }
+}
+
+fn widest_reach_text(pool: Pool) -> Text {
+  reach = shown(pool.reach)
+  before = shown(pool.taken_before_turn)
+  narrower = shown(pool.taken_by_narrower)
+  if pool.taken_by_narrower == 0 {
+    "(their widest reach of {reach}, less {before} taken earlier)"
+  } else if pool.taken_before_turn == 0 {
+    "(their widest reach of {reach}, less {narrower} taken by orders of their rank that reach less)"
+  } else {
+    "(their widest reach of {reach}, less {before} taken earlier, and {narrower} by orders of their rank that reach less)"
   }
 }
 

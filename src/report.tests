@@ -249,7 +249,7 @@ fn figures_for_losses(shortfall: Shortfall) -> List<List<Money>> {
   for loss in shortfall.losses {
     match loss.cause {
       :cap | :earnings | :protected_earnings | :net_pay | :remainder => lines.push([loss.amount])
-      :served_earlier => lines.push([Money(loss.amount)] + taken)
+      :already_taken => lines.push([Money(loss.amount)] + taken)
       :shared => {
         lines.push([loss.amount, pool.asked, pool.reach - parts.sum()])
         lines.push([Money(pool.reach)] + taken)

@@ -1,4 +1,5 @@
 // Explains every order that went short, by tracing each missing cent to its cause.
+import json { Json }
 import ./award { Award }
 import ./demand { Demand }
 import ./money { Amount, Money, left_of }
@@ -8,7 +9,17 @@ import ./turn { Pool }
 pub type Part = current | overdue
 
 // These are in the order in which they apply, and a cent is put down to the first that stops it.
-pub type Cause = cap | earnings | protected_earnings | net_pay | served_earlier | remainder | shared
+pub type Cause =
+  | cap
+  | earnings
+  | protected_earnings
+  | net_pay
+  | already_taken  // In earlier turns, or by equals in this one that reach less.
+  | remainder
+  | shared
+
+// Those who read the JSON know this cause by an older name.
+pub Cause is Json { already_taken as "served_earlier" }
 
 pub data Loss { cause: Cause, amount: Amount }
 
@@ -34,20 +45,20 @@ pub spec fn lost_to(shortfall: Shortfall, cause: Cause) -> Money {
 // Without the causes so far, an order would have had the least of its ask and their limits. So each
 // cause is blamed for just the cents that it's the first to stop. Those beyond the installment are
 // put down to being a remainder if they would have fitted as the turn began.
-pub spec fn is_traced(
-  shortfall: Shortfall,
-  due: Money,
-  ask: Money,
-  paid: Money,
-  pool: Pool,
-  demand: Demand,
-) -> Bool {
+pub spec fn is_traced(shortfall: Shortfall, award: Award) -> Bool {
+  demand = award.demand
+  (due, ask, paid, pool) = match shortfall.part {
+    :current =>
+      (demand.order.current, demand.current_ask(), award.current.amount, award.current.pool)
+    :overdue => (award.overdue_due(), award.overdue_ask(), award.overdue_paid(), award.usual.pool)
+  }
+
   past_cap = due - lost_to(shortfall, :cap)
   past_earnings = past_cap - lost_to(shortfall, :earnings)
   past_protection = past_earnings - lost_to(shortfall, :protected_earnings)
   past_net_pay = past_protection - lost_to(shortfall, :net_pay)
   remainder = lost_to(shortfall, :remainder)
-  past_earlier = past_net_pay - lost_to(shortfall, :served_earlier) - remainder
+  past_earlier = past_net_pay - lost_to(shortfall, :already_taken) - remainder
   in_turn = min(past_net_pay, max(demand.reach - pool.taken_before_turn, 0))
   usual = if shortfall.part is :overdue { demand.order.usual_due() } else { due }
   shortfall.due == due
@@ -66,27 +77,7 @@ pub spec fn is_traced(
 }
 
 pub spec fn gives_true_causes(entry: Entry, award: Award) -> Bool {
-  demand = award.demand
-  every shortfall in entry.shortfalls {
-    match shortfall.part {
-      :current => is_traced(
-        shortfall,
-        demand.order.current,
-        demand.current_ask(),
-        award.current.amount,
-        award.current.pool,
-        demand,
-      )
-      :overdue => is_traced(
-        shortfall,
-        award.overdue_due(),
-        award.overdue_ask(),
-        award.overdue_paid(),
-        award.usual.pool,
-        demand,
-      )
-    }
-  }
+  every shortfall in entry.shortfalls { is_traced(shortfall, award) }
 }
 
 pub fn worksheet_of(statement: Statement) -> List<Entry> {
@@ -121,67 +112,46 @@ fn entry_of(award: Award) -> Entry {
 
   demand = award.demand
   var shortfalls = List<Shortfall>()
-  if award.current.amount < demand.order.current {
-    shortfalls.push(
-      explain(
-        :current,
-        demand.order.current,
-        demand.current_ask(),
-        award.current.amount,
-        award.current.pool,
-        demand,
-      )
-    )
-  }
-
-  if award.overdue_paid() < award.overdue_due() {
-    shortfalls.push(
-      explain(
-        :overdue,
-        award.overdue_due(),
-        award.overdue_ask(),
-        award.overdue_paid(),
-        award.usual.pool,
-        demand,
-      )
-    )
-  }
-
+  if award.current.amount < demand.order.current { shortfalls.push(explain(award, :current)) }
+  if award.overdue_paid() < award.overdue_due() { shortfalls.push(explain(award, :overdue)) }
   Entry { demand, shortfalls }
 }
 
 // Each limit cuts down what the one before it left, until only what was paid remains.
-fn explain(
-  part: Part,
-  due: Amount,
-  ask: Amount,
-  paid: Amount,
-  pool: Pool,
-  demand: Demand,
-) -> Shortfall {
-  claim result.losses.sum(loss => loss.amount) == due - paid
-  claim result.part == part and is_traced(result, due, ask, paid, pool, demand)
+fn explain(award: Award, part: Part) -> Shortfall {
+  claim result.losses.sum(loss => loss.amount) == result.due - result.paid
+  claim result.part == part and is_traced(result, award)
 
-  earned = min(ask, demand.disposable)
-  unprotected = min(earned, left_of(demand.disposable, demand.protected))
-  in_reach = min(unprotected, demand.reach)
-  in_turn = min(in_reach, left_of(demand.reach, pool.taken_before_turn))
-  usual = if part is :overdue { demand.order.usual_due() } else { due }
-  remainder = left_of(in_turn, max(usual, paid))
+  demand = award.demand
+  (due, ask, paid, pool) = match part {
+    :current =>
+      (demand.order.current, demand.current_ask(), award.current.amount, award.current.pool)
+    :overdue => (award.overdue_due(), award.overdue_ask(), award.overdue_paid(), award.usual.pool)
+  }
 
-  // What narrower pools keep out counts with earlier turns, unless it's of a remainder.
-  left = min(
-    in_turn - remainder,
-    left_of(left_of(demand.reach, pool.taken_before_turn), pool.taken_by_narrower),
-  )
+  reach_in_turn = left_of(demand.reach, pool.taken_before_turn)
+  usual_due = if part is :overdue { demand.order.usual_due() } else { due }
+
+  past_earnings = min(ask, demand.disposable)
+  past_protection = min(past_earnings, left_of(demand.disposable, demand.protected))
+  past_net_pay = min(past_protection, demand.reach)
+  past_earlier_turns = min(past_net_pay, reach_in_turn)
+
+  // An unpaid remainder that has got this far was kept out by its rank's overdue payments, in
+  // whichever pool. So it comes off first, or the narrower pools would be blamed for it.
+  past_remainder = min(past_earlier_turns, max(usual_due, paid))
+  past_narrower = min(past_remainder, left_of(reach_in_turn, pool.taken_by_narrower))
+
+  // The cuts on either side of the remainder's have one cause.
+  already_taken = (past_net_pay - past_earlier_turns) + (past_remainder - past_narrower)
   losses: List<Loss> = [
     Loss { cause: :cap, amount: due - ask },
-    Loss { cause: :earnings, amount: ask - earned },
-    Loss { cause: :protected_earnings, amount: earned - unprotected },
-    Loss { cause: :net_pay, amount: unprotected - in_reach },
-    Loss { cause: :served_earlier, amount: in_reach - remainder - left },
-    Loss { cause: :remainder, amount: remainder },
-    Loss { cause: :shared, amount: left - paid },
+    Loss { cause: :earnings, amount: ask - past_earnings },
+    Loss { cause: :protected_earnings, amount: past_earnings - past_protection },
+    Loss { cause: :net_pay, amount: past_protection - past_net_pay },
+    Loss { cause: :already_taken, amount: already_taken },
+    Loss { cause: :remainder, amount: past_earlier_turns - past_remainder },
+    Loss { cause: :shared, amount: past_narrower - paid },
   ]
 
   shortfall = Shortfall { part, due, paid, losses: losses.filter(loss => loss.amount > 0), pool }

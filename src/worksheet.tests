@@ -23,7 +23,7 @@ test "an order that gets all that's due has no entry, whatever its balance" {
 test "one order can go short for several reasons" {
   orders = [an_order("S", 1, "support_50", 150), an_order("C", 2, "creditor", balance: 1000)]
   expect reasons(orders)
-    == ["C overdue: earnings 200.00, protected_earnings 600.00, served_earlier 152.00"]
+    == ["C overdue: earnings 200.00, protected_earnings 600.00, already_taken 152.00"]
 }
 
 test "a cap is told apart from protected earnings" {
@@ -42,5 +42,5 @@ test "running out of net pay is told apart from protected earnings" {
 
 test "current support and arrears are explained separately" {
   expect reasons([an_order("A", 1, "support_50", 300, 40), an_order("B", 1, "support_50", 200)])
-    == ["A current: shared 60.00", "A overdue: served_earlier 40.00", "B current: shared 40.00"]
+    == ["A current: shared 60.00", "A overdue: already_taken 40.00", "B current: shared 40.00"]
 }
