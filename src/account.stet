@@ -8,24 +8,23 @@ import ./refusal { Refusal }
 // An order as it stands when a run begins. Its `earlier` is ignored, since a run begins a period.
 pub data DatedOrder { order: Order, starts: Date? = none, ends: Date? = none }
 
-pub fn DatedOrder.is_in_force(self, period_end: Date) -> Bool {
-  claim result
-    == not ((@starts is some(starts) and period_end < starts)
-      or (@ends is some(ends) and ends < period_end))
-
-  (@starts else period_end) <= period_end <= (@ends else period_end)
-}
-
 pub type Absence = starts_on(Date) | ended_on(Date)
 
 // Returns why the order isn't in force, or none if it is.
 pub fn DatedOrder.absence(self, period_end: Date) -> Absence? {
-  claim (result is none) == @is_in_force(period_end)
-
   if @starts is some(starts) and period_end < starts { return :starts_on(starts) }
   if @ends is some(ends) and ends < period_end { return :ended_on(ends) }
   none
 }
+
+pub fn DatedOrder.is_in_force(self, period_end: Date) -> Bool {
+  claim result == ((@starts else period_end) <= period_end <= (@ends else period_end))
+
+  @absence(period_end) is none
+}
+
+// Wherever a run lists its orders, it sorts them by this.
+pub fn DatedOrder.rank_and_id(self) -> (Int, Str) { (@order.rank, @order.id[..]) }
 
 pub data LedgerLine {
   order_id: Text,

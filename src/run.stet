@@ -219,12 +219,9 @@ fn not_in_force(orders: [DatedOrder], period_end: Date) -> List<NotInForce> {
   }
 
   orders
-    .filter(terms => not terms.is_in_force(period_end))
-    .sorted_by(terms => (terms.order.rank, terms.order.id[..]))
-    .map(terms => NotInForce {
-      order_id: terms.order.id,
-      absence: terms.absence(period_end) else never,
-    })
+    .filter_map(terms => terms.absence(period_end).map(absence => (terms, absence)))
+    .sorted_by(((terms, _)) => terms.rank_and_id())
+    .map(((terms, absence)) => NotInForce { order_id: terms.order.id, absence })
 }
 
 // An order that isn't in force has no award, and its account stays as it was.
@@ -265,9 +262,7 @@ fn posted(accounts: [Account], statement: Statement) -> List<Account> {
 }
 
 fn ledger_of(accounts: [Account]) -> List<LedgerLine> {
-  accounts
-    .sorted_by(account => (account.terms.order.rank, account.terms.order.id[..]))
-    .map(account => account.ledger_line())
+  accounts.sorted_by(account => account.terms.rank_and_id()).map(account => account.ledger_line())
 }
 
 // `decide` only sees the orders that are in force, so each is first tried alone, on unpaid leave.
