@@ -1,4 +1,5 @@
-// What the employee and the payees can count on, stated of `decide` from their side.
+// What the employee and the payees can count on, stated of `decide` from their side. Those of a
+// run are in run_guarantees.stet.
 part proofs/guarantees
 
 import ./award { Award, is_owed, paid }

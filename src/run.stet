@@ -1,5 +1,5 @@
 // The library's entry for a run: `decide_run` works through the paychecks, and keeps the ledger.
-part proofs/run, proofs/lower_orders, proofs/close_out
+part run_guarantees, proofs/run, proofs/lower_orders, proofs/close_out
 
 import time { Date }
 import ./account {
@@ -41,7 +41,7 @@ pub spec fn overdue_sent_to(id: Text, statement: Statement) -> Money {
   statement.remittances.sum(each => if each.order_id == id { each.overdue } else { 0 })
 }
 
-pub spec fn fees_for(id: Text, statement: Statement) -> Money {
+pub spec fn fees_kept_for(id: Text, statement: Statement) -> Money {
   statement.remittances.sum(each => if each.order_id == id { each.fee } else { 0 })
 }
 
@@ -66,7 +66,7 @@ pub spec fn is_line_for(
     and line.opening_balance == order.balance
     and line.current_due == fallen_due(terms, paydays)
     and line.paid == statements.sum(dated => sent_to(order.id, dated.statement))
-    and line.fees == statements.sum(dated => fees_for(order.id, dated.statement))
+    and line.fees == statements.sum(dated => fees_kept_for(order.id, dated.statement))
     and line.opening_balance + line.current_due - line.paid == line.closing_balance
 }
 
@@ -238,7 +238,7 @@ fn posted(accounts: [Account], statement: Statement) -> List<Account> {
   claim if succeeds {
     result.size == accounts.size and every i in 0..accounts.size {
       result[i].paid == accounts[i].paid + sent_to(accounts[i].standing.id, statement)
-        and result[i].fees == accounts[i].fees + fees_for(accounts[i].standing.id, statement)
+        and result[i].fees == accounts[i].fees + fees_kept_for(accounts[i].standing.id, statement)
     }
   }
 
@@ -286,84 +286,3 @@ fn check_orders(orders: [DatedOrder], period: Period, tables: Tables) {
 }
 
 fn unpaid_leave(period: Period) -> Pay { Pay { period, gross: 0, deductions: [] } }
-
-// However many paychecks are added at the end, the earlier statements stay as they were.
-pub proof fn later_paychecks_change_nothing(
-  paydays: [Payday],
-  longer: [Payday],
-  orders: [DatedOrder],
-  tables: Tables,
-) {
-  require paydays.is_prefix_of(longer)
-  claim if decide_run(paydays, orders, tables) returns before
-      and decide_run(longer, orders, tables) returns after {
-    every i in 0..paydays.size { before.statements[i] == after.statements[i] }
-  }
-}
-
-// Wherever a new order is put in the list, and whatever its dates, each higher rank gets exactly
-// what it got before, from every paycheck.
-pub proof fn adding_a_lower_order_changes_no_paycheck(
-  paydays: [Payday],
-  orders: [DatedOrder],
-  more: [DatedOrder],
-  at: Int,
-  tables: Tables,
-  rank: Int,
-) {
-  require 0 <= at < more.size, orders == more.without(at), rank < more[at].order.rank
-  claim if decide_run(paydays, orders, tables) returns before
-      and decide_run(paydays, more, tables) returns after {
-    every i in 0..paydays.size {
-      awards_in(before.statements[i].statement.awards, rank)
-        == awards_in(after.statements[i].statement.awards, rank)
-    }
-  }
-
-  if decide_run(paydays, orders, tables) returns before
-      and decide_run(paydays, more, tables) returns after
-      and opening_books(orders) returns a
-      and opening_books(more) returns b {
-    prove every i in 0..paydays.size {
-      awards_in(before.statements[i].statement.awards, rank)
-        == awards_in(after.statements[i].statement.awards, rank)
-    } by {
-      agree_on_last_statement(
-        before.statements[i],
-        after.statements[i],
-        paydays[..i + 1],
-        a,
-        b,
-        tables,
-        at,
-        rank,
-      )
-    }
-  }
-}
-
-// However many paychecks a period has, an order's overdue payments from them pass its installment
-// by no more than its rule's `close_out`.
-pub proof fn a_period_closes_out_once(
-  paydays: [Payday],
-  orders: [DatedOrder],
-  tables: Tables,
-  at: Int,
-  installment: Amount,
-  from: Int,
-  to: Int,
-) {
-  require 0 <= at < orders.size, orders[at].order.installment == installment
-  require 0 <= from <= to <= paydays.size
-  require every i in from..to { paydays[i].period_end == paydays[from].period_end }
-
-  spec order = orders[at].order
-  claim if decide_run(paydays, orders, tables) returns run {
-    run.statements[from..to].sum(dated => overdue_sent_to(order.id, dated.statement))
-      <= installment + tables.close_out_under(order.rule)
-  }
-
-  if decide_run(paydays, orders, tables) returns run and opening_books(orders) returns opening {
-    allowance_after_all(paydays, run.statements, opening, tables, at, installment, from, to)
-  }
-}

@@ -8,21 +8,6 @@ spec fn allowance(account: Account, tables: Tables) -> Money {
   most_due(order, tables.close_out_under(order.rule)) - order.current
 }
 
-proof fn overdue_remitted_as_awarded(statement: Statement, id: Text) {
-  require are_for(statement.remittances, statement.awards)
-  require statement.awards.all_distinct(award => award.demand.order.id)
-  claim if statement.awards.find_where(award => award.demand.order.id == id) is some(at) {
-    overdue_sent_to(id, statement) == statement.awards[at].overdue_paid()
-  } else {
-    overdue_sent_to(id, statement) == 0
-  }
-
-  spec awards = statement.awards
-  spec sent = awards.filter(award => paid(award) > 0)
-  prove overdue_sent_to(id, statement)
-    == sent.sum(award => if award.demand.order.id == id { award.overdue_paid() } else { 0 })
-}
-
 proof fn awards_have_their_close_out(pay: Pay, orders: [Order], tables: Tables) {
   claim if decide(pay, orders, tables) returns statement {
     every award in statement.awards {
@@ -40,6 +25,7 @@ proof fn allowance_after_posting(
   require is_posted(before, after, statement.awards),
     are_for(statement.remittances, statement.awards)
   require statement.awards.all_distinct(award => award.demand.order.id)
+  require every award in statement.awards { is_owed(award) }
   require every award in statement.awards {
     award.demand.rule.close_out == tables.close_out_under(award.demand.order.rule)
   }
@@ -47,7 +33,7 @@ proof fn allowance_after_posting(
   claim overdue_sent_to(before.standing.id, statement) + allowance(after, tables)
     <= allowance(before, tables)
 
-  overdue_remitted_as_awarded(statement, before.standing.id)
+  remitted_as_awarded(statement, before.standing.id)
 }
 
 proof fn allowance_after_one(

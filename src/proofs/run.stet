@@ -15,7 +15,7 @@ spec fn has_totals(account: Account, paydays: [Payday], statements: [DatedStatem
   id = account.terms.order.id
   account.current_due == fallen_due(account.terms, paydays)
     and account.paid == statements.sum(dated => sent_to(id, dated.statement))
-    and account.fees == statements.sum(dated => fees_for(id, dated.statement))
+    and account.fees == statements.sum(dated => fees_kept_for(id, dated.statement))
 }
 
 spec fn accepts(books: Books, payday: Payday, tables: Tables) -> Bool {
@@ -61,7 +61,7 @@ spec fn is_step(
     and is_balanced(after)
     and after.current_due == before.current_due + (if is_due { order.current } else { 0 })
     and after.paid == before.paid + sent_to(order.id, statement)
-    and after.fees == before.fees + fees_for(order.id, statement)
+    and after.fees == before.fees + fees_kept_for(order.id, statement)
 }
 
 spec fn is_posted(before: Account, after: Account, awards: [Award]) -> Bool {
@@ -156,19 +156,24 @@ proof fn remitted_as_awarded(statement: Statement, id: Text) {
   require every award in statement.awards { is_owed(award) }
   claim if statement.awards.find_where(award => award.demand.order.id == id) is some(at) {
     sent_to(id, statement) == paid(statement.awards[at])
-      and fees_for(id, statement) == statement.awards[at].fee
+      and overdue_sent_to(id, statement) == statement.awards[at].overdue_paid()
+      and fees_kept_for(id, statement) == statement.awards[at].fee
   } else {
-    sent_to(id, statement) == 0 and fees_for(id, statement) == 0
+    sent_to(id, statement) == 0
+      and overdue_sent_to(id, statement) == 0
+      and fees_kept_for(id, statement) == 0
   }
 
   spec awards = statement.awards
   spec sent = awards.filter(award => paid(award) > 0)
   prove sent_to(id, statement)
     == sent.sum(award => if award.demand.order.id == id { paid(award) } else { 0 })
-  prove fees_for(id, statement)
+  prove overdue_sent_to(id, statement)
+    == sent.sum(award => if award.demand.order.id == id { award.overdue_paid() } else { 0 })
+  prove fees_kept_for(id, statement)
     == sent.sum(award => if award.demand.order.id == id { award.fee } else { 0 })
   prove sent_to(id, statement)
     == awards.sum(award => if award.demand.order.id == id { paid(award) } else { 0 })
-  prove fees_for(id, statement)
+  prove fees_kept_for(id, statement)
     == awards.sum(award => if award.demand.order.id == id { award.fee } else { 0 })
 }
