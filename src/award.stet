@@ -24,7 +24,11 @@ pub fn Award.overdue_ask(self) -> Amount {
   @demand.usual_ask() + @demand.remainder_ask(@usual.amount)
 }
 
-pub fn Award.overdue_paid(self) -> Amount { @usual.amount + @remainder }
+pub fn Award.overdue_paid(self) -> Amount {
+  claim @current.amount + result == paid(self)
+
+  @usual.amount + @remainder
+}
 
 pub fn Award.withheld(self) -> Amount { @current.amount + @usual.amount + @remainder }
 

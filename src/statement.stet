@@ -127,7 +127,9 @@ fn check_total(orders: [Order], tables: Tables) {
   claim succeeds == fits(total_due(orders, tables))
 
   var total: Money = 0
-  for order in orders {
+  for at, order in orders {
+    invariant total == total_due(orders[..at], tables)
+
     most =
       order.checked_most_due(tables.close_out_under(order.rule)) else fail Refusal.orders_too_large
     total = total.checked_add(most) else fail Refusal.orders_too_large
