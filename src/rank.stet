@@ -63,9 +63,7 @@ fn serve_current(queue: [Demand], taken: Amount, sharing: Sharing) -> List<Share
   claim fits(taken + result.sum(share => share.amount))
 
   proof asks_fit(queue)
-  shares = serve_turn(queue.map(demand => request(demand, demand.current_ask())), taken, sharing)
-  proof turn_fits(queue, shares, taken)
-  shares
+  serve_turn(queue.map(demand => request(demand, demand.current_ask())), taken, sharing)
 }
 
 fn serve_usual(queue: [Demand], taken: Amount, sharing: Sharing) -> List<Share> {

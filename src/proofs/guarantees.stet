@@ -159,14 +159,10 @@ proof fn room_for_all(peers: [Award], taken: Money, at: Int) {
 
   spec asked = peers.sum(each => most_due(each.demand.order, each.demand.rule.close_out))
   prove peers.sum(each => each.current.amount) <= peers.sum(each => paid(each)) <= asked
-  prove peers.sum(each => each.current.amount) + peers.sum(each => each.usual.amount) <= asked
 }
 
 proof fn usual_is_short_only_by_need(peers: [Award], taken: Money, at: Int) {
   require 0 <= at < peers.size, has_usual_payments(peers, taken)
   claim peers[at].usual.amount == peers[at].demand.usual_ask()
     or taken + peers.sum(each => each.current.amount + each.usual.amount) >= peers[at].demand.reach
-
-  prove peers.sum(each => each.current.amount + each.usual.amount)
-    == peers.sum(each => each.current.amount) + peers.sum(each => each.usual.amount)
 }

@@ -182,16 +182,6 @@ proof fn remainders_fit(queue: [Demand], usual: [Share], requests: [Request]) {
   }
 }
 
-// What has left the paycheck stays within the widest reach, or where it was.
-proof fn turn_fits(queue: [Demand], shares: [Share], taken: Money) {
-  require shares.size == queue.size, fits(taken), every demand in queue { fits(demand.reach) }
-  require every i in 0..queue.size {
-    shares[..i + 1].sum(share => share.amount) <= max(queue[i].reach - taken, 0)
-  }
-
-  claim fits(taken + shares.sum(share => share.amount))
-}
-
 proof fn queues_are_equal(a: [Demand], b: [Demand]) {
   require is_permutation(a, b), a.all_distinct(demand => demand.order.id)
   claim queue_of(a) == queue_of(b)

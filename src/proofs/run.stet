@@ -174,6 +174,8 @@ proof fn remitted_as_awarded(statement: Statement, id: Text) {
     == sent.sum(award => if award.demand.order.id == id { award.fee } else { 0 })
   prove sent_to(id, statement)
     == awards.sum(award => if award.demand.order.id == id { paid(award) } else { 0 })
+  prove overdue_sent_to(id, statement)
+    == awards.sum(award => if award.demand.order.id == id { award.overdue_paid() } else { 0 })
   prove fees_kept_for(id, statement)
     == awards.sum(award => if award.demand.order.id == id { award.fee } else { 0 })
 }
